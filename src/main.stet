@@ -13,11 +13,13 @@ import server/http
 import server/members
 import server/saved_state
 import ./routes/accounts
+import ./routes/catalog
 import ./routes/seasons
 import ./state { database }
 
 fn add_routes(edit router: http.Router<Text>) {
   accounts.add_routes(edit router)
+  catalog.add_routes(edit router)
   seasons.add_routes(edit router)
   router.health("/healthz", () => true)
 }

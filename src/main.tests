@@ -14,6 +14,16 @@ fn log_in(name: Str) -> TestClient {
     .with_login(anonymous().post("/login", "name={name}&password={name}+password", :form))
 }
 
+test "anyone can read the catalog" with scenarios {
+  with_server(() => {
+    reply = anonymous().get("/catalog")
+    expect reply.int_at("shelf_slots") == 300 and reply.int_at("freezer_slots") == 100
+    expect reply.json_at("goods.0")
+      == `{"good":"bread","storage":"shelf","slots":2,"keeps_days":6,"cost":3.00,"price":7.00}`
+    expect reply.json_at("meals.0.ingredients.0") == `{"wanted":"pasta","substitutes":["rice"]}`
+  })
+}
+
 test "a season is saved once for each idempotency key, and survives a crash" with scenarios {
   with_server(() => {
     ann = sign_up("ann").with_header("idempotency-key", "k")
