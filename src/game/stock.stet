@@ -1,0 +1,103 @@
+// A counter's goods, and the books that account for them. Only this module can change either.
+import server/store
+import ./goods { Good, Storage }
+import ./tally { Tally }
+
+pub type Packs = Int where 0 <= it <= 1000  // That's more of any good than a counter can hold.
+
+// Packs of one good that travel on the same truck.
+pub data Carton { good: Good, packs: Packs }
+
+// What's left of a carton, and the day that it was delivered.
+data Lot { good: Good, packs: Packs, arrived: Size }
+
+pub type Stock {
+  pub readonly today: Size = 1,  // The day of the season.
+  lots: List<Lot> = [],          // The oldest comes first.
+  pub readonly delivered: Tally = Tally(),
+  pub readonly sold: Tally = Tally(),
+  pub readonly spoiled: Tally = Tally(),
+}
+  // Goods delivered always equal goods sold, spoiled and still on hand.
+  claim every good in Good.all {
+    @delivered.of(good) == @sold.of(good) + @spoiled.of(good) + @lots.sum(lot => lot.packs_of(good))
+  }
+  // Everything fits.
+  claim every storage in Storage.all { @lots.sum(lot => lot.slots_in(storage)) <= storage.capacity }
+  // Nothing on hand has spoiled.
+  claim every lot in @lots { @today - lot.arrived < lot.good.keeps_days }
+
+pub Stock is store.Row, Equal
+
+fn Lot.packs_of(self, good: Good) -> Packs {
+  if @good == good { @packs } else { 0 }
+}
+
+fn Lot.slots_in(self, storage: Storage) -> Int { @packs * @good.slots_in(storage) }
+
+pub fn slots_needed(cartons: [Carton], storage: Storage) -> Int {
+  cartons.sum(carton => carton.packs * carton.good.slots_in(storage))
+}
+
+pub fn Stock.new() -> Stock { Stock {} }
+
+pub fn Stock.on_hand(self, good: Good) -> Int { @lots.sum(lot => lot.packs_of(good)) }
+
+pub fn Stock.free_slots(self, storage: Storage) -> Int {
+  storage.capacity - @lots.sum(lot => lot.slots_in(storage))
+}
+
+pub fn Stock.has_room(self, cartons: [Carton], storage: Storage) -> Bool {
+  slots_needed(cartons, storage) <= @free_slots(storage)
+}
+
+pub fn Stock.receive(edit self, cartons: [Carton]) {
+  require @has_room(cartons, :shelf) and @has_room(cartons, :freezer)
+
+  for at, carton in cartons {
+    invariant every storage: Storage {
+      @lots.sum(lot => lot.slots_in(storage))
+        == (old @lots).sum(lot => lot.slots_in(storage))
+          + cartons[..at].sum(it => it.packs * it.good.slots_in(storage))
+    }
+
+    @lots.push(Lot { good: carton.good, packs: carton.packs, arrived: @today })
+    @delivered.add(carton.good, carton.packs)
+  }
+}
+
+// Sells the oldest pack.
+pub fn Stock.sell(edit self, good: Good) {
+  claim every other: Good {
+    @sold.of(other) == (old @sold).of(other) + if other == good { 1 } else { 0 }
+  }
+
+  edit oldest = @lots.first_where(lot => lot.packs_of(good) > 0)
+    else panic("only a good that's on hand is sold")
+  oldest.packs -= 1
+  @sold.add(good, 1)
+}
+
+// Moves on to tomorrow, and throws out what won't keep until then.
+pub fn Stock.end_day(edit self) {
+  @today += 1
+  var kept = List<Lot>()
+  for at, lot in @lots {
+    invariant every good: Good {
+      @spoiled.of(good) + kept.sum(it => it.packs_of(good))
+        == (old @spoiled).of(good) + @lots[..at].sum(it => it.packs_of(good))
+    }
+
+    invariant every storage: Storage {
+      kept.sum(it => it.slots_in(storage)) <= @lots[..at].sum(it => it.slots_in(storage))
+    }
+
+    if @today - lot.arrived >= lot.good.keeps_days {
+      @spoiled.add(lot.good, lot.packs)
+    } else if lot.packs > 0 {
+      kept.push(lot)
+    }
+  }
+
+  @lots = kept
+}

@@ -1,0 +1,59 @@
+fn Stock.deliver(edit self, good: Good, packs: Packs) { @receive([Carton { good, packs }]) }
+
+fn Stock.wait(edit self, days: Int) {
+  for _ in 0..days { @end_day() }
+}
+
+test "bread is on sale for six days, and is then thrown out" {
+  var stock = Stock()
+  stock.deliver(:bread, 3)
+  stock.wait(5)
+  stock.sell(:bread)
+  expect stock.on_hand(:bread) == 2 and stock.spoiled.of(:bread) == 0
+  stock.wait(1)
+  expect stock.on_hand(:bread) == 0 and stock.spoiled.of(:bread) == 2
+  expect stock.free_slots(:shelf) == 300
+}
+
+test "the shelves and the freezer fill separately, to the last slot" {
+  var stock = Stock()
+  stock.deliver(:ice_cream, 33)
+  expect stock.has_room([Carton { good: :mince, packs: 1 }], :freezer)
+  expect not stock.has_room([Carton { good: :steak, packs: 1 }], :freezer)
+  expect stock.has_room([Carton { good: :potatoes, packs: 100 }], :shelf)
+  expect not stock.has_room([Carton { good: :rice, packs: 301 }], :shelf)
+}
+
+type Few = Int where 0 <= it <= 7
+type Step = deliver(Bool, Few) | sell(Bool) | wait(Few)
+
+test "stock agrees with a plain list of dated packs, sold oldest first" (steps: List<Step>) {
+  var stock = Stock(), days_left = List<(Good, Int)>(), binned = List<Good>()
+  for step in steps {
+    match step {
+      :deliver(is_bread, packs) => if days_left.size + packs <= 150 {
+        (good, days) = if is_bread { (Good.bread, 6) } else { (Good.milk, 9) }
+        stock.deliver(good, packs)
+        for _ in 0..packs { days_left.push((good, days)) }
+      }
+      :sell(is_bread) => {
+        good = if is_bread { Good.bread } else { Good.milk }
+        if days_left.find_where(pack => pack.0 == good) is some(oldest) {
+          stock.sell(good)
+          _ = days_left.remove(oldest)
+        }
+      }
+      :wait(days) => {
+        stock.wait(days)
+        for edit pack in days_left { pack.1 -= days }
+        binned += days_left.filter(pack => pack.1 <= 0).map(pack => pack.0)
+        days_left.retain(pack => pack.1 > 0)
+      }
+    }
+
+    for good in [Good.bread, Good.milk] {
+      expect stock.on_hand(good) == days_left.count(pack => pack.0 == good)
+      expect stock.spoiled.of(good) == binned.count(pack => pack == good)
+    }
+  }
+}
