@@ -1,0 +1,64 @@
+// How a customer shops for one meal.
+import ./goods { Good }
+import ./meals { Ingredient, Meal }
+import ./stock { Stock }
+
+// A line of a shopping list. `found` is the good that would do, if the counter had one.
+pub data Line { wanted: Good, found: Good? }
+
+// One try at buying for a meal.
+pub data Errand { meal: Meal, lines: List<Line> }
+
+pub type Outcome = as_wanted | swapped | gave_up
+
+pub fn Errand.outcome(self) -> Outcome {
+  if @lines.any(line => line.found is none) { return :gave_up }
+  if @lines.all(line => line.found == line.wanted) { :as_wanted } else { :swapped }
+}
+
+// Buys a pack for each of the meal's ingredients, or else nothing. `refuses` has the goods that
+// this customer won't take as a substitute.
+pub fn shop_for(edit stock: Stock, meal: Meal, refuses: [Good]) -> Errand {
+  // The customer buys exactly when every ingredient can be had.
+  claim (result.outcome() != :gave_up)
+    == every ingredient in meal.ingredients() { is_available(old stock, ingredient, refuses) }
+
+  // They buy what they found, and nothing at all if they give up.
+  claim every good: Good {
+    stock.sold.of(good) - (old stock).sold.of(good)
+      == if result.outcome() == :gave_up { 0 } else { result.lines.count(it => it.found == good) }
+  }
+
+  claim result.lines == meal.ingredients().map(it => look_for(old stock, it, refuses))
+
+  errand = Errand { meal, lines: meal.ingredients().map(it => look_for(stock, it, refuses)) }
+  if errand.outcome() != :gave_up {
+    for line in errand.lines {
+      stock.sell(line.found else panic("every ingredient was found"))
+    }
+  }
+
+  errand
+}
+
+fn look_for(stock: Stock, ingredient: Ingredient, refuses: [Good]) -> Line {
+  claim (result.found is not none) == is_available(stock, ingredient, refuses)
+
+  // Nobody settles while their first choice is there, or for something that they can't stand.
+  claim if result.found is some(good) and good != ingredient.wanted {
+    stock.on_hand(ingredient.wanted) == 0
+      and ingredient.substitutes.has(good)
+      and not refuses.has(good)
+  }
+
+  wanted = ingredient.wanted
+  if stock.on_hand(wanted) > 0 { return Line { wanted, found: wanted } }
+  found =
+    ingredient.substitutes.first_where(good => not refuses.has(good) and stock.on_hand(good) > 0)
+  Line { wanted, found }
+}
+
+spec fn is_available(stock: Stock, ingredient: Ingredient, refuses: [Good]) -> Bool {
+  stock.on_hand(ingredient.wanted) > 0
+    or any good in ingredient.substitutes { stock.on_hand(good) > 0 and not refuses.has(good) }
+}
