@@ -1,0 +1,53 @@
+// The hidden side of one counter's season: who came, what they wanted, and how they took it.
+import ./district { Customer }
+import ./shopping { Errand, Outcome }
+import ./stock { Stock }
+
+pub data Visit {
+  day: Int,
+  customer: Customer,
+  errands: List<Errand>?,  // None if it's a family that has stopped coming, and stayed home.
+  grudge: Int?,            // A family's grudge afterward.
+}
+
+pub data Diary { visits: List<Visit> = [], grudges: Map<Text, Int> = Map() }
+
+table annoyance(outcome: Outcome) -> Int {
+  :as_wanted => -1
+  :swapped   => 1
+  :gave_up   => 3
+}
+
+pub fn Diary.grudge(self, family: Str) -> Int { @grudges.get(family) else 0 }
+
+fn Diary.stays_away(self, customer: Customer) -> Bool {
+  customer.patience is some(patience) and @grudge(customer.name) >= patience
+}
+
+// Lets a customer shop for each of their meals in turn, and writes down how it went.
+pub fn Diary.serve(edit self, edit stock: Stock, take customer: Customer) {
+  if @stays_away(customer) {
+    grudge = @grudge(customer.name)
+    return @visits.push(Visit { day: stock.today, customer, errands: none, grudge })
+  }
+
+  var errands = List<Errand>(), grudge: Int? = none
+  for meal in customer.meals {
+    errands.push(shopping.shop_for(edit stock, meal, customer.refuses))
+  }
+
+  if customer.patience is not none {
+    @grudges[customer.name] = grudge_after(@grudge(customer.name), errands)
+    grudge = @grudge(customer.name)
+  }
+
+  @visits.push(Visit { day: stock.today, customer, errands, grudge })
+}
+
+// Good visits wear a grudge down, but can't be saved up against bad ones.
+fn grudge_after(grudge: Int, errands: [Errand]) -> Int {
+  // A family that got all that it wanted is never brought closer to leaving.
+  claim if grudge >= 0 and errands.all(it => it.outcome() == :as_wanted) { result <= grudge }
+
+  max(grudge + errands.sum(errand => annoyance(errand.outcome())), 0)
+}
