@@ -29,6 +29,10 @@ pub type Stock {
 
 pub Stock is store.Row, Equal
 
+pub fn Carton.packs_of(self, good: Good) -> Packs {
+  if @good == good { @packs } else { 0 }
+}
+
 fn Lot.packs_of(self, good: Good) -> Packs {
   if @good == good { @packs } else { 0 }
 }

@@ -1,0 +1,74 @@
+// One player's grocery counter. Its player may see all of it.
+import server/store
+import ./diary { Diary }
+import ./district { District, days_per_fortnight }
+import ./goods { Dollars, Good, Storage }
+import ./register { Totals }
+import ./stock { Carton, Stock, slots_needed }
+
+pub type Counter {
+  pub readonly name: Text,
+  pub readonly keeper: Text,
+  pub readonly stock: Stock = Stock(),
+  pub readonly order: List<Carton>? = none,       // For the next truck.
+  pub readonly reports: List<List<Totals>> = [],  // One for each fortnight so far.
+}
+  // An order that was accepted will fit when the truck comes.
+  claim if @order is some(cartons) {
+    @stock.has_room(cartons, :shelf) and @stock.has_room(cartons, :freezer)
+  }
+
+pub Counter is store.Row, Equal
+
+pub data NoRoom { storage: Storage, needed: Int, free: Int }
+
+pub fn Counter.new(name: Str, keeper: Str) -> Counter { Counter { name, keeper } }
+
+// Replaces any earlier order for the same truck.
+pub fn Counter.place_order(edit self, cartons: [Carton]) {
+  claim succeeds == every storage: Storage { @stock.has_room(cartons, storage) }
+  claim if succeeds {
+    @order is some(placed) and placed == cartons
+  } else {
+    identical(self, old self)
+  }
+
+  for storage in Storage.all {
+    if not @stock.has_room(cartons, storage) {
+      fail NoRoom {
+        storage,
+        needed: slots_needed(cartons, storage),
+        free: @stock.free_slots(storage),
+      }
+    }
+  }
+
+  @order = copy cartons
+}
+
+// Unloads the truck, and serves two weeks of customers.
+pub fn Counter.trade_fortnight(edit self, district: District, edit diary: Diary) {
+  // The truck brings just what was ordered, and the next one won't bring it again.
+  claim every good: Good {
+    @stock.delivered.of(good) - (old @stock).delivered.of(good)
+      == if old @order is some(cartons) { cartons.sum(it => it.packs_of(good)) } else { 0 }
+  }
+
+  claim @order is none and @reports.size == old @reports.size + 1
+
+  opening = @stock
+  if @order.take() is some(cartons) { @stock.receive(cartons) }
+  for _ in 0..days_per_fortnight {
+    for customer in district.customers(@stock.today) { diary.serve(edit @stock, customer) }
+    @stock.end_day()
+  }
+
+  @reports.push(register.totals_between(opening, @stock))
+}
+
+pub fn Counter.season_totals(self) -> List<Totals> { register.totals_between(Stock(), @stock) }
+
+// Goods that are still on hand count for nothing.
+pub fn Counter.profit(self) -> Dollars {
+  @season_totals().sum(line => line.takings() - line.cost())
+}

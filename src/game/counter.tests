@@ -1,0 +1,49 @@
+fn carton(good: Good, packs: Int) -> Carton { Carton { good, packs } }
+
+test "an order has to fit beside what's on hand, and one that doesn't leaves the last in place" {
+  var counter = Counter("Dingo Flat", "ann"), diary = Diary {}
+  counter.place_order([carton(:mince, 60)])
+  counter.trade_fortnight(District(1, 6), edit diary)  // Mince alone makes no meal.
+
+  counter.place_order([carton(:steak, 20)])
+  expect counter.place_order([carton(:steak, 20), carton(:bacon, 1)]) fails NoRoom {
+    storage: :freezer,
+    needed: 41,
+    free: 40,
+  }
+
+  expect counter.order is some(order) and order == [carton(:steak, 20)]
+}
+
+test "profit is the takings less the cost of all that was delivered" {
+  var counter = Counter("Dingo Flat", "ann"), diary = Diary {}
+  counter.place_order([carton(:tinned_peaches, 3), carton(:ice_cream, 1), carton(:lettuce, 2)])
+  for _ in 0..2 { counter.trade_fortnight(District(1, 6), edit diary) }
+  expect counter.stock.sold.of(:ice_cream) == 1 and counter.stock.spoiled.of(:lettuce) == 2
+  expect counter.profit() == 1.50  // 5.00 + 14.00 - 7.50 - 6.00 - 4.00
+}
+
+type Modest = Int where 0 <= it <= 25
+
+test "the register agrees with the diary in each fortnight" (
+  seed: i128,
+  extras: [List<(Good, Modest)>; 2],
+) {
+  district = District(seed, 2)
+  var counter = Counter("Dingo Flat", "ann"), diary = Diary {}
+  for fortnight, extra in extras {
+    order =
+      Good.all.map(good => carton(good, 3)) + extra.map(((good, packs)) => carton(good, packs))
+    counter.place_order(order) catch NoRoom(_) {}
+    earlier_visits = diary.visits.size
+    counter.trade_fortnight(district, edit diary)
+
+    errands = diary.visits[earlier_visits..].flat_map(visit => visit.errands else [])
+    bought =
+      errands.filter(it => it.lines.all(line => line.found is not none)).flat_map(it => it.lines)
+    expect counter.stock.today == fortnight * 14 + 15
+    for totals in counter.reports[fortnight] {
+      expect totals.sold == bought.count(line => line.found == totals.good)
+    }
+  }
+}
