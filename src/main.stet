@@ -14,6 +14,7 @@ import server/members
 import server/saved_state
 import ./routes/accounts
 import ./routes/catalog
+import ./routes/counters
 import ./routes/seasons
 import ./state { database }
 
@@ -21,6 +22,7 @@ fn add_routes(edit router: http.Router<Text>) {
   accounts.add_routes(edit router)
   catalog.add_routes(edit router)
   seasons.add_routes(edit router)
+  counters.add_routes(edit router)
   router.health("/healthz", () => true)
 }
 

@@ -2,17 +2,7 @@
 import server/access_test { Customer }
 import server/request_search
 import server/scenarios { TestClient, anonymous, as_user, day, kill, start, stored_rows, wait }
-
-fn with_server(scenario: fn()) { scenarios.run(main, scenario) }
-
-fn sign_up(name: Str) -> TestClient {
-  as_user(name).with_login(anonymous().post("/join", "name={name}&password={name}+password", :form))
-}
-
-fn log_in(name: Str) -> TestClient {
-  as_user(name)
-    .with_login(anonymous().post("/login", "name={name}&password={name}+password", :form))
-}
+import ./scenes { host_season, log_in, sign_up, with_server }
 
 test "anyone can read the catalog" with scenarios {
   with_server(() => {
@@ -59,12 +49,17 @@ test "an old session needs the password to delete the account" with scenarios {
 // The next tests find each route by themselves.
 fn set_up_customer(name: Str) -> Customer {
   (host, spare) = (sign_up(name), log_in(name))
+  season = host_season(host, 2, "{name}'s season")
+  expect season.join(host, "{name}'s counter").status() == 201
   Customer { people: [host], leavers: [(spare, spare.new_request("POST", "/logout", ""))] }
 }
 
 test "each route keeps strangers out of a season" with scenarios {
   set_time_limit(5m)
-  access_test.run(with_server, set_up_customer)
+  access_test.run(with_server, set_up_customer, [
+    :shared("/catalog"),
+    :shared_input("POST /counters", "invite"),
+  ])
 }
 
 test "no sequence of requests breaks a rule" (seed: request_search.Seed) with scenarios {

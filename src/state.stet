@@ -3,6 +3,7 @@
 import server/private_rows { Private }
 import server/saved_state { Tx }
 import server/store
+import ./game/counter { Counter }
 import ./game/season { Season }
 
 // Any module can find, count, save and remove a `Private` row, but can only look inside one through
@@ -10,22 +11,48 @@ import ./game/season { Season }
 pub type State {
   // A season's owner is its host.
   pub seasons: store.Table<Text, Private<Season>, store.InMemory, SeasonIndexes> = store.Table(),
+  // By season and player. A counter's owner is its player.
+  pub counters: store.Table<(Text, Text), Private<Counter>, store.InMemory, CounterIndexes> =
+    store.Table(),
 }
 
 pub State is store.Tables
 
-pub data SeasonIndexes { host: store.Index<Text> }
+pub data SeasonIndexes { host: store.Index<Text>, invite: store.Index<Text> }
 
 pub SeasonIndexes is store.Indexes<Text, Private<Season>> {
-  fn add_keys(edit self, _id: Text, season: Private<Season>) { @host.add(season.owner) }
+  fn add_keys(edit self, _id: Text, season: Private<Season>) {
+    @host.add(season.owner)
+    @invite.add_unique(season.read_for_index(@invite).invite)
+  }
+}
+
+pub data CounterIndexes { player: store.Index<Text> }
+
+pub CounterIndexes is store.Indexes<(Text, Text), Private<Counter>> {
+  fn add_keys(edit self, key: (Text, Text), _counter: Private<Counter>) { @player.add(key.1) }
 }
 
 pub const database = saved_state.Database<State>.new()
 
-// Deletes the seasons that a removed member hosted. The library calls it as that member.
+// The ids of the seasons that a member hosts or plays in, oldest first.
+pub fn State.seasons_of(self, user: Str) -> List<Text> {
+  var ids = @seasons.all_with_key(it => it.host, user).keys()
+  for (id, _) in @counters.all_with_key(it => it.player, user).keys() { ids.push_unique(id) }
+  ids.sorted()
+}
+
+pub fn State.remove_season(edit self, id: Str) {
+  State { seasons: _, counters: _ } = self  // A new table won't compile until it's listed here.
+  @seasons.remove(id)
+  _ = @counters.remove_range(:under(id))
+}
+
+// Deletes a removed member's counters, and the seasons that they hosted. The library calls it as
+// that member.
 pub fn State.remove_member(edit self, edit tx: Tx, _member_id: Str) {
-  State { seasons: _ } = self  // A new table won't compile until it's listed here.
-  for id in @seasons.all_with_key(it => it.host, tx.user_id).keys() { @seasons.remove(id) }
+  for id in @seasons.all_with_key(it => it.host, tx.user_id).keys() { @remove_season(id) }
+  for key in @counters.all_with_key(it => it.player, tx.user_id).keys() { @counters.remove(key) }
 }
 
 pub State is saved_state.Stored {
@@ -33,7 +60,7 @@ pub State is saved_state.Stored {
 
   // This runs after every change, whichever route made it. If a rule is broken, nothing is saved.
   fn rules(before: State, after: State, edit tx: Tx) {
-    State { seasons } = after  // A new table won't compile until it's listed here.
+    State { seasons, counters } = after  // A new table won't compile until it's listed here.
 
     only_host = seasons.all_old_rows(before.seasons, row => row.owner == tx.user_id)
       and seasons.all_new_values(before.seasons, row => row.owner, host => host == tx.user_id)
@@ -44,6 +71,12 @@ pub State is saved_state.Stored {
       "a member hosts at most 20 seasons",
       seasons.count_by(it => it.host, tx.user_id) <= 20,
       message: "You already host 20 seasons. Delete one first.",
+    )
+
+    tx.guard_rule(
+      "a member plays in at most 100 seasons",
+      counters.count_by(it => it.player, tx.user_id) <= 100,
+      message: "You already play in 100 seasons. Leave one first.",
     )
   }
 }

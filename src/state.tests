@@ -16,6 +16,10 @@ fn add_season(edit state: State, id: Str, host: Str) {
   state.seasons.put(id, Private(host, Season { title: "The Dry", invite: "code", fortnights: 2 }))
 }
 
+fn add_counter(edit state: State, id: Str, player: Str) {
+  state.counters.put((id, player), Private(player, Counter("Dingo Flat", player)))
+}
+
 test "only its host can change a season" {
   expect is_allowed("ann", state => state.seasons.remove("dry"))
   expect not is_allowed("bo", state => state.seasons.remove("dry"))
@@ -28,10 +32,19 @@ test "a member hosts at most 20 seasons" {
   expect not is_allowed("ann", state => for i in 1..21 { add_season(edit state, "{i}", "ann") })
 }
 
-test "a removed member's seasons are deleted, and nobody else's are" {
+test "a member plays in at most 100 seasons" {
+  expect is_allowed("cy", state => for i in 0..100 { add_counter(edit state, "{i}", "cy") })
+  expect not is_allowed("cy", state => for i in 0..101 { add_counter(edit state, "{i}", "cy") })
+}
+
+test "a removed member's seasons and counters are deleted, and nobody else's are" {
   var state = State {}, tx = saved_state.fake_tx("ann", Moment.epoch())
-  add_season(edit state, "dry", "ann")
-  add_season(edit state, "wet", "bo")
+  for (id, host) in [("dry", "ann"), ("wet", "bo")] {
+    add_season(edit state, id, host)
+    for player in ["ann", "bo"] { add_counter(edit state, id, player) }
+  }
+
   state.remove_member(edit tx, "ann")
   expect state.seasons.all().keys() == ["wet"]
+  expect state.counters.all().keys() == [("wet", "bo")]
 }

@@ -5,5 +5,23 @@ pub const max_fortnights = 13  // Half a year.
 pub type Fortnights = Int where 1 <= it <= max_fortnights
 pub type Name = Text where not it.is_blank() and it.char_count() <= 80, "must be 1 to 80 characters"
 
-pub data Season { title: Name, invite: Text, fortnights: Fortnights, trucks_sent: Size = 0 }
-  where trucks_sent <= fortnights
+pub data Season {
+  title: Name,
+  invite: Text,
+  fortnights: Fortnights,
+  trucks_sent: Size = 0,
+  is_record_open: Bool = false,
+} where trucks_sent <= fortnights and (trucks_sent == fortnights or not is_record_open)
+
+pub type Phase = gathering | trading | ended | record_open
+
+pub fn Season.phase(self) -> Phase {
+  if @is_record_open { return :record_open }
+  if @trucks_sent == @fortnights { return :ended }
+  if @trucks_sent == 0 { :gathering } else { :trading }
+}
+
+// The truck that players are ordering for, counting from 1.
+pub fn Season.next_truck(self) -> Int? {
+  if @trucks_sent < @fortnights { @trucks_sent + 1 } else { none }
+}

@@ -1,16 +1,58 @@
-// Hosting a season.
+// Hosting a season, and seeing how far along it is.
 import codec
 import json { Json }
 import server/http { Created, Reply, Request, Response, SignedIn }
 import server/private_rows { Private }
 import server/verbs { Verbs }
-import ../game/season { Fortnights, Name, Season }
-import ../state { database }
+import ../access { Player }
+import ../game/season { Fortnights, Name, Phase, Season }
+import ../state { State, database }
 
-pub fn add_routes(edit router: http.Router<Text>) { router.write("POST /seasons", create) }
+pub fn add_routes(edit router: http.Router<Text>) {
+  router.write("POST /seasons", create)
+  router.read("GET /seasons", list)
+  router.read("GET /seasons/:id", show)
+}
+
+pub data SeasonReply is Json {
+  id: Text,
+  title: Text,
+  invite: Text?,
+  fortnights: Int,
+  phase: Phase,
+  next_truck: Int?,
+  players: List<Player>,
+}
+
+pub fn season_reply(state: State, user: Str, id: Str) -> SeasonReply {
+  viewer = access.viewer_for(state, user, id)
+  SeasonReply {
+    id,
+    title: viewer.season.title,
+    invite: if viewer.is_host { viewer.season.invite } else { none },
+    fortnights: viewer.season.fortnights,
+    phase: viewer.season.phase(),
+    next_truck: viewer.season.next_truck(),
+    players: access.players(state, viewer),
+  }
+}
+
+fn show(caller: SignedIn<Text>, request: Request, id: Str) -> SeasonReply {
+  database.read(request, state => season_reply(state, caller.id, id))
+}
+
+data SeasonsReply is Json { seasons: List<SeasonReply> }
+
+// The quotas in state.stet keep this short enough to need no pages.
+fn list(caller: SignedIn<Text>, request: Request) -> SeasonsReply {
+  database.read(request, state => {
+    SeasonsReply {
+      seasons: state.seasons_of(caller.id).map(id => season_reply(state, caller.id, id)),
+    }
+  })
+}
 
 data NewSeason is Json { title: Name, fortnights: Fortnights = 6 }
-data CreatedSeason is Json { id: Text, invite: Text }
 
 fn create(caller: SignedIn<Text>, request: Request, new: NewSeason) -> Response {
   database.write(request, caller, (state, tx) => {
@@ -18,6 +60,6 @@ fn create(caller: SignedIn<Text>, request: Request, new: NewSeason) -> Response 
     invite = codec.hex(Random.bytes(16))
     season = Season { title: new.title, invite, fortnights: new.fortnights }
     state.seasons.insert(id, Private(tx.user_id, season))
-    Created(CreatedSeason { id, invite }).respond()
+    Created(season_reply(state, tx.user_id, id)).respond()
   })
 }

@@ -1,0 +1,55 @@
+// Who may see and do what. Handlers look inside rows only through these functions.
+import error
+import server/private_rows { read_as }
+import ./game/counter { Counter }
+import ./game/season { Season }
+import ./state { State }
+
+// A season's host, or one of its players.
+pub check Viewer { pub user: Text, pub season_id: Text, pub season: Season, pub is_host: Bool }
+
+// Anyone else gets 404, as if the season didn't exist.
+pub fn viewer_for(state: State, user: Str, season_id: Str) -> Viewer {
+  claim succeeds
+    == (state.seasons.row(season_id) is some(row)
+      and (row.owner == user or state.counters.row((season_id, user)) is not none))
+
+  stored = error.found(state.seasons.get(season_id))
+  is_host = stored.owner == user
+  if not is_host and not state.counters.has((season_id, user)) { fail error.not_found() }
+  Viewer { user, season_id, season: error.found(stored.read(read_as(stored.owner))), is_host }
+}
+
+pub fn Viewer.check_is_host(self) {
+  if not @is_host {
+    fail error.forbidden("only the host may do that", code: "host_only")
+  }
+}
+
+pub fn Viewer.counter_key(self) -> (Text, Text) { (@season_id, @user) }
+
+// Returns the season's id too.
+pub fn invited_season(state: State, invite: Str) -> (Text, Season) {
+  (id, stored) = error.found(state.seasons.find(it => it.invite, invite))
+  (id, error.found(stored.read(read_as(stored.owner))))
+}
+
+pub fn own_counter(state: State, viewer: Viewer) -> Counter {
+  stored = error.found(state.counters.get(viewer.counter_key()))
+  error.found(stored.read(read_as(viewer.user)))
+}
+
+// The part of a counter that everyone in its season may see.
+pub data Player { id: Text, keeper: Text, counter: Text, has_ordered: Bool }
+
+pub fn players(state: State, viewer: Viewer) -> List<Player> {
+  state.counters.all().under(viewer.season_id).values().map(stored => {
+    seen = stored.read(read_as(stored.owner)) else panic("a row's owner can read it")
+    Player {
+      id: stored.owner,
+      keeper: seen.keeper,
+      counter: seen.name,
+      has_ordered: seen.order is not none,
+    }
+  })
+}

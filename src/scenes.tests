@@ -1,0 +1,30 @@
+// Helpers for the tests that run the real server on a simulated network, disk and clock.
+import json
+import server/scenarios { Reply, TestClient, anonymous, as_user }
+import ./main
+
+pub fn with_server(scenario: fn()) { scenarios.run(main.main, scenario) }
+
+pub fn sign_up(name: Str) -> TestClient {
+  as_user(name).with_login(anonymous().post("/join", "name={name}&password={name}+password", :form))
+}
+
+pub fn log_in(name: Str) -> TestClient {
+  as_user(name)
+    .with_login(anonymous().post("/login", "name={name}&password={name}+password", :form))
+}
+
+// A refusal's status and code, as in "409 season_full".
+pub fn refusal(reply: Reply) -> Text { "{reply.status()} {reply.text_at("error")}" }
+
+pub data Hosted { path: Text, invite: Text }
+
+pub fn host_season(host: TestClient, fortnights: Int, title: Str = "The Dry") -> Hosted {
+  reply =
+    host.post("/seasons", json.object().put("title", title).put("fortnights", fortnights).finish())
+  Hosted { path: "/seasons/{reply.text_at("id")}", invite: reply.text_at("invite") }
+}
+
+pub fn Hosted.join(self, player: TestClient, name: Str = "Dingo Flat") -> Reply {
+  player.post("/counters", json.object().put("invite", @invite).put("name", name).finish())
+}
