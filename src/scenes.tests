@@ -28,3 +28,8 @@ pub fn host_season(host: TestClient, fortnights: Int, title: Str = "The Dry") ->
 pub fn Hosted.join(self, player: TestClient, name: Str = "Dingo Flat") -> Reply {
   player.post("/counters", json.object().put("invite", @invite).put("name", name).finish())
 }
+
+// `packs` is a JSON object, such as {"bread":2}.
+pub fn Hosted.order(self, player: TestClient, truck: Int, packs: Str) -> Reply {
+  player.put("{@path}/orders/{truck}", "\{\"packs\":{packs}}")
+}

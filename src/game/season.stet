@@ -1,4 +1,5 @@
 // A season's calendar.
+import error
 
 pub const max_fortnights = 13  // Half a year.
 
@@ -24,4 +25,12 @@ pub fn Season.phase(self) -> Phase {
 // The truck that players are ordering for, counting from 1.
 pub fn Season.next_truck(self) -> Int? {
   if @trucks_sent < @fortnights { @trucks_sent + 1 } else { none }
+}
+
+// Requests name their truck, so that a late or repeated one can't land on the following fortnight.
+pub fn Season.check_is_next(self, truck: Int) {
+  next = @next_truck() else fail error.conflict("the season has ended", code: "season_ended")
+  if truck != next {
+    fail error.conflict("the next truck is number {next}", code: "wrong_truck")
+  }
 }

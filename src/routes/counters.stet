@@ -6,7 +6,9 @@ import server/private_rows { Private }
 import server/verbs { Verbs }
 import ../access
 import ../game/counter { Counter }
+import ../game/goods { Good }
 import ../game/season { Name }
+import ../game/stock { Carton, Packs }
 import ../state { State, database }
 
 const max_players = 30
@@ -14,6 +16,7 @@ const max_players = 30
 pub fn add_routes(edit router: http.Router<Text>) {
   router.write("POST /counters", join)
   router.read("GET /seasons/:id/counter", show)
+  router.write("PUT /seasons/:id/orders/:truck", place_order)
 }
 
 pub data CounterReply is Json {
@@ -21,6 +24,7 @@ pub data CounterReply is Json {
   name: Text,
   free_shelf_slots: Int,
   free_freezer_slots: Int,
+  order: Map<Good, Packs>?,
 }
 
 pub fn counter_reply(state: State, user: Str, id: Str) -> CounterReply {
@@ -30,6 +34,7 @@ pub fn counter_reply(state: State, user: Str, id: Str) -> CounterReply {
     name: own.name,
     free_shelf_slots: own.stock.free_slots(:shelf),
     free_freezer_slots: own.stock.free_slots(:freezer),
+    order: own.order.map(cartons => Map.of(cartons, carton => (carton.good, carton.packs))),
   }
 }
 
@@ -57,5 +62,31 @@ fn join(caller: SignedIn<Text>, request: Request, new: NewCounter) -> Response {
     keeper = error.found(tx.members.get(tx.user_id)).name
     state.counters.insert((id, tx.user_id), Private(tx.user_id, Counter(new.name, keeper)))
     Created(counter_reply(state, tx.user_id, id)).respond()
+  })
+}
+
+data Order is Json { packs: Map<Good, Packs> }
+
+fn place_order(
+  caller: SignedIn<Text>,
+  request: Request,
+  id: Str,
+  truck: Int,
+  order: Order,
+) -> Response {
+  cartons = order.packs.map((good, packs) => Carton { good, packs })
+  database.write(request, caller, (state, tx) => {
+    viewer = access.viewer_for(state, tx.user_id, id)
+    var own = access.own_counter(state, viewer)
+    viewer.season.check_is_next(truck)
+    own.place_order(cartons) catch e {
+      fail error.conflict(
+        "that needs {e.needed} {e.storage} slots, and {e.free} are free",
+        code: "no_room",
+      )
+    }
+
+    state.counters.put(viewer.counter_key(), Private(tx.user_id, own))
+    http.json_of(200, counter_reply(state, tx.user_id, id))
   })
 }

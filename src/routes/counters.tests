@@ -1,4 +1,5 @@
 import server/scenarios
+import server/two_worlds
 import ../scenes { Hosted, host_season, refusal, sign_up, with_server }
 
 with scenarios
@@ -26,5 +27,40 @@ test "the host has no counter unless they join too" {
     expect ann.get("{dry.path}/counter").status() == 404
     expect dry.join(ann).status() == 201
     expect ann.get("/seasons").int_at("seasons.size") == 1
+  })
+}
+
+test "a new order replaces the last, unless it's refused" {
+  with_server(() => {
+    ann = sign_up("ann")
+    dry = host_season(ann, 2)
+    expect dry.order(ann, 1, `{}`).status() == 404
+    _ = dry.join(ann)
+    expect dry.order(ann, 1, `{"bread":5}`).status() == 200
+    expect dry.order(ann, 1, `{"rice":300,"steak":50}`).status() == 200
+
+    too_much = dry.order(ann, 1, `{"steak":50,"mince":1}`)
+    expect refusal(too_much) == "409 no_room"
+    expect too_much.text_at("message") == "that needs 101 freezer slots, and 100 are free"
+    expect refusal(dry.order(ann, 2, `{}`)) == "409 wrong_truck"
+    for packs in [`{"caviar":1}`, `{"rice":-1}`, `{"rice":1.5}`, `{"rice":9223372036854775807}`] {
+      expect dry.order(ann, 1, packs).status() == 400
+    }
+
+    expect ann.get("{dry.path}/counter").json_at("order") == `{"rice":300,"steak":50}`
+  })
+}
+
+test "others can tell that a player has ordered, but not what" {
+  two_worlds.run(with_server, worlds => {
+    (ann, bo, cy) = (sign_up("ann"), sign_up("bo"), sign_up("cy"))
+    dry = host_season(ann, 13)
+    for player in [bo, cy] { _ = dry.join(player) }
+    _ = worlds.secretly_either(
+      owner: bo,
+      outsiders: [ann, cy],
+      () => dry.order(bo, 1, `{"bread":5}`),
+      () => dry.order(bo, 1, `{"tea":9,"flour":9,"milk":9}`),
+    )
   })
 }
