@@ -16,6 +16,7 @@ import ./routes/accounts
 import ./routes/catalog
 import ./routes/counters
 import ./routes/seasons
+import ./routes/trucks
 import ./state { database }
 
 fn add_routes(edit router: http.Router<Text>) {
@@ -23,6 +24,7 @@ fn add_routes(edit router: http.Router<Text>) {
   catalog.add_routes(edit router)
   seasons.add_routes(edit router)
   counters.add_routes(edit router)
+  trucks.add_routes(edit router)
   router.health("/healthz", () => true)
 }
 

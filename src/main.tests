@@ -49,8 +49,10 @@ test "an old session needs the password to delete the account" with scenarios {
 // The next tests find each route by themselves.
 fn set_up_customer(name: Str) -> Customer {
   (host, spare) = (sign_up(name), log_in(name))
-  season = host_season(host, 2, "{name}'s season")
+  season = host_season(host, 3, "{name}'s season")
   expect season.join(host, "{name}'s counter").status() == 201
+  expect season.order(host, 1, `{"rice":2,"eggs":2}`).status() == 200
+  expect season.send(host, 1).status() == 200
   Customer { people: [host], leavers: [(spare, spare.new_request("POST", "/logout", ""))] }
 }
 

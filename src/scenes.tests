@@ -33,3 +33,7 @@ pub fn Hosted.join(self, player: TestClient, name: Str = "Dingo Flat") -> Reply 
 pub fn Hosted.order(self, player: TestClient, truck: Int, packs: Str) -> Reply {
   player.put("{@path}/orders/{truck}", "\{\"packs\":{packs}}")
 }
+
+pub fn Hosted.send(self, host: TestClient, truck: Int) -> Reply {
+  host.post("{@path}/trucks/{truck}", "")
+}

@@ -4,16 +4,21 @@ import server/private_rows { Private }
 import server/saved_state { Tx }
 import server/store
 import ./game/counter { Counter }
+import ./game/diary { Diary }
+import ./game/district { District }
 import ./game/season { Season }
 
 // Any module can find, count, save and remove a `Private` row, but can only look inside one through
-// access.stet.
+// access.stet or hidden.stet.
 pub type State {
   // A season's owner is its host.
   pub seasons: store.Table<Text, Private<Season>, store.InMemory, SeasonIndexes> = store.Table(),
   // By season and player. A counter's owner is its player.
   pub counters: store.Table<(Text, Text), Private<Counter>, store.InMemory, CounterIndexes> =
     store.Table(),
+  // The hidden demand, by season, and by season and player.
+  pub districts: store.Table<Text, Private<District>> = store.Table(),
+  pub diaries: store.Table<(Text, Text), Private<Diary>> = store.Table(),
 }
 
 pub State is store.Tables
@@ -43,16 +48,24 @@ pub fn State.seasons_of(self, user: Str) -> List<Text> {
 }
 
 pub fn State.remove_season(edit self, id: Str) {
-  State { seasons: _, counters: _ } = self  // A new table won't compile until it's listed here.
+  // A new table won't compile until it's listed here.
+  State { seasons: _, counters: _, districts: _, diaries: _ } = self
   @seasons.remove(id)
   _ = @counters.remove_range(:under(id))
+  @districts.remove(id)
+  _ = @diaries.remove_range(:under(id))
+}
+
+pub fn State.remove_counter(edit self, key: (Text, Text)) {
+  @counters.remove(key)
+  @diaries.remove(key)
 }
 
 // Deletes a removed member's counters, and the seasons that they hosted. The library calls it as
 // that member.
 pub fn State.remove_member(edit self, edit tx: Tx, _member_id: Str) {
   for id in @seasons.all_with_key(it => it.host, tx.user_id).keys() { @remove_season(id) }
-  for key in @counters.all_with_key(it => it.player, tx.user_id).keys() { @counters.remove(key) }
+  for key in @counters.all_with_key(it => it.player, tx.user_id).keys() { @remove_counter(key) }
 }
 
 pub State is saved_state.Stored {
@@ -60,7 +73,8 @@ pub State is saved_state.Stored {
 
   // This runs after every change, whichever route made it. If a rule is broken, nothing is saved.
   fn rules(before: State, after: State, edit tx: Tx) {
-    State { seasons, counters } = after  // A new table won't compile until it's listed here.
+    // A new table won't compile until it's listed here.
+    State { seasons, counters, districts: _, diaries: _ } = after
 
     only_host = seasons.all_old_rows(before.seasons, row => row.owner == tx.user_id)
       and seasons.all_new_values(before.seasons, row => row.owner, host => host == tx.user_id)

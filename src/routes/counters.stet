@@ -6,7 +6,8 @@ import server/private_rows { Private }
 import server/verbs { Verbs }
 import ../access
 import ../game/counter { Counter }
-import ../game/goods { Good }
+import ../game/goods { Dollars, Good }
+import ../game/register { Totals }
 import ../game/season { Name }
 import ../game/stock { Carton, Packs }
 import ../state { State, database }
@@ -25,6 +26,30 @@ pub data CounterReply is Json {
   free_shelf_slots: Int,
   free_freezer_slots: Int,
   order: Map<Good, Packs>?,
+  profit: Dollars,
+  fortnights: List<Report>,
+}
+
+data Report { truck: Int, takings: Dollars, cost: Dollars, goods: Map<Good, ReportLine> }
+
+data ReportLine {
+  carried_in: Int,
+  delivered: Int,
+  sold: Int,
+  spoiled: Int,
+  on_hand: Int,
+  takings: Dollars,
+}
+
+// Leaves out the goods that the counter didn't stock.
+fn report(truck: Int, lines: [Totals]) -> Report {
+  stocked = lines.filter(line => line.carried_in + line.delivered > 0)
+  goods = Map.of(stocked, line => {
+    Totals { good, carried_in, delivered, sold, spoiled, on_hand } = line
+    (good, ReportLine { carried_in, delivered, sold, spoiled, on_hand, takings: line.takings() })
+  })
+
+  Report { truck, takings: lines.sum(it => it.takings()), cost: lines.sum(it => it.cost()), goods }
 }
 
 pub fn counter_reply(state: State, user: Str, id: Str) -> CounterReply {
@@ -35,6 +60,8 @@ pub fn counter_reply(state: State, user: Str, id: Str) -> CounterReply {
     free_shelf_slots: own.stock.free_slots(:shelf),
     free_freezer_slots: own.stock.free_slots(:freezer),
     order: own.order.map(cartons => Map.of(cartons, carton => (carton.good, carton.packs))),
+    profit: own.profit(),
+    fortnights: List.filled_by(own.reports.size, at => report(at + 1, own.reports[at])),
   }
 }
 

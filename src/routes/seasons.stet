@@ -6,6 +6,7 @@ import server/private_rows { Private }
 import server/verbs { Verbs }
 import ../access { Player }
 import ../game/season { Fortnights, Name, Phase, Season }
+import ../hidden
 import ../state { State, database }
 
 pub fn add_routes(edit router: http.Router<Text>) {
@@ -60,6 +61,7 @@ fn create(caller: SignedIn<Text>, request: Request, new: NewSeason) -> Response 
     invite = codec.hex(Random.bytes(16))
     season = Season { title: new.title, invite, fortnights: new.fortnights }
     state.seasons.insert(id, Private(tx.user_id, season))
+    hidden.add_district(edit state, id, new.fortnights)
     Created(season_reply(state, tx.user_id, id)).respond()
   })
 }
