@@ -1,6 +1,9 @@
 // The rows that hold a season's demand: its district, and each counter's diary. No other module
 // looks inside them.
+import error
 import server/private_rows { Private, read_as }
+import ./access { Viewer }
+import ./game/counter { Counter }
 import ./game/diary { Diary }
 import ./game/district { District }
 import ./state { State }
@@ -16,7 +19,7 @@ pub fn add_district(edit state: State, season_id: Str, fortnights: Int) {
 
 // Plays a fortnight at each of a season's counters.
 pub fn trade_fortnight(edit state: State, season_id: Str) {
-  district = unseal(state.districts.get(season_id) else panic("every season has a district"))
+  district = district_of(state, season_id)
   for (key, stored) in state.counters.all().under(season_id).to_list() {
     var counter = unseal(stored)
     var diary = if state.diaries.get(key) is some(kept) { unseal(kept) } else { Diary {} }
@@ -24,6 +27,41 @@ pub fn trade_fortnight(edit state: State, season_id: Str) {
     state.counters.put(key, Private(stored.owner, counter))
     state.diaries.put(key, Private(nobody, diary))
   }
+}
+
+// Permission to read all of one season. It's the only way for a hidden row to get out of this
+// module.
+pub check OpenRecord { season_id: Text }
+
+pub fn open_record(viewer: Viewer) -> OpenRecord {
+  claim succeeds == viewer.season.is_record_open
+  claim if succeeds {
+    result.season_id == viewer.season_id and viewer.season.trucks_sent == viewer.season.fortnights
+  }
+
+  if not viewer.season.is_record_open {
+    fail error.forbidden(
+      "the host opens the record when the season has ended",
+      code: "record_closed",
+    )
+  }
+
+  OpenRecord { season_id: viewer.season_id }
+}
+
+pub fn OpenRecord.district(self, state: State) -> District { district_of(state, @season_id) }
+
+pub fn OpenRecord.diary(self, state: State, player: Str) -> Diary? {
+  unseal(try state.diaries.get((@season_id, player)))
+}
+
+// Each comes with its player's id.
+pub fn OpenRecord.counters(self, state: State) -> List<(Text, Counter)> {
+  state.counters.all().under(@season_id).values().map(stored => (stored.owner, unseal(stored)))
+}
+
+fn district_of(state: State, season_id: Str) -> District {
+  unseal(state.districts.get(season_id) else panic("every season has a district"))
 }
 
 fn unseal<T: Copy + Owned>(stored: Private<T>) -> T {

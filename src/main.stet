@@ -15,6 +15,7 @@ import server/saved_state
 import ./routes/accounts
 import ./routes/catalog
 import ./routes/counters
+import ./routes/records
 import ./routes/seasons
 import ./routes/trucks
 import ./state { database }
@@ -25,6 +26,7 @@ fn add_routes(edit router: http.Router<Text>) {
   seasons.add_routes(edit router)
   counters.add_routes(edit router)
   trucks.add_routes(edit router)
+  records.add_routes(edit router)
   router.health("/healthz", () => true)
 }
 

@@ -53,6 +53,11 @@ fn set_up_customer(name: Str) -> Customer {
   expect season.join(host, "{name}'s counter").status() == 201
   expect season.order(host, 1, `{"rice":2,"eggs":2}`).status() == 200
   expect season.send(host, 1).status() == 200
+
+  ended = host_season(host, 1, "{name}'s last season")
+  expect ended.join(host, "{name}'s last counter").status() == 201
+  expect host.post("{ended.path}/trucks/1?force=true", "").status() == 200
+  expect host.post("{ended.path}/record", "").status() == 200
   Customer { people: [host], leavers: [(spare, spare.new_request("POST", "/logout", ""))] }
 }
 

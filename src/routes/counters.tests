@@ -52,15 +52,20 @@ test "a new order replaces the last, unless it's refused" {
 }
 
 test "others can tell that a player has ordered, but not what" {
-  two_worlds.run(with_server, worlds => {
-    (ann, bo, cy) = (sign_up("ann"), sign_up("bo"), sign_up("cy"))
-    dry = host_season(ann, 13)
-    for player in [bo, cy] { _ = dry.join(player) }
-    _ = worlds.secretly_either(
-      owner: bo,
-      outsiders: [ann, cy],
-      () => dry.order(bo, 1, `{"bread":5}`),
-      () => dry.order(bo, 1, `{"tea":9,"flour":9,"milk":9}`),
-    )
-  })
+  set_time_limit(5m)
+  two_worlds.run(
+    with_server,
+    worlds => {
+      (ann, bo, cy) = (sign_up("ann"), sign_up("bo"), sign_up("cy"))
+      dry = host_season(ann, 13)
+      for player in [bo, cy] { _ = dry.join(player) }
+      _ = worlds.secretly_either(
+        owner: bo,
+        outsiders: [ann, cy],
+        () => dry.order(bo, 1, `{"bread":5}`),
+        () => dry.order(bo, 1, `{"tea":9,"flour":9,"milk":9}`),
+      )
+    },
+    except: ["POST /seasons/:id/record"],
+  )  // Opening the record is meant to tell.
 }
