@@ -7,7 +7,7 @@ import ./scenes { host_season, log_in, sign_up, with_server }
 test "anyone can read the catalog" with scenarios {
   with_server(() => {
     reply = anonymous().get("/catalog")
-    expect reply.int_at("shelf_slots") == 300 and reply.int_at("freezer_slots") == 100
+    expect reply.int_at("shelf_slots") == 300 and reply.int_at("freezer_slots") == 150
     expect reply.json_at("goods.0")
       == `{"good":"bread","storage":"shelf","slots":2,"keeps_days":6,"cost":3.00,"price":7.00}`
     expect reply.json_at("meals.0.ingredients.0") == `{"wanted":"pasta","substitutes":["rice"]}`

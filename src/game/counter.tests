@@ -2,7 +2,7 @@ fn carton(good: Good, packs: Int) -> Carton { Carton { good, packs } }
 
 test "an order has to fit beside what's on hand, and one that doesn't leaves the last in place" {
   var counter = Counter("Dingo Flat", "ann"), diary = Diary {}
-  counter.place_order([carton(:mince, 60)])
+  counter.place_order([carton(:mince, 110)])
   counter.trade_fortnight(District(1, 6), edit diary)  // Mince alone makes no meal.
 
   counter.place_order([carton(:steak, 20)])

@@ -6,7 +6,7 @@ import ./meals { Meal }
 
 pub const days_per_fortnight = 14
 
-pub type Patience = Int where 12 <= it <= 24
+pub type Patience = Int where 12 <= it <= 30
 
 pub data Family {
   name: Text,
@@ -86,7 +86,7 @@ pub fn District.new(seed: i128, fortnights: Int) -> District {
       meals_per_visit: rng.between(3, 5),
       favorites: rng.sample(Meal.all, 4),
       refuses: draw_refusals(edit rng),
-      patience: rng.between(12, 24),
+      patience: rng.between(12, 30),
     })
   }
 

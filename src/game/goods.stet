@@ -6,7 +6,7 @@ pub type Dollars = Decimal(2)
 // `capacity` is in slots.
 pub table Storage | capacity: Int {
   shelf           | 300
-  freezer         | 100
+  freezer         | 150
 }
 
 // A pack takes `slots` of its storage, and can be sold for `keeps_days`, counting the truck's day.

@@ -17,7 +17,8 @@ test "bread is on sale for six days, and is then thrown out" {
 
 test "the shelves and the freezer fill separately, to the last slot" {
   var stock = Stock()
-  stock.deliver(:ice_cream, 33)
+  stock.deliver(:ice_cream, 49)
+  stock.deliver(:chips, 1)
   expect stock.has_room([Carton { good: :mince, packs: 1 }], :freezer)
   expect not stock.has_room([Carton { good: :steak, packs: 1 }], :freezer)
   expect stock.has_room([Carton { good: :potatoes, packs: 100 }], :shelf)

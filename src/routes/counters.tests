@@ -13,7 +13,7 @@ test "a player joins once, with the invite that only the host is shown" {
 
     expect dry.join(bo).status() == 201
     expect refusal(dry.join(bo)) == "409 already_playing"
-    expect bo.get("{dry.path}/counter").int_at("free_freezer_slots") == 100
+    expect bo.get("{dry.path}/counter").int_at("free_freezer_slots") == 150
     expect bo.get("/seasons").text_at("seasons.0.title") == "The Dry"
     expect ann.get(dry.path).text_at("players.0.keeper") == "bo"
     expect ann.get(dry.path).contains(dry.invite) and not bo.get(dry.path).contains(dry.invite)
@@ -37,17 +37,17 @@ test "a new order replaces the last, unless it's refused" {
     expect dry.order(ann, 1, `{}`).status() == 404
     _ = dry.join(ann)
     expect dry.order(ann, 1, `{"bread":5}`).status() == 200
-    expect dry.order(ann, 1, `{"rice":300,"steak":50}`).status() == 200
+    expect dry.order(ann, 1, `{"rice":300,"steak":75}`).status() == 200
 
-    too_much = dry.order(ann, 1, `{"steak":50,"mince":1}`)
+    too_much = dry.order(ann, 1, `{"steak":75,"mince":1}`)
     expect refusal(too_much) == "409 no_room"
-    expect too_much.text_at("message") == "that needs 101 freezer slots, and 100 are free"
+    expect too_much.text_at("message") == "that needs 151 freezer slots, and 150 are free"
     expect refusal(dry.order(ann, 2, `{}`)) == "409 wrong_truck"
     for packs in [`{"caviar":1}`, `{"rice":-1}`, `{"rice":1.5}`, `{"rice":9223372036854775807}`] {
       expect dry.order(ann, 1, packs).status() == 400
     }
 
-    expect ann.get("{dry.path}/counter").json_at("order") == `{"rice":300,"steak":50}`
+    expect ann.get("{dry.path}/counter").json_at("order") == `{"rice":300,"steak":75}`
   })
 }
 
