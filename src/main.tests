@@ -1,7 +1,9 @@
 // These tests run the real server on a simulated network, disk and clock.
 import server/access_test { Customer }
 import server/request_search
-import server/scenarios { TestClient, anonymous, as_user, day, kill, start, stored_rows, wait }
+import server/scenarios {
+  TestClient, anonymous, as_user, becomes_true, day, kill, start, stored_rows, wait,
+}
 import ./scenes { host_season, log_in, sign_up, with_server }
 
 test "anyone can read the catalog" with scenarios {
@@ -34,6 +36,23 @@ test "a season needs a title, and 1 to 13 fortnights" with scenarios {
     expect ann.post("/seasons", `{"title":"a","fortnights":0}`).status() == 400
     expect ann.post("/seasons", `{"title":"a","fortnights":14}`).status() == 400
     expect ann.post("/seasons", `{"title":"a","fortnights":13}`).status() == 201
+  })
+}
+
+test "all of a season goes when its host deletes it, or their account" with scenarios {
+  deletes_account = each(false, true)
+  with_server(() => {
+    (ann, bo) = (sign_up("ann"), sign_up("bo"))
+    dry = host_season(ann, 2)
+    _ = dry.join(bo)
+    expect ann.post("{dry.path}/trucks/1?force=true", "").status() == 200
+    expect bo.delete(dry.path).status() == 403
+
+    expect ann.delete(if deletes_account { "/me" } else { dry.path }).status() == 204
+    expect becomes_true(1m, () => bo.get("/seasons").int_at("seasons.size") == 0)
+    for name in ["seasons", "counters", "districts", "diaries"] {
+      expect stored_rows(name).is_empty()
+    }
   })
 }
 

@@ -17,6 +17,7 @@ const max_players = 30
 pub fn add_routes(edit router: http.Router<Text>) {
   router.write("POST /counters", join)
   router.read("GET /seasons/:id/counter", show)
+  router.write("DELETE /seasons/:id/counter", leave)
   router.write("PUT /seasons/:id/orders/:truck", place_order)
 }
 
@@ -89,6 +90,14 @@ fn join(caller: SignedIn<Text>, request: Request, new: NewCounter) -> Response {
     keeper = error.found(tx.members.get(tx.user_id)).name
     state.counters.insert((id, tx.user_id), Private(tx.user_id, Counter(new.name, keeper)))
     Created(counter_reply(state, tx.user_id, id)).respond()
+  })
+}
+
+fn leave(caller: SignedIn<Text>, request: Request, id: Str) -> Response {
+  database.write(request, caller, (state, tx) => {
+    if not state.counters.has((id, tx.user_id)) { fail error.not_found() }
+    state.remove_counter((id, tx.user_id))
+    http.empty(204)
   })
 }
 

@@ -1,4 +1,4 @@
-import server/scenarios
+import server/scenarios { stored_rows }
 import server/two_worlds
 import ../scenes { Hosted, host_season, refusal, sign_up, with_server }
 
@@ -27,6 +27,22 @@ test "the host has no counter unless they join too" {
     expect ann.get("{dry.path}/counter").status() == 404
     expect dry.join(ann).status() == 201
     expect ann.get("/seasons").int_at("seasons.size") == 1
+  })
+}
+
+test "a player who leaves takes their counter and diary, and no longer holds up the truck" {
+  with_server(() => {
+    (ann, bo) = (sign_up("ann"), sign_up("bo"))
+    dry = host_season(ann, 2)
+    for player in [ann, bo] { _ = dry.join(player) }
+    _ = ann.post("{dry.path}/trucks/1?force=true", "")
+
+    expect bo.delete("{dry.path}/counter").status() == 204
+    expect bo.delete("{dry.path}/counter").status() == 404 and bo.get(dry.path).status() == 404
+    expect refusal(dry.join(bo)) == "409 season_started"
+    expect stored_rows("counters").size == 1 and stored_rows("diaries").size == 1
+    _ = dry.order(ann, 2, `{}`)
+    expect dry.send(ann, 2).status() == 200
   })
 }
 

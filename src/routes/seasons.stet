@@ -13,6 +13,7 @@ pub fn add_routes(edit router: http.Router<Text>) {
   router.write("POST /seasons", create)
   router.read("GET /seasons", list)
   router.read("GET /seasons/:id", show)
+  router.write("DELETE /seasons/:id", delete)
 }
 
 pub data SeasonReply is Json {
@@ -63,5 +64,13 @@ fn create(caller: SignedIn<Text>, request: Request, new: NewSeason) -> Response 
     state.seasons.insert(id, Private(tx.user_id, season))
     hidden.add_district(edit state, id, new.fortnights)
     Created(season_reply(state, tx.user_id, id)).respond()
+  })
+}
+
+fn delete(caller: SignedIn<Text>, request: Request, id: Str) -> Response {
+  database.write(request, caller, (state, tx) => {
+    access.viewer_for(state, tx.user_id, id).check_is_host()
+    state.remove_season(id)
+    http.empty(204)
   })
 }
