@@ -1,6 +1,6 @@
 // The stored data, and the rules that it follows. Rows are kept in memory, and each change is
 // synced to a log on disk before its response is sent.
-import server/private_rows { Private }
+import server/private_rows { Private, read_as }
 import server/saved_state { Tx }
 import server/store
 import ./game/counter { Counter }
@@ -9,7 +9,7 @@ import ./game/district { District }
 import ./game/season { Season }
 
 // Any module can find, count, save and remove a `Private` row, but can only look inside one through
-// access.stet or hidden.stet.
+// access.stet or hidden.stet. The rules below read rows too, and show them to nobody.
 pub type State {
   // A season's owner is its host.
   pub seasons: store.Table<Text, Private<Season>, store.InMemory, SeasonIndexes> = store.Table(),
@@ -74,11 +74,33 @@ pub State is saved_state.Stored {
   // This runs after every change, whichever route made it. If a rule is broken, nothing is saved.
   fn rules(before: State, after: State, edit tx: Tx) {
     // A new table won't compile until it's listed here.
-    State { seasons, counters, districts: _, diaries: _ } = after
+    State { seasons, counters, districts, diaries: _ } = after
 
     only_host = seasons.all_old_rows(before.seasons, row => row.owner == tx.user_id)
       and seasons.all_new_values(before.seasons, row => row.owner, host => host == tx.user_id)
-    tx.guard_rule("only its host can change a season", only_host)
+    kept_only_host = tx.keeps_rule("only its host can change a season", only_host)
+    proved require kept_only_host
+
+    in_order = seasons.all_changes(before.seasons, (_, old_row, new_row) => {
+      (some(was), some(now)) = (old_row, new_row) else return true
+      was.read(read_as(was.owner)) is some(earlier)
+        and now.read(read_as(now.owner)) is some(later)
+        and later.fortnights == earlier.fortnights
+        and earlier.trucks_sent <= later.trucks_sent <= earlier.trucks_sent + 1
+    })
+
+    kept_in_order = tx.keeps_rule("a season moves on one truck at a time", in_order)
+    proved require kept_in_order
+
+    player_or_host = counters.all_changes(before.counters, ((id, player), _, _) => {
+      player == tx.user_id or before.seasons.get(id)?.owner == tx.user_id
+    })
+
+    tx.guard_rule("only its player or its host can change a counter", player_or_host)
+
+    is_settled =
+      districts.all_changes(before.districts, (_, was, now) => was is none or now is none)
+    tx.guard_rule("a season's customers are drawn only once", is_settled)
 
     // A rule with a message is one that a request may break, and it then gets 409.
     tx.guard_rule(

@@ -2,18 +2,25 @@
 // would notice if a rule were weakened or removed.
 
 // Returns whether the rules let `user_id` make this edit, starting from a State in which Ann hosts
-// the season "dry".
+// the season "dry", and Bo plays in it.
 fn is_allowed(user_id: Str, make_edit: fn(edit State)) -> Bool {
   var before = State {}
   add_season(edit before, "dry", "ann")
+  add_counter(edit before, "dry", "bo")
+  before.districts.put("dry", Private("nobody", District(1, 4)))
   var after = copy before, tx = saved_state.fake_tx(user_id, Moment.epoch())
   make_edit(edit after)
   saved_state.run_rules(before, after, edit tx)
   tx.broken_rule is none
 }
 
-fn add_season(edit state: State, id: Str, host: Str) {
-  state.seasons.put(id, Private(host, Season { title: "The Dry", invite: "code", fortnights: 2 }))
+fn add_season(edit state: State, id: Str, host: Str, trucks_sent: Size = 1, fortnights: Int = 4) {
+  state.seasons.put(id, Private(host, Season {
+    title: "The Dry",
+    invite: id,
+    fortnights,
+    trucks_sent,
+  }))
 }
 
 fn add_counter(edit state: State, id: Str, player: Str) {
@@ -25,6 +32,25 @@ test "only its host can change a season" {
   expect not is_allowed("bo", state => state.seasons.remove("dry"))
   expect not is_allowed("bo", state => add_season(edit state, "dry", "bo"))
   expect not is_allowed("bo", state => add_season(edit state, "wet", "ann"))
+}
+
+test "a season moves on one truck at a time" {
+  trucks_sent = each(0..=4)
+  expect is_allowed("ann", state => add_season(edit state, "dry", "ann", trucks_sent))
+    == (trucks_sent is 1 | 2)
+  expect not is_allowed("ann", state => add_season(edit state, "dry", "ann", fortnights: 1))
+}
+
+test "only its player or its host can change a counter" {
+  user = each("ann", "bo", "cy")
+  expect is_allowed(user, state => state.remove_counter(("dry", "bo"))) == (user != "cy")
+}
+
+test "a season's customers are drawn only once" {
+  expect not is_allowed(
+    "ann",
+    state => state.districts.put("dry", Private("nobody", District(2, 4))),
+  )
 }
 
 test "a member hosts at most 20 seasons" {
