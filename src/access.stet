@@ -6,7 +6,12 @@ import ./game/season { Season }
 import ./state { State }
 
 // A season's host, or one of its players.
-pub check Viewer { pub user: Text, pub season_id: Text, pub season: Season, pub is_host: Bool }
+pub check Viewer {
+  user: Text,
+  pub readonly season_id: Text,
+  pub readonly season: Season,
+  pub readonly is_host: Bool,
+}
 
 // Anyone else gets 404, as if the season didn't exist.
 pub fn viewer_for(state: State, user: Str, season_id: Str) -> Viewer {
