@@ -8,3 +8,6 @@ limits src/main.stet
   may edit ($DATA or data) including $MORE_DATA
   // A handler can't look inside a stored row by itself.
   only src/access, src/hidden, src/privacy, src/state may use private_rows.read_as
+  // Every sale is part of a whole meal, and every delivery is an order's.
+  only src/game/shopping may use src/game/stock.Stock.sell
+  only src/game/counter may use src/game/stock.Stock.receive

@@ -26,6 +26,15 @@ fn Diary.stays_away(self, customer: Customer) -> Bool {
 
 // Lets a customer shop for each of their meals in turn, and writes down how it went.
 pub fn Diary.serve(edit self, edit stock: Stock, take customer: Customer) {
+  // A family is only lost on a visit that let it down, and never by someone else's.
+  claim if @stays_away(old customer) and not (old self).stays_away(old customer) {
+    @visits.last()?.errands is some(errands) and errands.any(it => it.outcome() != :as_wanted)
+  }
+
+  claim every other: Text {
+    other == old customer.name or @grudge(other) == (old self).grudge(other)
+  }
+
   if @stays_away(customer) {
     grudge = @grudge(customer.name)
     return @visits.push(Visit { day: stock.today, customer, errands: none, grudge })
