@@ -1,13 +1,28 @@
-// Tries the built server on real sockets and files.
+// Plays the largest season on the built server, with a crash halfway through.
 import exec
 import json { Json }
 import settings
+import tasks
 import unix
 import web
 
+const players = 30
+const fortnights = 13
+const level = 11  // This many packs of every good all but fill the freezer.
+
 data Login is Json { name: Text, password: Text }
 data Joined is Json { token: Text }
+data Catalog is Json { goods: List<Entry> }
+data Entry { good: Text }
 data Season is Json { id: Text, invite: Text }
+data Order is Json { packs: Map<Text, Int> }
+data Counter is Json { fortnights: List<Report> }
+data Report { goods: Map<Text, Totals> }
+data Totals { delivered: Int, sold: Int, spoiled: Int, on_hand: Int }
+data Record is Json { standings: List<Standing> }
+data Standing { player: Text, rank: Int }
+data Diary is Json { demand: Map<Text, Demand> }
+data Demand { bought: Int, sold_as_substitute: Int }
 
 // Starts the server, and waits until it says that it's ready.
 fn start() -> exec.Child {
@@ -18,13 +33,83 @@ fn start() -> exec.Child {
   server
 }
 
-fn main() {
+fn sign_up(name: Str) -> web.Client {
   url = settings.url("URL") else panic("URL isn't set")
-  var api = web.Client { site: web.site(url) }, server = start()
-  login = Login { name: "ann", password: "a long password" }
+  var api = web.Client { site: web.site(url) }
+  login = Login { name, password: "a long password" }
   token = api.post_json<Joined>("/join", json.encode(login)).token
   api.auth = web.bearer_from_secret(copy token, url)
-  _ = api.post_json<Season>("/seasons", `{"title":"The Dry"}`)
+  api
+}
+
+// Returns false if the season is full.
+fn join(player: web.Client, season: Season) -> Bool {
+  body = json.object().put("invite", season.invite).put("name", "🦘".repeat(80)).finish()
+  request = web.Request { method: "POST", body: :bytes("application/json", body) }
+  match player.send("/counters", request).status() {
+    some(201) => true
+    some(409) => false
+    else => panic("joining failed")
+  }
+}
+
+fn top_up(player: web.Client, season: Season, truck: Int, catalog: Catalog) {
+  reports = player.get_json<Counter>("/seasons/{season.id}/counter").fortnights
+  var packs = Map.of(catalog.goods, entry => (entry.good, level))
+  if reports.last() is some(latest) {
+    for good, totals in latest.goods { packs[good] -= totals.on_hand }
+  }
+
+  order = json.encode(Order { packs })
+  request = web.Request { method: "PUT", body: :bytes("application/json", order) }
+  _ = player.request("/seasons/{season.id}/orders/{truck}", request)
+}
+
+fn check_record(player: web.Client, season: Season) {
+  standings = player.get_json<Record>("/seasons/{season.id}/record").standings
+  if standings.count(it => it.rank == 1) != players { panic("equal orders didn't tie") }
+
+  reports = player.get_json<Counter>("/seasons/{season.id}/counter").fortnights
+  if reports.size != fortnights { panic("a fortnight is lost") }
+
+  diary = player.get_json<Diary>("/seasons/{season.id}/record/{standings[0].player}")
+  for good, demand in diary.demand {
+    lines = reports.map(report => report.goods[good])
+    sold = lines.sum(it => it.sold)
+    if sold != demand.bought + demand.sold_as_substitute { panic("the record and register differ") }
+    if lines.sum(it => it.delivered)
+        != sold + lines.sum(it => it.spoiled) + lines[fortnights - 1].on_hand {
+      panic("the books don't balance")
+    }
+  }
+}
+
+fn main() {
+  var server = start()
+  host = sign_up("host")
+  catalog = host.get_json<Catalog>("/catalog")
+  plan = json.object().put("title", "🦘".repeat(80)).put("fortnights", fortnights).finish()
+  season = host.post_json<Season>("/seasons", plan)
+
+  // Too many ask at once for a place.
+  hopefuls = List.filled_by(players + 2, i => sign_up("player{i}"))
+  admitted = tasks
+    .map_index(hopefuls.size, i => if join(hopefuls[i], season) { some(i) } else { none })
+    .filter_map(place => place)
+  if admitted.size != players { panic("the wrong number of players got in") }
+
+  for truck in 1..=fortnights {
+    _ = tasks.map(admitted, i => top_up(hopefuls[i], season, truck, catalog))
+    if truck == 7 {
+      _ = exec.stop(server, :kill, 0s)
+      server = start()
+    }
+
+    _ = host.post("/seasons/{season.id}/trucks/{truck}", :empty)
+  }
+
+  _ = host.post("/seasons/{season.id}/record", :empty)
+  check_record(hopefuls[admitted[0]], season)
 
   // On Windows, :term is a kill.
   stopped = exec.stop(server, :term, 10s)
