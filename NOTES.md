@@ -16,3 +16,28 @@
 5. Nobody is sold spoiled goods.
 6. Each fortnight has one truck, which only the host sends, and it brings me just what I ordered.
 7. A family stops coming only after my counter has let them down.
+
+## Other rules that a player would notice
+- The truck comes on a fortnight's first morning, which is the first day of a good's shelf life.
+- A meal takes one pack of each ingredient. Customers shop for their meals one after another, and
+  take the first substitute in the catalog's list that's in stock and that they accept.
+- Each customer refuses up to three goods as substitutes, but still buys them if a meal calls for them.
+- A family comes on the same day each week, for three to five meals from its four favorites.
+- Up to three travelers come each day, for one or two meals. One more comes on each day of the
+  season's rush, which is one fortnight that isn't announced. Travelers hold no grudge.
+- A visit adds 3 to a family's grudge for each meal given up and 1 for each with a swap, and takes
+  off 1 for each as wanted. It never ends below 0. Once it reaches their patience, which is 12 to
+  30, they never come back to that counter. The record still has what they would have wanted.
+- Prices are fixed, and goods come on account, so only space limits an order. Profit is takings less
+  the cost of all that was delivered, and may be negative. Leftover stock is worth nothing.
+- Equal profits share a rank.
+- An empty order counts as an order. If a truck is forced, a player who hasn't ordered gets nothing,
+  and trades on with the stock that they have.
+- An order or a sending that names any truck but the next is refused, as is a truck with no players.
+- A fortnight's totals leave out the goods that the counter didn't stock.
+- Until the record opens, others see only a counter's name, its keeper, and whether it has ordered.
+  Only the host is shown the invite. To anyone outside a season, it doesn't exist.
+- Leaving a season removes that counter from its record too. Deleting an account removes its counters,
+  and the seasons that it hosts, for all of their players.
+- A season has at most 30 players. A member hosts at most 20 seasons, and plays in at most 100.
+  Titles and counters' names have at most 80 characters.

@@ -2,7 +2,13 @@
 // state.stet has the stored data.
 //
 // What must never happen, and what stops it:
-// - Someone other than its host changes a season. `State.rules` refuses that.
+// - A customer buys part of a meal. Only game/shopping.stet may sell, and its claims rule that out.
+// - Goods go missing, overfill a counter or are sold spoiled. The claims on `Stock` rule those out.
+// - Demand gets out before the record is open. It's kept by hidden.stet, and privacy.stet proves
+//   that no reply depends on it.
+// - A truck brings the wrong goods, or someone other than the host sends it. The claims on
+//   `Counter.trade_fortnight` and `State.rules` refuse those.
+// - A family that was never let down stops coming. The claims on `Diary.serve` rule that out.
 
 import cores
 import settings
