@@ -21,11 +21,16 @@ table annoyance(outcome: Outcome) -> Int {
 pub fn Diary.grudge(self, family: Str) -> Int { @grudges.get(family) else 0 }
 
 fn Diary.stays_away(self, customer: Customer) -> Bool {
+  claim if not @grudges.has(customer.name) { not result }  // Everyone gives a counter a first try.
+
   customer.patience is some(patience) and @grudge(customer.name) >= patience
 }
 
 // Lets a customer shop for each of their meals in turn, and writes down how it went.
 pub fn Diary.serve(edit self, edit stock: Stock, take customer: Customer) {
+  claim @visits.last() is some(visit)
+    and (visit.errands is none) == (old self).stays_away(old customer)
+
   // A family is only lost on a visit that let it down, and never by someone else's.
   claim if @stays_away(old customer) and not (old self).stays_away(old customer) {
     @visits.last()?.errands is some(errands) and errands.any(it => it.outcome() != :as_wanted)

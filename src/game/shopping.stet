@@ -12,6 +12,8 @@ pub data Errand { meal: Meal, lines: List<Line> }
 pub type Outcome = as_wanted | swapped | gave_up
 
 pub fn Errand.outcome(self) -> Outcome {
+  claim (result == :as_wanted) == every line in @lines { line.found == line.wanted }
+
   if @lines.any(line => line.found is none) { return :gave_up }
   if @lines.all(line => line.found == line.wanted) { :as_wanted } else { :swapped }
 }
