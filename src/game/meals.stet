@@ -4,6 +4,8 @@ import ./goods { Good }
 // `substitutes` has the best one first.
 pub data Ingredient { wanted: Good, substitutes: List<Good> }
 
+pub spec fn Ingredient.lists(self, good: Good) -> Bool { good == @wanted or @substitutes.has(good) }
+
 pub type Meal =
   | spag_bol
   | sausage_sizzle
@@ -19,8 +21,10 @@ pub type Meal =
   | pancakes
   | peaches_and_ice_cream
 
-// No good appears twice in a meal, so two ingredients never compete for the last pack.
 pub fn Meal.ingredients(self) -> List<Ingredient> {
+  // No good appears twice in a meal, so two ingredients never compete for the last pack.
+  claim every good: Good { result.count(it => it.lists(good)) <= 1 }
+
   match self {
     :spag_bol => [
       need(:pasta, [:rice]),

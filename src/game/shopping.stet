@@ -2,6 +2,7 @@
 import ./goods { Good }
 import ./meals { Ingredient, Meal }
 import ./stock { Stock }
+import ./tally { Tally }
 
 // A line of a shopping list. `found` is the good that would do, if the counter had one.
 pub data Line { wanted: Good, found: Good? }
@@ -33,9 +34,25 @@ pub fn shop_for(edit stock: Stock, meal: Meal, refuses: [Good]) -> Errand {
 
   claim result.lines == meal.ingredients().map(it => look_for(old stock, it, refuses))
 
+  // No sale finds the shelf bare. A tally would only overflow after 2^63 packs.
+  claim never panics except [Tally.add]
+
   errand = Errand { meal, lines: meal.ingredients().map(it => look_for(stock, it, refuses)) }
   if errand.outcome() != :gave_up {
-    for line in errand.lines {
+    prove every good: Good {
+      errand.lines.count(it => it.found == good) <= meal.ingredients().count(it => it.lists(good))
+    }
+
+    prove every good: Good { errand.lines.count(it => it.found == good) <= 1 }
+    prove every line in errand.lines { line.found is some(good) and stock.on_hand(good) > 0 }
+    for at, line in errand.lines {
+      invariant every good: Good {
+        stock.on_hand(good)
+          == (old stock).on_hand(good) - errand.lines[..at].count(it => it.found == good)
+      }
+
+      prove errand.lines[..at + 1].count(it => it.found == line.found) <= 1
+      prove errand.lines[..at].count(it => it.found == line.found) == 0
       stock.sell(line.found else panic("every ingredient was found"))
     }
   }
@@ -44,7 +61,9 @@ pub fn shop_for(edit stock: Stock, meal: Meal, refuses: [Good]) -> Errand {
 }
 
 fn look_for(stock: Stock, ingredient: Ingredient, refuses: [Good]) -> Line {
+  claim result.wanted == ingredient.wanted
   claim (result.found is not none) == is_available(stock, ingredient, refuses)
+  claim if result.found is some(good) { stock.on_hand(good) > 0 }
 
   // Nobody settles while their first choice is there, or for something that they can't stand.
   claim if result.found is some(good) and good != ingredient.wanted {

@@ -72,8 +72,14 @@ pub fn Stock.receive(edit self, cartons: [Carton]) {
 
 // Sells the oldest pack.
 pub fn Stock.sell(edit self, good: Good) {
+  proved require @on_hand(good) > 0
+  claim never panics except [Tally.add]
   claim every other: Good {
     @sold.of(other) == (old @sold).of(other) + if other == good { 1 } else { 0 }
+  }
+
+  claim every other: Good {
+    @on_hand(other) == (old self).on_hand(other) - if other == good { 1 } else { 0 }
   }
 
   edit oldest = @lots.first_where(lot => lot.packs_of(good) > 0)
