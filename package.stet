@@ -8,6 +8,7 @@ limits src/main.stet
   may edit ($DATA or data) including $MORE_DATA
   // A handler can't look inside a stored row by itself.
   only src/access, src/hidden, src/privacy, src/state may use private_rows.read_as
-  // Every sale is part of a whole meal, and every delivery is an order's.
+  // Every sale is part of a customer's whole meal, and every delivery is an order's.
   only src/game/shopping may use src/game/stock.Stock.sell
+  only src/game/diary may use src/game/shopping.shop_for
   only src/game/counter may use src/game/stock.Stock.receive

@@ -2,7 +2,8 @@
 // state.stet has the stored data.
 //
 // What must never happen, and what stops it:
-// - A customer buys part of a meal. Only game/shopping.stet may sell, and its claims rule that out.
+// - A customer buys part of a meal, or a substitute that they refuse. Every sale goes through
+//   `Diary.serve`, whose claims rule that out.
 // - Goods go missing, overfill a counter or are sold spoiled. The claims on `Stock` rule those out.
 // - Demand gets out before the record is open. It's kept by hidden.stet, and privacy.stet proves
 //   that no reply depends on it.

@@ -1,5 +1,6 @@
 // The hidden side of one counter's season: who came, what they wanted, and how they took it.
 import ./district { Customer }
+import ./goods { Good }
 import ./shopping { Errand, Outcome }
 import ./stock { Stock }
 
@@ -8,6 +9,10 @@ pub data Visit {
   customer: Customer,
   errands: List<Errand>?,  // None if it's a family that has stopped coming, and stayed home.
   grudge: Int?,            // A family's grudge afterward.
+}
+
+pub spec fn Visit.packs_bought(self, good: Good) -> Int {
+  if @errands is some(errands) { errands.sum(errand => errand.packs_bought(good)) } else { 0 }
 }
 
 pub data Diary { visits: List<Visit> = [], grudges: Map<Text, Int> = Map() }
@@ -31,6 +36,25 @@ pub fn Diary.serve(edit self, edit stock: Stock, take customer: Customer) {
   claim @visits.last() is some(visit)
     and (visit.errands is none) == (old self).stays_away(old customer)
 
+  // The visit is written down, with what the customer wanted, and nothing earlier is rewritten.
+  claim @visits.last() is some(visit)
+    and @visits == old @visits + [visit]
+    and visit.customer == old customer
+    and visit.day == old stock.today
+
+  // They try for each of their own meals, and only take substitutes that they accept.
+  claim if @visits.last()?.errands is some(errands) {
+    errands.size == (old customer).meals.size and every at, errand in errands {
+      errand.is_try_at((old customer).meals[at], (old customer).refuses, stock)
+    }
+  }
+
+  // The counter sells them just the meals for which everything was found.
+  claim every good: Good {
+    @visits.last() is some(visit)
+      and stock.sold.of(good) == (old stock).sold.of(good) + visit.packs_bought(good)
+  }
+
   // A family is only lost on a visit that let it down, and never by someone else's.
   claim if @stays_away(old customer) and not (old self).stays_away(old customer) {
     @visits.last()?.errands is some(errands) and errands.any(it => it.outcome() != :as_wanted)
@@ -46,7 +70,15 @@ pub fn Diary.serve(edit self, edit stock: Stock, take customer: Customer) {
   }
 
   var errands = List<Errand>(), grudge: Int? = none
-  for meal in customer.meals {
+  for done, meal in customer.meals {
+    invariant errands.size == done and every at, errand in errands {
+      errand.is_try_at(customer.meals[at], customer.refuses, stock)
+    }
+
+    invariant every good: Good {
+      stock.sold.of(good) == (old stock).sold.of(good) + errands.sum(it => it.packs_bought(good))
+    }
+
     errands.push(shopping.shop_for(edit stock, meal, customer.refuses))
   }
 

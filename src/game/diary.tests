@@ -39,3 +39,10 @@ test "travelers hold no grudge" {
   for _ in 0..9 { _ = diary.visit(truckie, []) }
   expect diary.visit(truckie, Good.all) == 6 and diary.grudges.is_empty()
 }
+
+test "a customer goes without sooner than take a substitute that they refuse" {
+  var diary = Diary {}
+  fussy = Customer { ..yorks, refuses: [:milk_powder] }
+  expect diary.visit(fussy, [:flour, :eggs, :milk_powder]) == 0
+  expect diary.grudge("Yorks") == 6
+}

@@ -34,6 +34,12 @@ pub fn shop_for(edit stock: Stock, meal: Meal, refuses: [Good]) -> Errand {
 
   claim result.lines == meal.ingredients().map(it => look_for(old stock, it, refuses))
 
+  claim result.is_try_at(meal, refuses, stock)
+  claim every good: Good {
+    stock.sold.of(good) == (old stock).sold.of(good) + result.packs_bought(good)
+      and stock.on_hand(good) <= (old stock).on_hand(good)
+  }
+
   // No sale finds the shelf bare. A tally would only overflow after 2^63 packs.
   claim never panics except [Tally.add]
 
@@ -82,4 +88,26 @@ fn look_for(stock: Stock, ingredient: Ingredient, refuses: [Good]) -> Line {
 spec fn is_available(stock: Stock, ingredient: Ingredient, refuses: [Good]) -> Bool {
   stock.on_hand(ingredient.wanted) > 0
     or any good in ingredient.substitutes { stock.on_hand(good) > 0 and not refuses.has(good) }
+}
+
+// A whole meal's packs are bought, or none of them.
+pub spec fn Errand.packs_bought(self, good: Good) -> Int {
+  if @lines.any(line => line.found is none) { 0 } else { @lines.count(line => line.found == good) }
+}
+
+// Whether this is an honest try at `meal`, by a customer who left the counter with the stock
+// `left`.
+pub spec fn Errand.is_try_at(self, meal: Meal, refuses: [Good], left: Stock) -> Bool {
+  @meal == meal
+    and @lines.size == meal.ingredients().size
+    and every at, line in @lines { line.is_try_at(meal.ingredients()[at], refuses, left) }
+}
+
+// A customer only settles for a substitute that they accept, and only goes without what's out.
+spec fn Line.is_try_at(self, ingredient: Ingredient, refuses: [Good], left: Stock) -> Bool {
+  @wanted == ingredient.wanted and match @found {
+    none => not is_available(left, ingredient, refuses)
+    some(good) => good == @wanted
+      or (left.on_hand(@wanted) == 0 and ingredient.substitutes.has(good) and not refuses.has(good))
+  }
 }
