@@ -11,4 +11,4 @@ limits src/main.stet
   // Every sale is part of a customer's whole meal, and every delivery is an order's.
   only src/game/shopping may use src/game/stock.Stock.sell
   only src/game/diary may use src/game/shopping.shop_for
-  only src/game/counter may use src/game/stock.Stock.receive
+  only src/game/counter may use src/game/diary.Diary.serve, src/game/stock.Stock.receive

@@ -55,15 +55,41 @@ pub fn Counter.trade_fortnight(edit self, district: District, edit diary: Diary)
   }
 
   claim @order is none and @reports.size == old @reports.size + 1
+  claim @stock.today == old @stock.today + 14
+
+  // Besides its stock, the counter keeps nothing of the fortnight but the register's totals.
+  claim @name == old @name and @keeper == old @keeper
+  claim @reports == old @reports + [register.totals_between(old @stock, @stock)]
+
+  // The diary is only added to, and the register rings up just the whole meals that are in it.
+  claim (old diary).visits.is_prefix_of(diary.visits)
+  claim every good: Good {
+    sales_not_in(diary, @stock, good) == sales_not_in(old diary, old @stock, good)
+  }
 
   opening = @stock
   if @order.take() is some(cartons) { @stock.receive(cartons) }
   for _ in 0..days_per_fortnight {
-    for customer in district.customers(@stock.today) { diary.serve(edit @stock, customer) }
+    invariant every good: Good {
+      sales_not_in(diary, @stock, good) == sales_not_in(old diary, opening, good)
+    }
+
+    for customer in district.customers(@stock.today) {
+      invariant every good: Good {
+        sales_not_in(diary, @stock, good) == sales_not_in(old diary, opening, good)
+      }
+
+      diary.serve(edit @stock, customer)
+    }
+
     @stock.end_day()
   }
 
   @reports.push(register.totals_between(opening, @stock))
+}
+
+spec fn sales_not_in(diary: Diary, stock: Stock, good: Good) -> Int {
+  stock.sold.of(good) - diary.visits.sum(visit => visit.packs_bought(good))
 }
 
 pub fn Counter.season_totals(self) -> List<Totals> { register.totals_between(Stock(), @stock) }

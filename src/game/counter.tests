@@ -47,3 +47,22 @@ test "the register agrees with the diary in each fortnight" (
     }
   }
 }
+
+test "the diary has each of the district's customers once, on their own day" (seed: i128) {
+  district = District(seed, 2)
+  var counter = Counter("Dingo Flat", "ann"), diary = Diary {}
+  for _ in 0..2 { counter.trade_fortnight(district, edit diary) }
+  due = List.filled_by(28, at => district.customers(at + 1).map(customer => (at + 1, customer)))
+  expect diary.visits.map(visit => (visit.day, visit.customer)) == due.flat_map(day => day)
+}
+
+test "a fortnight's customers find bread on its first six days, and none after" (seed: i128) {
+  var counter = Counter("Dingo Flat", "ann"), diary = Diary {}
+  counter.place_order([carton(:bread, 100), carton(:baked_beans, 100)])
+  counter.trade_fortnight(District(seed, 1), edit diary)
+  for visit in diary.visits {
+    for line in (visit.errands else []).flat_map(errand => errand.lines) {
+      if line.wanted == :bread { expect (line.found is not none) == (visit.day <= 6) }
+    }
+  }
+}

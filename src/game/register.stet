@@ -20,6 +20,15 @@ pub fn totals_between(opening: Stock, closing: Stock) -> List<Totals> {
     line.carried_in + line.delivered == line.sold + line.spoiled + line.on_hand
   }
 
+  // There's a line for each good, and each figure comes from its own book.
+  claim result.map(line => line.good) == Good.all
+  claim every line in result {
+    line.delivered == closing.delivered.of(line.good) - opening.delivered.of(line.good)
+      and line.sold == closing.sold.of(line.good) - opening.sold.of(line.good)
+      and line.on_hand == closing.on_hand(line.good)
+      and line.carried_in == opening.on_hand(line.good)
+  }
+
   Good.all.map(good => Totals {
     good,
     carried_in: opening.on_hand(good),
