@@ -46,6 +46,18 @@ pub data Customer {
   meals: List<Meal>,
 }
 
+spec fn Customer.is_traveler(self) -> Bool {
+  @patience is none and 1 <= @meals.size <= 2 and @refuses.size <= 3
+}
+
+spec fn Customer.is_from(self, family: Family) -> Bool {
+  @name == family.name
+    and @patience == family.patience
+    and @refuses == family.refuses
+    and @meals.size == family.meals_per_visit
+    and every meal in @meals { family.favorites.has(meal) }
+}
+
 pub data District {
   seed: i128,
   families: List<Family>,
@@ -78,6 +90,14 @@ const divisive_goods: List<Good> = [
 ]
 
 pub fn District.new(seed: i128, fortnights: Int) -> District {
+  claim result.seed == seed and 1 <= result.rush_fortnight <= fortnights
+  claim every family in result.families {
+    1 <= family.weekday <= 7
+      and 3 <= family.meals_per_visit <= 5
+      and family.favorites.size == 4
+      and family.refuses.size <= 3
+  }
+
   var rng = random.stream(seed, 0), families = List<Family>()
   for name in family_names {
     families.push(Family {
@@ -96,18 +116,28 @@ pub fn District.new(seed: i128, fortnights: Int) -> District {
 
 // Who sets out for the roadhouse on this day of the season, counting from 1.
 pub fn District.customers(self, day: Int) -> List<Customer> {
-  var rng = random.stream(@seed, day), customers = List<Customer>()
-  for family in @families {
-    if day % 7 != family.weekday % 7 { continue }
-    customers.push(Customer {
-      name: family.name,
-      patience: family.patience,
-      refuses: family.refuses,
-      meals: List.filled_by(family.meals_per_visit, _ => pick(edit rng, family.favorites)),
-    })
+  // Up to three travelers come, and one more on each of the rush's 14 days.
+  claim if (@rush_fortnight - 1) * 14 < day <= @rush_fortnight * 14 {
+    1 <= result.count(it => it.patience is none) <= 4
+  } else {
+    result.count(it => it.patience is none) <= 3
   }
 
-  for _ in 0..rng.between(0, 3) {
+  // Everyone else is a family on its own weekday, with its own tastes.
+  claim every customer in result { @may_send(customer, day) }
+
+  var rng = random.stream(@seed, day), customers = List<Customer>()
+  for family in @families {
+    invariant customers.count(it => it.patience is none) == 0
+    invariant every customer in customers { @may_send(customer, day) }
+
+    if day % 7 == family.weekday % 7 { customers.push(draw_family_visit(edit rng, family)) }
+  }
+
+  for drawn in 0..rng.between(0, 3) {
+    invariant customers.count(it => it.patience is none) == drawn
+    invariant every customer in customers { @may_send(customer, day) }
+
     kind = pick(edit rng, Traveler.all)
     customers.push(draw_traveler(edit rng, kind))
   }
@@ -120,7 +150,21 @@ pub fn District.customers(self, day: Int) -> List<Customer> {
   customers
 }
 
+spec fn District.may_send(self, customer: Customer, day: Int) -> Bool {
+  customer.is_traveler()
+    or any family in @families { customer.is_from(family) and day % 7 == family.weekday % 7 }
+}
+
+fn draw_family_visit(edit rng: Rng, family: Family) -> Customer {
+  claim result.is_from(family)
+
+  meals = List.filled_by(family.meals_per_visit, _ => pick(edit rng, family.favorites))
+  Customer { name: family.name, patience: family.patience, refuses: family.refuses, meals }
+}
+
 fn draw_traveler(edit rng: Rng, kind: Traveler) -> Customer {
+  claim result.is_traveler()
+
   count = rng.between(1, 2)
   meals = rng.sample(kind.favorites(), count)
   Customer { name: kind.words(), patience: none, refuses: draw_refusals(edit rng), meals }

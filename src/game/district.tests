@@ -26,3 +26,47 @@ test "a seed always gives the same customers, and another seed gives others" {
   expect customers_in(District(1, 6), 1, 14) == customers_in(District(1, 6), 1, 14)
   expect customers_in(District(1, 6), 1, 14) != customers_in(District(2, 6), 1, 14)
 }
+
+// The claims give only the limits, so these show that the draws reach them.
+fn distinct(numbers: [Int]) -> List<Int> { Set.of(numbers).keys().sorted() }
+
+fn many_districts() -> List<District> { List.filled_by(40, seed => District(seed, 3)) }
+
+test "families differ in every way that they may" {
+  families = many_districts().flat_map(district => district.families)
+  expect distinct(families.map(it => it.weekday)) == [1, 2, 3, 4, 5, 6, 7]
+  expect distinct(families.map(it => it.meals_per_visit)) == [3, 4, 5]
+  expect distinct(families.map(it => it.refuses.size)) == [0, 1, 2, 3]
+  expect distinct(families.map(it => it.patience)) == List.filled_by(19, at => 12 + at)
+  expect families.all(it => Set.of(it.favorites).size == 4)
+  expect Set.of(families.flat_map(it => it.favorites)).size == Meal.all.size
+}
+
+test "any fortnight may have the rush, and any kind of traveler may make it" {
+  expect distinct(many_districts().map(it => it.rush_fortnight)) == [1, 2, 3]
+  expect Set.of(many_districts().map(it => it.rush)).size == Traveler.all.size
+}
+
+fn travelers_on(district: District, day: Int) -> List<Customer> {
+  district.customers(day).filter(customer => customer.patience is none)
+}
+
+test "none to three travelers come each day, and one more in the rush's fortnight alone" {
+  day = each(1, 14, 15, 28, 29, 42)
+  districts = many_districts().map(district => District { ..district, rush_fortnight: 2 })
+  expect distinct(districts.map(it => travelers_on(it, day).size))
+    == if 15 <= day <= 28 { [1, 2, 3, 4] } else { [0, 1, 2, 3] }
+}
+
+test "a traveler wants one or two meals, and refuses up to three goods" {
+  travelers = many_districts().flat_map(district => travelers_on(district, 1))
+  expect distinct(travelers.map(it => it.meals.size)) == [1, 2]
+  expect distinct(travelers.map(it => it.refuses.size)) == [0, 1, 2, 3]
+}
+
+test "no week repeats another, and the same families have other weeks under another seed" {
+  district = District(1, 6)
+  weeks = List.filled_by(12, week => customers_in(district, week * 7 + 1, 7))
+  expect weeks.all(week => weeks.count(other => other == week) == 1)
+  expect customers_in(District { ..district, seed: 2 }, 1, 7) != weeks[0]
+}
