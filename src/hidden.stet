@@ -12,7 +12,15 @@ import ./state { State }
 const nobody = "nobody"
 
 pub fn add_district(edit state: State, season_id: Str, fortnights: Int) {
-  // Nobody gets to choose the seed, or they could learn its customers from an earlier season.
+  // The seed is 64 fresh random bits. If it could be chosen or guessed, one season's record would
+  // give away the customers of another.
+  claim any Random.bytes(_) returned bytes {
+    state.districts.row(season_id) is some(row)
+      and row.read(read_as(nobody)) is some(district)
+      and bytes.le64(0) is some(seed)
+      and district == District(seed, fortnights)
+  }
+
   seed = Random.bytes(8).le64(0) else panic("there are eight bytes")
   state.districts.insert(season_id, Private(nobody, District(seed, fortnights)))
 }

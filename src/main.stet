@@ -7,6 +7,8 @@
 // - Goods go missing, overfill a counter or are sold spoiled. The claims on `Stock` rule those out.
 // - Demand gets out before the record is open. It's kept by hidden.stet, and privacy.stet proves
 //   that no reply depends on it.
+// - One season's record gives away another's customers. `add_district` is proved to draw a new
+//   seed.
 // - A truck brings the wrong goods, or someone other than the host sends it. The claims on
 //   `Counter.trade_fortnight` and `State.rules` refuse those.
 // - A family that was never let down stops coming. The claims on `Diary.serve` rule that out.

@@ -57,3 +57,20 @@ test "the record ranks the counters, tells what people wanted, and outlasts a po
     expect page.visits.any(visit => visit.stayed_away and visit.errands.is_empty())
   })
 }
+
+test "each season has customers of its own, even if it's hosted just like another" {
+  with_server(() => {
+    ann = sign_up("ann")
+    records = List.filled_by(8, _ => {
+      dry = host_season(ann, 4)
+      _ = dry.join(ann)
+      for truck in 1..=4 { _ = ann.post("{dry.path}/trucks/{truck}?force=true", "") }
+      _ = ann.post("{dry.path}/record", "")
+      json.decode<RecordReply>(ann.get("{dry.path}/record").body)
+    })
+
+    expect records.all(it => records.count(other => other.families == it.families) == 1)
+    expect records.all(it => 1 <= it.rush_fortnight <= 4)
+    expect records.any(it => it.rush_fortnight > 1)
+  })
+}
