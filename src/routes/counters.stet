@@ -70,35 +70,64 @@ fn show(caller: SignedIn<Text>, request: Request, id: Str) -> CounterReply {
   database.read(request, state => counter_reply(state, caller.id, id))
 }
 
-data NewCounter is Json { invite: Text, name: Name }
+pub data NewCounter is Json { invite: Text, name: Name }
+
+pub fn join_season(edit state: State, user: Str, keeper: Str, new: NewCounter) -> CounterReply {
+  (id, invited) = access.invited_season(state, new.invite)
+  if invited.phase() is not :gathering {
+    fail error.conflict("the first truck has already come", code: "season_started")
+  }
+
+  if state.counters.has((id, user)) {
+    fail error.conflict("you already have a counter in this season", code: "already_playing")
+  }
+
+  if state.counters.count_under(id) >= max_players {
+    fail error.conflict("this season has no room for another player", code: "season_full")
+  }
+
+  state.counters.insert((id, user), Private(user, Counter(new.name, keeper)))
+  counter_reply(state, user, id)
+}
 
 fn join(caller: SignedIn<Text>, request: Request, new: NewCounter) -> Response {
   database.write(request, caller, (state, tx) => {
-    (id, invited) = access.invited_season(state, new.invite)
-    if invited.phase() is not :gathering {
-      fail error.conflict("the first truck has already come", code: "season_started")
-    }
-
-    if state.counters.has((id, tx.user_id)) {
-      fail error.conflict("you already have a counter in this season", code: "already_playing")
-    }
-
-    if state.counters.count_under(id) >= max_players {
-      fail error.conflict("this season has no room for another player", code: "season_full")
-    }
-
     keeper = error.found(tx.members.get(tx.user_id)).name
-    state.counters.insert((id, tx.user_id), Private(tx.user_id, Counter(new.name, keeper)))
-    Created(counter_reply(state, tx.user_id, id)).respond()
+    Created(join_season(edit state, tx.user_id, keeper, new)).respond()
   })
+}
+
+pub fn leave_season(edit state: State, user: Str, id: Str) {
+  if not state.counters.has((id, user)) { fail error.not_found() }
+  state.remove_counter((id, user))
 }
 
 fn leave(caller: SignedIn<Text>, request: Request, id: Str) -> Response {
   database.write(request, caller, (state, tx) => {
-    if not state.counters.has((id, tx.user_id)) { fail error.not_found() }
-    state.remove_counter((id, tx.user_id))
+    leave_season(edit state, tx.user_id, id)
     http.empty(204)
   })
+}
+
+pub fn take_order(
+  edit state: State,
+  user: Str,
+  id: Str,
+  truck: Int,
+  cartons: [Carton],
+) -> CounterReply {
+  viewer = access.viewer_for(state, user, id)
+  var own = access.own_counter(state, viewer)
+  viewer.season.check_is_next(truck)
+  own.place_order(cartons) catch e {
+    fail error.conflict(
+      "that needs {e.needed} {e.storage} slots, and {e.free} are free",
+      code: "no_room",
+    )
+  }
+
+  state.counters.put(viewer.counter_key(), Private(user, own))
+  counter_reply(state, user, id)
 }
 
 data Order is Json { packs: Map<Good, Packs> }
@@ -112,17 +141,6 @@ fn place_order(
 ) -> Response {
   cartons = order.packs.map((good, packs) => Carton { good, packs })
   database.write(request, caller, (state, tx) => {
-    viewer = access.viewer_for(state, tx.user_id, id)
-    var own = access.own_counter(state, viewer)
-    viewer.season.check_is_next(truck)
-    own.place_order(cartons) catch e {
-      fail error.conflict(
-        "that needs {e.needed} {e.storage} slots, and {e.free} are free",
-        code: "no_room",
-      )
-    }
-
-    state.counters.put(viewer.counter_key(), Private(tx.user_id, own))
-    http.json_of(200, counter_reply(state, tx.user_id, id))
+    http.json_of(200, take_order(edit state, tx.user_id, id, truck, cartons))
   })
 }

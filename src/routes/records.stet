@@ -14,7 +14,7 @@ import ../game/season { Season }
 import ../game/shopping { Line, Outcome }
 import ../hidden
 import ../state { State, database }
-import ./seasons
+import ./seasons { SeasonReply }
 
 pub fn add_routes(edit router: http.Router<Text>) {
   router.write("POST /seasons/:id/record", open)
@@ -22,16 +22,20 @@ pub fn add_routes(edit router: http.Router<Text>) {
   router.read("GET /seasons/:id/record/:player", show_diary)
 }
 
+pub fn open_to_players(edit state: State, user: Str, id: Str) -> SeasonReply {
+  viewer = access.viewer_for(state, user, id)
+  viewer.check_is_host()
+  if viewer.season.next_truck() is not none {
+    fail error.conflict("the season hasn't ended", code: "season_not_ended")
+  }
+
+  state.seasons.put(id, Private(user, Season { ..viewer.season, is_record_open: true }))
+  seasons.season_reply(state, user, id)
+}
+
 fn open(caller: SignedIn<Text>, request: Request, id: Str) -> Response {
   database.write(request, caller, (state, tx) => {
-    viewer = access.viewer_for(state, tx.user_id, id)
-    viewer.check_is_host()
-    if viewer.season.next_truck() is not none {
-      fail error.conflict("the season hasn't ended", code: "season_not_ended")
-    }
-
-    state.seasons.put(id, Private(tx.user_id, Season { ..viewer.season, is_record_open: true }))
-    http.json_of(200, seasons.season_reply(state, tx.user_id, id))
+    http.json_of(200, open_to_players(edit state, tx.user_id, id))
   })
 }
 

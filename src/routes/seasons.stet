@@ -43,34 +43,48 @@ fn show(caller: SignedIn<Text>, request: Request, id: Str) -> SeasonReply {
   database.read(request, state => season_reply(state, caller.id, id))
 }
 
-data SeasonsReply is Json { seasons: List<SeasonReply> }
+pub data SeasonsReply is Json { seasons: List<SeasonReply> }
 
 // The quotas in state.stet keep this short enough to need no pages.
-fn list(caller: SignedIn<Text>, request: Request) -> SeasonsReply {
-  database.read(request, state => {
-    SeasonsReply {
-      seasons: state.seasons_of(caller.id).map(id => season_reply(state, caller.id, id)),
-    }
-  })
+pub fn seasons_reply(state: State, user: Str) -> SeasonsReply {
+  SeasonsReply { seasons: state.seasons_of(user).map(id => season_reply(state, user, id)) }
 }
 
-data NewSeason is Json { title: Name, fortnights: Fortnights = 6 }
+fn list(caller: SignedIn<Text>, request: Request) -> SeasonsReply {
+  database.read(request, state => seasons_reply(state, caller.id))
+}
+
+pub data NewSeason is Json { title: Name, fortnights: Fortnights = 6 }
+
+pub fn add_season(
+  edit state: State,
+  user: Str,
+  id: Str,
+  invite: Str,
+  new: NewSeason,
+) -> SeasonReply {
+  season = Season { title: new.title, invite, fortnights: new.fortnights }
+  state.seasons.insert(id, Private(user, season))
+  season_reply(state, user, id)
+}
 
 fn create(caller: SignedIn<Text>, request: Request, new: NewSeason) -> Response {
   database.write(request, caller, (state, tx) => {
     id = tx.new_id()
     invite = codec.hex(Random.bytes(16))
-    season = Season { title: new.title, invite, fortnights: new.fortnights }
-    state.seasons.insert(id, Private(tx.user_id, season))
     hidden.add_district(edit state, id, new.fortnights)
-    Created(season_reply(state, tx.user_id, id)).respond()
+    Created(add_season(edit state, tx.user_id, id, invite, new)).respond()
   })
+}
+
+pub fn delete_season(edit state: State, user: Str, id: Str) {
+  access.viewer_for(state, user, id).check_is_host()
+  state.remove_season(id)
 }
 
 fn delete(caller: SignedIn<Text>, request: Request, id: Str) -> Response {
   database.write(request, caller, (state, tx) => {
-    access.viewer_for(state, tx.user_id, id).check_is_host()
-    state.remove_season(id)
+    delete_season(edit state, tx.user_id, id)
     http.empty(204)
   })
 }

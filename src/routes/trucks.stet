@@ -6,7 +6,7 @@ import server/verbs { Verbs }
 import ../access
 import ../game/season { Season }
 import ../hidden
-import ../state { database }
+import ../state { State, database }
 import ./seasons
 
 pub fn add_routes(edit router: http.Router<Text>) {
@@ -14,6 +14,24 @@ pub fn add_routes(edit router: http.Router<Text>) {
 }
 
 // With `force`, the truck goes without the orders that haven't come in.
+pub fn send_truck(edit state: State, user: Str, id: Str, truck: Int, force: Bool) {
+  viewer = access.viewer_for(state, user, id)
+  viewer.check_is_host()
+  viewer.season.check_is_next(truck)
+
+  players = access.players(state, viewer)
+  if players.is_empty() {
+    fail error.conflict("the season has no players", code: "no_players")
+  }
+
+  if not force and players.any(player => not player.has_ordered) {
+    fail error.conflict("not every player has ordered", code: "orders_missing")
+  }
+
+  hidden.trade_fortnight(edit state, id)
+  state.seasons.put(id, Private(user, Season { ..viewer.season, trucks_sent: truck }))
+}
+
 data Dispatch is http.Query { force: Bool = false }
 
 fn send(
@@ -24,21 +42,7 @@ fn send(
   dispatch: Dispatch,
 ) -> Response {
   database.write(request, caller, (state, tx) => {
-    viewer = access.viewer_for(state, tx.user_id, id)
-    viewer.check_is_host()
-    viewer.season.check_is_next(truck)
-
-    players = access.players(state, viewer)
-    if players.is_empty() {
-      fail error.conflict("the season has no players", code: "no_players")
-    }
-
-    if not dispatch.force and players.any(player => not player.has_ordered) {
-      fail error.conflict("not every player has ordered", code: "orders_missing")
-    }
-
-    hidden.trade_fortnight(edit state, id)
-    state.seasons.put(id, Private(tx.user_id, Season { ..viewer.season, trucks_sent: truck }))
+    send_truck(edit state, tx.user_id, id, truck, dispatch.force)
     http.json_of(200, seasons.season_reply(state, tx.user_id, id))
   })
 }
