@@ -6,7 +6,7 @@
 //   `Diary.serve`, whose claims rule that out.
 // - Goods go missing, overfill a counter or are sold spoiled. The claims on `Stock` rule those out.
 // - Demand gets out before the record is open. It's kept by hidden.stet, and privacy.stet proves
-//   that no reply depends on it.
+//   that no reply or refusal depends on it. The claim below keeps routes within that proof.
 // - One season's record gives away another's customers. `add_district` is proved to draw a new
 //   seed.
 // - A truck brings the wrong goods, or someone other than the host sends it. The claims on
@@ -20,6 +20,7 @@ import server/auth
 import server/config
 import server/http
 import server/members
+import server/private_rows
 import server/saved_state
 import ./privacy
 import ./routes/accounts
@@ -28,7 +29,23 @@ import ./routes/counters
 import ./routes/records
 import ./routes/seasons
 import ./routes/trucks
-import ./state { database }
+import ./state { State, database }
+
+// Only these look inside a stored row. Give a new one a case in privacy.stet before you list it.
+claim never uses private_rows.read_as except [
+  seasons.seasons_reply,
+  seasons.season_reply,
+  seasons.add_season,
+  seasons.delete_season,
+  counters.counter_reply,
+  counters.join_season,
+  counters.take_order,
+  trucks.send_truck,
+  records.record_reply,
+  records.diary_reply,
+  records.open_to_players,
+  State.rules,
+]
 
 fn add_routes(edit router: http.Router<Text>) {
   accounts.add_routes(edit router)

@@ -1,24 +1,39 @@
-// Proves that no reply about a season gives away its demand before the record is open. Nothing
-// calls this code.
+// Proves that no reply gives away a season's demand before its record is open. Nothing calls this
+// code. The claim at the top of main.stet stops a route from reading rows in any other way.
 import error
-import server/private_rows { read_as }
-import ./routes/counters { CounterReply }
+import server/private_rows { Private, read_as }
+import ./game/diary { Diary }
+import ./game/district { District }
+import ./game/stock { Carton }
+import ./routes/counters { CounterReply, NewCounter }
 import ./routes/records { DiaryReply, RecordReply }
-import ./routes/seasons { SeasonReply }
+import ./routes/seasons { NewSeason, SeasonReply, SeasonsReply }
+import ./routes/trucks
 import ./state { State }
 
-// Every reply about a season is one of these, a write's too. Add a case for each new kind.
-pub type Question = season | counter | record | diary(player: Text)
+// Each route about a season has a case in one of these two, apart from the one that sends a truck.
+pub type Question = seasons | season | counter | record | diary(player: Text)
+
+pub type Write =
+  | host(invite: Text, new: NewSeason)
+  | join(keeper: Text, new: NewCounter)
+  | order(truck: Int, cartons: List<Carton>)
+  | leave
+  | open_record
+  | delete
 
 type Answer =
+  | seasons(SeasonsReply)
   | season(SeasonReply)
   | counter(CounterReply)
   | record(RecordReply)
   | diary(DiaryReply)
+  | done
   | refused(error.Error)
 
 fn reply_to(state: State, user: Str, id: Str, question: Question) -> Answer {
   match question {
+    :seasons => :seasons(seasons.seasons_reply(state, user))
     :season => :season(seasons.season_reply(state, user, id))
     :counter => :counter(counters.counter_reply(state, user, id))
     :record => :record(records.record_reply(state, user, id))
@@ -30,11 +45,37 @@ fn answer(state: State, user: Str, id: Str, question: Question) -> Answer {
   reply_to(state, user, id, question) catch refusal { :refused(refusal) }
 }
 
-// Until every truck has come and the record is open, any other customers and diaries would get
-// everyone the same answers, the host included.
+fn carry_out(edit state: State, user: Str, id: Str, write: Write) -> Answer {
+  match write {
+    :host(invite, new) => return :season(seasons.add_season(edit state, user, id, invite, new))
+    :join(keeper, new) => return :counter(counters.join_season(edit state, user, keeper, new))
+    :order(truck, cartons) =>
+      return :counter(counters.take_order(edit state, user, id, truck, cartons))
+    :leave => counters.leave_season(edit state, user, id)
+    :open_record => return :season(records.open_to_players(edit state, user, id))
+    :delete => seasons.delete_season(edit state, user, id)
+  }
+
+  :done
+}
+
+fn outcome(edit state: State, user: Str, id: Str, write: Write) -> Answer {
+  carry_out(edit state, user, id, write) catch refusal { :refused(refusal) }
+}
+
+// Afterward, `twin` differs from `state` in nothing but its demand, which may be anything.
+fn make_twin(state: State, edit twin: State) {
+  // A new table won't compile until it's listed here, as hidden or not.
+  State { seasons: seasons_seen, counters: counters_seen, districts: _, diaries: _ } = state
+  twin.seasons = copy seasons_seen
+  twin.counters = copy counters_seen
+}
+
+// Any other customers and diaries would get everyone the same answers, the host included. The one
+// exception is a season's record, once every truck has come and the host has opened it.
 pub fn demand_changes_no_reply(
-  edit state: State,
-  other: State,
+  state: State,
+  edit twin: State,
   user: Str,
   id: Str,
   question: Question,
@@ -46,11 +87,74 @@ pub fn demand_changes_no_reply(
     and row.read(read_as(row.owner)) is some(season)
     and season.is_record_open
     and season.trucks_sent == season.fortnights
-  if is_open { return proof_only(true) }
+  if is_open and question is :record | :diary(_) { return proof_only(true) }
+
+  make_twin(state, edit twin)
+  first = answer(state, user, id, question)
+  second = answer(twin, user, id, question)
+  proof_only(identical(first, second))
+}
+
+// Nor does a write's reply or refusal depend on them, or what it saves where players can see.
+pub fn demand_changes_no_write(
+  edit state: State,
+  edit twin: State,
+  user: Str,
+  id: Str,
+  write: Write,
+) -> ProofOnly<Bool> fails nothing {
+  claim result
+
+  make_twin(state, edit twin)
+  first = outcome(edit state, user, id, write)
+  second = outcome(edit twin, user, id, write)
+  proof_only(
+    identical(first, second)
+      and identical(state.seasons, twin.seasons)
+      and identical(state.counters, twin.counters)
+  )
+}
+
+fn truck_refusal(edit state: State, user: Str, id: Str, truck: Int, force: Bool) -> error.Error? {
+  trucks.send_truck(edit state, user, id, truck, force) catch refusal { return refusal }
+  none
+}
+
+// A truck does change the counters by what's sold, and `Counter.trade_fortnight` claims that's all.
+// Whether it's refused, and what becomes of its season, don't depend on the demand.
+pub fn demand_stops_no_truck(
+  edit state: State,
+  edit twin: State,
+  user: Str,
+  id: Str,
+  truck: Int,
+  force: Bool,
+) -> ProofOnly<Bool> fails nothing {
+  claim result
+
+  make_twin(state, edit twin)
+  first = truck_refusal(edit state, user, id, truck, force)
+  second = truck_refusal(edit twin, user, id, truck, force)
+  proof_only(identical(first, second) and identical(state.seasons, twin.seasons))
+}
+
+// An open record shows nothing of any other season's customers or diaries.
+pub fn record_is_of_one_season(
+  edit state: State,
+  user: Str,
+  id: Str,
+  question: Question,
+  other_key: (Text, Text),
+  district: Private<District>,
+  diary: Private<Diary>,
+) -> ProofOnly<Bool> fails nothing {
+  claim result
+
+  if other_key.0 == id { return proof_only(true) }
 
   before = answer(state, user, id, question)
-  state.districts = copy other.districts
-  state.diaries = copy other.diaries
+  state.districts.put(other_key.0, district)
+  state.diaries.put(other_key, diary)
   after = answer(state, user, id, question)
   proof_only(identical(before, after))
 }
