@@ -8,6 +8,7 @@ limits src/main.stet
   may edit ($DATA or data) including $MORE_DATA
   // A handler can't look inside a stored row by itself.
   only src/access, src/hidden, src/privacy, src/state may use private_rows.read_as
+  nobody may use saved_state.Tx.skip_proof
   // A season's customers come from nowhere but a fresh seed.
   only src/hidden may use src/game/district.District.new
   // Every sale is part of a customer's whole meal, and every delivery is an order's.

@@ -27,14 +27,45 @@ pub fn add_district(edit state: State, season_id: Str, fortnights: Int) {
 
 // Plays a fortnight at each of a season's counters.
 pub fn trade_fortnight(edit state: State, season_id: Str) {
+  // Every one of them trades, once, and no other counter does.
+  claim every key: (Text, Text) {
+    if key.0 == season_id and (old state).counters.has(key) {
+      has_traded(old state, state, key)
+    } else {
+      is_untouched(old state, state, key)
+    }
+  }
+
   district = district_of(state, season_id)
-  for (key, stored) in state.counters.all().under(season_id).to_list() {
+  keys = state.counters.keys_in(:under(season_id))
+  for done, key in keys {
+    invariant every other: (Text, Text) {
+      if keys[..done].has(other) {
+        has_traded(old state, state, other)
+      } else {
+        is_untouched(old state, state, other)
+      }
+    }
+
+    stored = state.counters.get(key) else panic("its key was just listed")
     var counter = unseal(stored)
     var diary = if state.diaries.get(key) is some(kept) { unseal(kept) } else { Diary {} }
     counter.trade_fortnight(district, edit diary)
     state.counters.put(key, Private(stored.owner, counter))
     state.diaries.put(key, Private(nobody, diary))
   }
+}
+
+spec fn has_traded(before: State, after: State, key: (Text, Text)) -> Bool {
+  before.counters.row(key) is some(was)
+    and after.counters.row(key) is some(now)
+    and unseal(now).reports.size == unseal(was).reports.size + 1
+    and after.diaries.has(key)
+}
+
+spec fn is_untouched(before: State, after: State, key: (Text, Text)) -> Bool {
+  identical(after.counters.row(key), before.counters.row(key))
+    and identical(after.diaries.row(key), before.diaries.row(key))
 }
 
 // Permission to read all of one season. It's the only way for a hidden row to get out of this

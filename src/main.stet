@@ -9,8 +9,8 @@
 //   that no reply or refusal depends on it. The claim below keeps routes within that proof.
 // - One season's record gives away another's customers. `add_district` is proved to draw a new
 //   seed.
-// - A truck brings the wrong goods, or someone other than the host sends it. The claims on
-//   `Counter.trade_fortnight` and `State.rules` refuse those.
+// - A truck brings the wrong goods, misses a counter, comes twice, or isn't sent by the host. The
+//   claims on `Counter.trade_fortnight` and `State.rules` refuse those.
 // - A family that was never let down stops coming. The claims on `Diary.serve` rule that out.
 
 import cores

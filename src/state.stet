@@ -68,13 +68,32 @@ pub fn State.remove_member(edit self, edit tx: Tx, _member_id: Str) {
   for key in @counters.all_with_key(it => it.player, tx.user_id).keys() { @remove_counter(key) }
 }
 
+fn inside<T: Copy + Owned>(row: Private<T>) -> T {
+  row.read(read_as(row.owner)) else panic("a row's owner can read it")
+}
+
+// A counter has traded once for each of its season's trucks, and has a diary if it has traded.
+fn State.is_in_step(self, key: (Text, Text)) -> Bool {
+  counter = @counters.get(key) else return not @diaries.has(key)
+  season = @seasons.get(key.0) else return false
+  trucks = inside(season).trucks_sent
+  inside(counter).reports.size == trucks and @diaries.has(key) == (trucks > 0)
+}
+
+// Every change is proved to keep this true.
+spec fn State.is_valid(self) -> Bool {
+  every key: (Text, Text) { @is_in_step(key) }
+}
+
+pub proof fn new_state_is_valid() { claim State {}.is_valid() }
+
 pub State is saved_state.Stored {
   keeps_members = true
 
   // This runs after every change, whichever route made it. If a rule is broken, nothing is saved.
   fn rules(before: State, after: State, edit tx: Tx) {
     // A new table won't compile until it's listed here.
-    State { seasons, counters, districts, diaries: _ } = after
+    State { seasons, counters, districts, diaries } = after
 
     only_host = seasons.all_old_rows(before.seasons, row => row.owner == tx.user_id)
       and seasons.all_new_values(before.seasons, row => row.owner, host => host == tx.user_id)
@@ -101,6 +120,19 @@ pub State is saved_state.Stored {
     is_settled =
       districts.all_changes(before.districts, (_, was, now) => was is none or now is none)
     tx.guard_rule("a season's customers are drawn only once", is_settled)
+
+    in_step = counters.all_changes(before.counters, (key, _, _) => after.is_in_step(key))
+      and diaries.all_changes(before.diaries, (key, _, _) => after.is_in_step(key))
+      and seasons.all_changes(before.seasons, (id, _, _) => {
+        counters.keys_in(:under(id)).all(key => after.is_in_step(key))
+      })
+
+    tx.guard_rule("each counter trades once for each of its season's trucks", in_step)
+
+    if not tx.skips_proof {
+      proved require if before.is_valid() { after.is_valid() }
+      proved require if before.is_valid() { in_step }
+    }
 
     // A rule with a message is one that a request may break, and it then gets 409.
     tx.guard_rule(

@@ -1,17 +1,21 @@
 // These tests break each rule in `State.rules` on purpose. The routes never do, so nothing else
 // would notice if a rule were weakened or removed.
 
-// Returns whether the rules let `user_id` make this edit, starting from a State in which Ann hosts
-// the season "dry", and Bo plays in it.
-fn is_allowed(user_id: Str, make_edit: fn(edit State)) -> Bool {
+const bo_in_dry: (Text, Text) = ("dry", "bo")
+
+// Returns the first rule that `user_id` would break by this edit, or "" if there's none. It starts
+// from a State in which Ann hosts the season "dry", and Bo has traded in it for one fortnight.
+fn broken_rule(user_id: Str, make_edit: fn(edit State)) -> Text {
   var before = State {}
   add_season(edit before, "dry", "ann")
   add_counter(edit before, "dry", "bo")
+  trade(edit before, bo_in_dry)
+  for i in 0..101 { add_season(edit before, "new{i}", "dee", trucks_sent: 0) }
   before.districts.put("dry", Private("nobody", District(1, 4)))
   var after = copy before, tx = saved_state.fake_tx(user_id, Moment.epoch())
   make_edit(edit after)
   saved_state.run_rules(before, after, edit tx)
-  tx.broken_rule is none
+  if tx.broken_rule is some(rule) { "{rule.text()}" } else { "" }
 }
 
 fn add_season(edit state: State, id: Str, host: Str, trucks_sent: Size = 1, fortnights: Int = 4) {
@@ -27,40 +31,80 @@ fn add_counter(edit state: State, id: Str, player: Str) {
   state.counters.put((id, player), Private(player, Counter("Dingo Flat", player)))
 }
 
+// Plays a fortnight at one counter, and leaves its season as it is.
+fn trade(edit state: State, key: (Text, Text)) {
+  var counter = inside(state.counters.get(key) else panic("there's no such counter"))
+  var diary = state.diaries.get(key).map(row => inside(row)) else Diary {}
+  counter.trade_fortnight(District(1, 4), edit diary)
+  state.counters.put(key, Private(key.1, counter))
+  state.diaries.put(key, Private("nobody", diary))
+}
+
 test "only its host can change a season" {
-  expect is_allowed("ann", state => state.seasons.remove("dry"))
-  expect not is_allowed("bo", state => state.seasons.remove("dry"))
-  expect not is_allowed("bo", state => add_season(edit state, "dry", "bo"))
-  expect not is_allowed("bo", state => add_season(edit state, "wet", "ann"))
+  rule = "only its host can change a season"
+  expect broken_rule("ann", state => state.remove_season("dry")) == ""
+  expect broken_rule("bo", state => state.remove_season("dry")) == rule
+  expect broken_rule("bo", state => add_season(edit state, "dry", "bo")) == rule
+  expect broken_rule("bo", state => add_season(edit state, "wet", "ann")) == rule
 }
 
 test "a season moves on one truck at a time" {
+  rule = "a season moves on one truck at a time"
   trucks_sent = each(0..=4)
-  expect is_allowed("ann", state => add_season(edit state, "dry", "ann", trucks_sent))
-    == (trucks_sent is 1 | 2)
-  expect not is_allowed("ann", state => add_season(edit state, "dry", "ann", fortnights: 1))
+  broken = broken_rule("ann", state => {
+    add_season(edit state, "dry", "ann", trucks_sent)
+    for _ in 1..trucks_sent { trade(edit state, bo_in_dry) }
+  })
+
+  expect broken == if trucks_sent is 1 | 2 { "" } else { rule }
+  expect broken_rule("ann", state => add_season(edit state, "dry", "ann", fortnights: 1)) == rule
 }
 
 test "only its player or its host can change a counter" {
   user = each("ann", "bo", "cy")
-  expect is_allowed(user, state => state.remove_counter(("dry", "bo"))) == (user != "cy")
+  expect broken_rule(user, state => state.remove_counter(bo_in_dry))
+    == if user == "cy" { "only its player or its host can change a counter" } else { "" }
 }
 
 test "a season's customers are drawn only once" {
-  expect not is_allowed(
-    "ann",
-    state => state.districts.put("dry", Private("nobody", District(2, 4))),
-  )
+  redrawn = Private("nobody", District(2, 4))
+  expect broken_rule("ann", state => state.districts.put("dry", redrawn))
+    == "a season's customers are drawn only once"
+}
+
+test "each counter trades once for each of its season's trucks" {
+  rule = "each counter trades once for each of its season's trucks"
+  fortnights = each(0..=2)
+  is_sent = each(false, true)
+  broken = broken_rule("ann", state => {
+    if is_sent { add_season(edit state, "dry", "ann", trucks_sent: 2) }
+    for _ in 0..fortnights { trade(edit state, bo_in_dry) }
+  })
+
+  expect broken == if fortnights == (if is_sent { 1 } else { 0 }) { "" } else { rule }
+}
+
+test "no counter joins late or outlasts its season, and its diary comes and goes with it" {
+  rule = "each counter trades once for each of its season's trucks"
+  expect broken_rule("cy", state => add_counter(edit state, "new0", "cy")) == ""
+  expect broken_rule("cy", state => add_counter(edit state, "dry", "cy")) == rule
+  expect broken_rule("cy", state => add_counter(edit state, "nowhere", "cy")) == rule
+  expect broken_rule("ann", state => state.seasons.remove("dry")) == rule
+  expect broken_rule("bo", state => state.counters.remove(bo_in_dry)) == rule
+  expect broken_rule("bo", state => state.diaries.remove(bo_in_dry)) == rule
 }
 
 test "a member hosts at most 20 seasons" {
-  expect is_allowed("ann", state => for i in 1..20 { add_season(edit state, "{i}", "ann") })
-  expect not is_allowed("ann", state => for i in 1..21 { add_season(edit state, "{i}", "ann") })
+  expect broken_rule("ann", state => for i in 1..20 { add_season(edit state, "{i}", "ann") }) == ""
+  expect broken_rule("ann", state => for i in 1..21 { add_season(edit state, "{i}", "ann") })
+    == "You already host 20 seasons. Delete one first."
 }
 
 test "a member plays in at most 100 seasons" {
-  expect is_allowed("cy", state => for i in 0..100 { add_counter(edit state, "{i}", "cy") })
-  expect not is_allowed("cy", state => for i in 0..101 { add_counter(edit state, "{i}", "cy") })
+  expect broken_rule("cy", state => for i in 0..100 { add_counter(edit state, "new{i}", "cy") })
+    == ""
+  expect broken_rule("cy", state => for i in 0..101 { add_counter(edit state, "new{i}", "cy") })
+    == "You already play in 100 seasons. Leave one first."
 }
 
 test "a removed member's seasons and counters are deleted, and nobody else's are" {
