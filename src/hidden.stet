@@ -6,7 +6,7 @@ import ./access { Viewer }
 import ./game/counter { Counter }
 import ./game/diary { Diary }
 import ./game/district { District }
-import ./state { State }
+import ./state { State, got_its_order }
 
 // Their owner. No member has this id.
 const nobody = "nobody"
@@ -60,7 +60,12 @@ spec fn has_traded(before: State, after: State, key: (Text, Text)) -> Bool {
   before.counters.row(key) is some(was)
     and after.counters.row(key) is some(now)
     and unseal(now).reports.size == unseal(was).reports.size + 1
-    and after.diaries.has(key)
+    and now.owner == was.owner
+    and got_its_order(unseal(was), unseal(now))
+    and after.diaries.row(key) is some(diary)
+    and if before.diaries.row(key) is some(kept) {
+      unseal(kept).visits.is_prefix_of(unseal(diary).visits)
+    }
 }
 
 spec fn is_untouched(before: State, after: State, key: (Text, Text)) -> Bool {

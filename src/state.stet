@@ -6,7 +6,9 @@ import server/store
 import ./game/counter { Counter }
 import ./game/diary { Diary }
 import ./game/district { District }
+import ./game/goods { Good }
 import ./game/season { Season }
+import ./game/stock { Stock }
 
 // Any module can find, count, save and remove a `Private` row, but can only look inside one through
 // access.stet or hidden.stet. The rules below read rows too, and show them to nobody.
@@ -80,9 +82,21 @@ fn State.is_in_step(self, key: (Text, Text)) -> Bool {
   inside(counter).reports.size == trucks and @diaries.has(key) == (trucks > 0)
 }
 
+fn State.fortnights_traded(self, key: (Text, Text)) -> Int {
+  inside(@counters.get(key) else return 0).reports.size
+}
+
+pub fn got_its_order(was: Counter, now: Counter) -> Bool {
+  now.order is none and Good.all.all(good => {
+    i128(now.stock.delivered.of(good)) - i128(was.stock.delivered.of(good))
+      == (was.order else []).sum(carton => carton.packs_of(good))
+  })
+}
+
 // Every change is proved to keep this true.
 spec fn State.is_valid(self) -> Bool {
   every key: (Text, Text) { @is_in_step(key) }
+    and every id: Text { @districts.has(id) == @seasons.has(id) }
 }
 
 pub proof fn new_state_is_valid() { claim State {}.is_valid() }
@@ -115,11 +129,55 @@ pub State is saved_state.Stored {
       player == tx.user_id or before.seasons.get(id)?.owner == tx.user_id
     })
 
-    tx.guard_rule("only its player or its host can change a counter", player_or_host)
+    kept_player_or_host =
+      tx.keeps_rule("only its player or its host can change a counter", player_or_host)
+    proved require kept_player_or_host
+
+    // The host may change a counter, but only by sending a truck or removing it.
+    by_its_player = counters.all_changes(before.counters, ((_, player), old_row, new_row) => {
+      now = new_row else return true
+      was = old_row else return player == tx.user_id and now.owner == player
+      now.owner == was.owner
+        and (player == tx.user_id or inside(now).reports.size > inside(was).reports.size)
+    })
+
+    kept_by_its_player =
+      tx.keeps_rule("only its player opens a counter, or orders for it", by_its_player)
+    proved require kept_by_its_player
+
+    as_ordered = counters.all_changes(before.counters, (_, old_row, new_row) => {
+      now = inside(new_row else return true)
+      was = inside(old_row else return now.stock == Stock())
+      if now.reports.size > was.reports.size { return got_its_order(was, now) }
+      now.stock == was.stock and now.reports == was.reports
+    })
+
+    kept_as_ordered =
+      tx.keeps_rule("stock only changes with a truck, which brings its order", as_ordered)
+    proved require kept_as_ordered
+
+    only_added_to = diaries.all_changes(before.diaries, (key, old_row, new_row) => {
+      (some(was), some(now)) = (old_row, new_row) else return true
+      earlier = inside(was).visits
+      after.fortnights_traded(key) > before.fortnights_traded(key)
+        and inside(now).visits.first_items(earlier.size) == earlier
+    })
+
+    kept_only_added_to =
+      tx.keeps_rule("a diary is only added to, as its counter trades", only_added_to)
+    proved require kept_only_added_to
 
     is_settled =
       districts.all_changes(before.districts, (_, was, now) => was is none or now is none)
-    tx.guard_rule("a season's customers are drawn only once", is_settled)
+    kept_settled = tx.keeps_rule("a season's customers are drawn only once", is_settled)
+    proved require kept_settled
+
+    // Without this, one change could remove them and the next draw them again.
+    has_district = districts.all_changes(
+      before.districts,
+      (id, _, _) => districts.has(id) == seasons.has(id),
+    ) and seasons.all_changes(before.seasons, (id, _, _) => districts.has(id) == seasons.has(id))
+    tx.guard_rule("a season's customers come and go with it", has_district)
 
     in_step = counters.all_changes(before.counters, (key, _, _) => after.is_in_step(key))
       and diaries.all_changes(before.diaries, (key, _, _) => after.is_in_step(key))
@@ -131,7 +189,7 @@ pub State is saved_state.Stored {
 
     if not tx.skips_proof {
       proved require if before.is_valid() { after.is_valid() }
-      proved require if before.is_valid() { in_step }
+      proved require if before.is_valid() { has_district and in_step }
     }
 
     // A rule with a message is one that a request may break, and it then gets 409.

@@ -1,6 +1,9 @@
 // These tests break each rule in `State.rules` on purpose. The routes never do, so nothing else
 // would notice if a rule were weakened or removed.
 
+import ./game/counter { NoRoom }
+import ./game/stock { Carton }
+
 const bo_in_dry: (Text, Text) = ("dry", "bo")
 
 // Returns the first rule that `user_id` would break by this edit, or "" if there's none. It starts
@@ -11,7 +14,6 @@ fn broken_rule(user_id: Str, make_edit: fn(edit State)) -> Text {
   add_counter(edit before, "dry", "bo")
   trade(edit before, bo_in_dry)
   for i in 0..101 { add_season(edit before, "new{i}", "dee", trucks_sent: 0) }
-  before.districts.put("dry", Private("nobody", District(1, 4)))
   var after = copy before, tx = saved_state.fake_tx(user_id, Moment.epoch())
   make_edit(edit after)
   saved_state.run_rules(before, after, edit tx)
@@ -25,6 +27,8 @@ fn add_season(edit state: State, id: Str, host: Str, trucks_sent: Size = 1, fort
     fortnights,
     trucks_sent,
   }))
+
+  if not state.districts.has(id) { state.districts.put(id, Private("nobody", District(1, 4))) }
 }
 
 fn add_counter(edit state: State, id: Str, player: Str) {
@@ -72,6 +76,72 @@ test "a season's customers are drawn only once" {
     == "a season's customers are drawn only once"
 }
 
+test "a season's customers come and go with it" {
+  rule = "a season's customers come and go with it"
+  expect broken_rule("ann", state => state.districts.remove("dry")) == rule
+  expect broken_rule("dee", state => state.seasons.remove("new0")) == rule
+}
+
+// Edits Bo's counter in "dry".
+fn change_counter(edit state: State, change: fn(edit Counter) fails NoRoom) {
+  var counter = inside(state.counters.get(bo_in_dry) else panic("Bo has a counter"))
+  change(edit counter) catch _ { panic("the order fits") }
+  state.counters.put(bo_in_dry, Private("bo", counter))
+}
+
+fn order_rice(edit state: State) {
+  change_counter(edit state, counter => counter.place_order([Carton { good: :rice, packs: 1 }]))
+}
+
+test "only its player opens a counter, or orders for it" {
+  rule = "only its player opens a counter, or orders for it"
+  expect broken_rule("bo", state => order_rice(edit state)) == ""
+  expect broken_rule("ann", state => order_rice(edit state)) == rule
+  expect broken_rule("dee", state => add_counter(edit state, "new0", "cy")) == rule
+
+  anns = Private("ann", Counter("Dingo Flat", "bo"))
+  expect broken_rule("bo", state => state.counters.put(("new0", "bo"), anns)) == rule
+  expect broken_rule("bo", state => state.counters.put(bo_in_dry, anns)) == rule
+}
+
+test "stock only changes with a truck, which brings its order" {
+  rule = "stock only changes with a truck, which brings its order"
+
+  // The host slips something onto Bo's truck.
+  expect broken_rule("ann", state => {
+    order_rice(edit state)
+    trade(edit state, bo_in_dry)
+    add_season(edit state, "dry", "ann", trucks_sent: 2)
+  }) == rule
+
+  // Bo plays his first fortnight again, with another order.
+  expect broken_rule("bo", state => {
+    add_counter(edit state, "dry", "bo")
+    order_rice(edit state)
+    trade(edit state, bo_in_dry)
+  }) == rule
+
+  // Cy opens a counter that has already traded.
+  expect broken_rule("cy", state => {
+    add_counter(edit state, "dry", "cy")
+    trade(edit state, ("dry", "cy"))
+  }) == rule
+}
+
+test "a diary is only added to, as its counter trades" {
+  rule = "a diary is only added to, as its counter trades"
+  expect broken_rule("ann", state => {
+    state.diaries.remove(bo_in_dry)
+    trade(edit state, bo_in_dry)
+    add_season(edit state, "dry", "ann", trucks_sent: 2)
+  }) == rule
+
+  expect broken_rule("bo", state => {
+    diary = inside(state.diaries.get(bo_in_dry) else panic("Bo has traded"))
+    state.diaries.put(bo_in_dry, Private("nobody", Diary { ..diary, grudges: Map() }))
+  }) == rule
+}
+
 test "each counter trades once for each of its season's trucks" {
   rule = "each counter trades once for each of its season's trucks"
   fortnights = each(0..=2)
@@ -89,7 +159,11 @@ test "no counter joins late or outlasts its season, and its diary comes and goes
   expect broken_rule("cy", state => add_counter(edit state, "new0", "cy")) == ""
   expect broken_rule("cy", state => add_counter(edit state, "dry", "cy")) == rule
   expect broken_rule("cy", state => add_counter(edit state, "nowhere", "cy")) == rule
-  expect broken_rule("ann", state => state.seasons.remove("dry")) == rule
+  expect broken_rule("ann", state => {
+    state.seasons.remove("dry")
+    state.districts.remove("dry")
+  }) == rule
+
   expect broken_rule("bo", state => state.counters.remove(bo_in_dry)) == rule
   expect broken_rule("bo", state => state.diaries.remove(bo_in_dry)) == rule
 }
