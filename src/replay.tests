@@ -1,0 +1,272 @@
+// Plays a season on the real server, opens its record, and works out every reply again with a plain
+// model. The model is written from NOTES.md and reads only JSON, so keep it apart from game/.
+import json { Json }
+import random { Rng }
+import server/scenarios { TestClient, anonymous }
+import ./scenes { Hosted, host_season, sign_up, with_server }
+
+type Money = Decimal(2)
+
+data Catalog is Json { goods: List<Good>, meals: List<Meal> }
+data Good { good: Text, storage: Text, slots: Int, keeps_days: Int, cost: Money, price: Money }
+data Meal { meal: Text, ingredients: List<Ingredient> }
+data Ingredient { wanted: Text, substitutes: List<Text> }
+
+data Counter is Json {
+  free_shelf_slots: Int,
+  free_freezer_slots: Int,
+  profit: Money,
+  fortnights: List<Report>,
+}
+
+data Report { truck: Int, takings: Money, cost: Money, goods: Map<Text, Totals> }
+
+data Totals {
+  carried_in: Int,
+  delivered: Int,
+  sold: Int,
+  spoiled: Int,
+  on_hand: Int,
+  takings: Money,
+}
+
+data Record is Json { standings: List<Standing>, families: List<Family>, rush_fortnight: Int }
+data Family { name: Text, weekday: Int, refuses: List<Text>, patience: Int }
+
+data Standing {
+  rank: Int,
+  player: Text,
+  keeper: Text,
+  profit: Money,
+  meals: Map<Text, Int>,
+  stopped_coming: List<Departure>,
+}
+
+data Departure { family: Text, last_day: Int }
+
+data Diary is Json { visits: List<Visit> }
+
+data Visit {
+  day: Int,
+  customer: Text,
+  wanted: List<Text>,
+  refuses: List<Text>,
+  stayed_away: Bool,
+  errands: List<Errand>,
+  grudge: Int?,
+}
+
+data Errand { meal: Text, outcome: Text, ingredients: List<Line> }
+data Line { wanted: Text, found: Text? }
+
+// What a player asked for, and the status of the reply.
+data Order { packs: Map<Text, Int>, status: Int }
+
+data Pack { good: Good, last_day: Int }
+
+type Model {
+  catalog: Catalog,
+  families: List<Family>,
+  packs: List<Pack> = [],  // The oldest comes first.
+  sold: List<Text> = [],   // In this fortnight.
+  grudges: Map<Text, Int> = Map(),
+  departures: List<Departure> = [],
+}
+
+fn Model.on_hand(self, good: Str) -> Int { @packs.count(pack => pack.good.good == good) }
+
+fn Model.slots_used(self, storage: Str) -> Int {
+  @packs.sum(pack => if pack.good.storage == storage { pack.good.slots } else { 0 })
+}
+
+// Returns false, and delivers nothing, if the order doesn't fit.
+fn Model.deliver(edit self, order: Map<Text, Int>, day: Int) -> Bool {
+  earlier = @packs.size
+  @packs += @catalog.goods.flat_map(good => {
+    List.filled(order[good.good], Pack { good, last_day: day + good.keeps_days - 1 })
+  })
+
+  fits = @slots_used("shelf") <= 300 and @slots_used("freezer") <= 150
+  if not fits { @packs.truncate(earlier) }
+  fits
+}
+
+fn Model.shop(edit self, meal: Str, refuses: [Text]) -> Errand {
+  recipe = @catalog.meals.first_where(it => it.meal == meal) else panic("it's in the catalog")
+  ingredients = recipe.ingredients.map(it => {
+    choices = [it.wanted] + it.substitutes.filter(good => not refuses.has(good))
+    Line { wanted: it.wanted, found: choices.first_where(good => @on_hand(good) > 0) }
+  })
+
+  basket = ingredients.filter_map(line => line.found)
+  if basket.size < ingredients.size { return Errand { meal, outcome: "gave_up", ingredients } }
+  for good in basket {
+    _ = @packs.remove(@packs.find_where(pack => pack.good.good == good) else panic("it was found"))
+    @sold.push(good)
+  }
+
+  is_as_wanted = basket == ingredients.map(line => line.wanted)
+  Errand { meal, outcome: if is_as_wanted { "as_wanted" } else { "swapped" }, ingredients }
+}
+
+// Takes who came and what they wanted from `visit`, and works out the rest of it.
+fn Model.serve(edit self, visit: Visit) -> Visit {
+  family = @families.first_where(it => it.name == visit.customer) else {
+    errands = visit.wanted.map(meal => @shop(meal, visit.refuses))
+    return Visit { ..visit, stayed_away: false, errands, grudge: none }
+  }
+
+  expect visit.refuses == family.refuses and (visit.day - family.weekday) % 7 == 0
+  var grudge = @grudges.get(family.name) else 0
+  if grudge >= family.patience {
+    return Visit { ..visit, stayed_away: true, errands: [], grudge }
+  }
+
+  errands = visit.wanted.map(meal => @shop(meal, family.refuses))
+  grudge = max(
+    0,
+    grudge
+      + 3 * tally(errands, "gave_up")
+      + tally(errands, "swapped")
+      - tally(errands, "as_wanted"),
+  )
+  @grudges[family.name] = grudge
+  if grudge >= family.patience {
+    @departures.push(Departure { family: family.name, last_day: visit.day })
+  }
+
+  Visit { ..visit, stayed_away: false, errands, grudge }
+}
+
+fn tally(errands: [Errand], outcome: Str) -> Int { errands.count(it => it.outcome == outcome) }
+
+fn Model.fortnight(edit self, truck: Int, order: Order, visits: [Visit]) -> Report {
+  carried_in = @packs.map(pack => pack.good.good)
+  first_day = truck * 14 - 13
+  fits = @deliver(order.packs, first_day)
+  expect order.status == if fits { 200 } else { 409 }
+
+  var binned = List<Text>()
+  @sold.clear()
+  for day in first_day..first_day + 14 {
+    for visit in visits.filter(it => it.day == day) { expect @serve(visit) == visit }
+    binned += @packs.filter(pack => pack.last_day == day).map(pack => pack.good.good)
+    @packs.retain(pack => pack.last_day > day)
+  }
+
+  var report = Report { truck, takings: 0, cost: 0, goods: Map() }
+  for Good { good, cost, price, .. } in @catalog.goods {
+    totals = Totals {
+      carried_in: carried_in.count(it => it == good),
+      delivered: if fits { order.packs[good] } else { 0 },
+      sold: @sold.count(it => it == good),
+      spoiled: binned.count(it => it == good),
+      on_hand: @on_hand(good),
+      takings: price * @sold.count(it => it == good),
+    }
+
+    report.takings += totals.takings
+    report.cost += cost * totals.delivered
+    if totals.carried_in > 0 or totals.delivered > 0 { report.goods[good] = totals }
+  }
+
+  report
+}
+
+fn check_counter(
+  edit model: Model,
+  orders: [Order],
+  visits: [Visit],
+  counter: Counter,
+  standing: Standing,
+) {
+  expect counter.fortnights.size == orders.size
+  for at, order in orders {
+    expect model.fortnight(at + 1, order, visits) == counter.fortnights[at]
+  }
+
+  expect counter.free_shelf_slots == 300 - model.slots_used("shelf")
+  expect counter.free_freezer_slots == 150 - model.slots_used("freezer")
+  expect counter.profit == counter.fortnights.sum(it => it.takings - it.cost)
+
+  expect standing.profit == counter.profit and standing.stopped_coming == model.departures
+  errands = visits.flat_map(visit => visit.errands)
+  for outcome in ["as_wanted", "swapped", "gave_up"] {
+    expect standing.meals[outcome] == tally(errands, outcome)
+  }
+
+  expect standing.meals["wanted"] == visits.sum(visit => visit.wanted.size)
+  expect standing.meals["stayed_away"]
+    == visits.filter(it => it.stayed_away).sum(it => it.wanted.size)
+}
+
+const fortnights = 4
+
+// Orders up to `most` packs of each good.
+fn order_at_random(
+  edit rng: Rng,
+  season: Hosted,
+  player: TestClient,
+  truck: Int,
+  catalog: Catalog,
+  most: Int,
+) -> Order {
+  packs = Map.of(catalog.goods, it => (it.good, rng.between(0, most)))
+  Order { packs, status: season.order(player, truck, json.encode(packs)).status() }
+}
+
+test "every register, visit and standing agrees with a plain model" with scenarios {
+  set_time_limit(120s)
+  var rng = random.new(each(1, 2, 3))
+  with_server(() => {
+    catalog = json.decode<Catalog>(anonymous().get("/catalog").body)
+    names: List<Text> = ["ann", "bo", "cy"]
+    players = names.map(name => sign_up(name))
+    dry = host_season(players[0], fortnights)
+    for player in players { _ = dry.join(player) }
+
+    // Ann runs short of everything, and Cy runs out of room.
+    var orders = List.filled(3, List<Order>())
+    for truck in 1..=fortnights {
+      for at, most in [4, 12, 22] {
+        orders[at].push(order_at_random(edit rng, dry, players[at], truck, catalog, most))
+      }
+
+      expect players[0].post("{dry.path}/trucks/{truck}?force=true", "").status() == 200
+    }
+
+    _ = players[0].post("{dry.path}/record", "")
+    record = json.decode<Record>(players[1].get("{dry.path}/record").body)
+    expect record.standings.map(it => it.keeper).sorted() == names
+    expect record.standings.map(it => -it.profit).is_sorted()
+
+    var all_visits = List<Visit>()
+    for standing in record.standings {
+      expect standing.rank == 1 + record.standings.count(it => it.profit > standing.profit)
+      at = names.find(standing.keeper) else panic("they played")
+      counter = json.decode<Counter>(players[at].get("{dry.path}/counter").body)
+      visits = json.decode<Diary>(players[1].get("{dry.path}/record/{standing.player}").body).visits
+      var model = Model { catalog, families: record.families }
+      check_counter(edit model, orders[at], visits, counter, standing)
+      check_crowds(record, visits)
+      all_visits += visits
+    }
+
+    // The season has to reach every case, or agreeing would show little.
+    errands = all_visits.flat_map(visit => visit.errands)
+    expect ["as_wanted", "swapped", "gave_up"].all(outcome => tally(errands, outcome) > 0)
+    expect all_visits.any(visit => visit.stayed_away) and orders[2].any(it => it.status == 409)
+  })
+}
+
+// The people in a diary are the ones that the record describes.
+fn check_crowds(record: Record, visits: [Visit]) {
+  for family in record.families {
+    expect visits.count(visit => visit.customer == family.name) == fortnights * 2
+  }
+
+  for day in 1..=fortnights * 14 {
+    rush = if day.ceil_div(14) == record.rush_fortnight { 1 } else { 0 }
+    expect rush <= visits.count(visit => visit.day == day and visit.grudge is none) <= rush + 3
+  }
+}
