@@ -12,6 +12,8 @@ test "anyone can read the catalog" with scenarios {
     expect reply.int_at("shelf_slots") == 300 and reply.int_at("freezer_slots") == 150
     expect reply.json_at("goods.0")
       == `{"good":"bread","storage":"shelf","slots":2,"keeps_days":6,"cost":3.00,"price":7.00}`
+    expect reply.json_at("goods.20")
+      == `{"good":"steak","storage":"freezer","slots":2,"keeps_days":112,"cost":14.00,"price":26.00}`
     expect reply.json_at("meals.0.ingredients.0") == `{"wanted":"pasta","substitutes":["rice"]}`
   })
 }
@@ -36,6 +38,18 @@ test "a season needs a title, and 1 to 13 fortnights" with scenarios {
     expect ann.post("/seasons", `{"title":"a","fortnights":0}`).status() == 400
     expect ann.post("/seasons", `{"title":"a","fortnights":14}`).status() == 400
     expect ann.post("/seasons", `{"title":"a","fortnights":13}`).status() == 201
+  })
+}
+
+test "a season lasts six fortnights unless its host chooses, and is listed oldest first"
+    with scenarios {
+  with_server(() => {
+    (ann, bo) = (sign_up("ann"), sign_up("bo"))
+    _ = host_season(bo, 2, "First").join(ann)
+    expect ann.post("/seasons", `{"title":"Second"}`).int_at("fortnights") == 6
+    _ = host_season(bo, 2, "Third").join(ann)
+    listed = ann.get("/seasons")
+    expect [0, 1, 2].map(at => listed.text_at("seasons.{at}.title")) == ["First", "Second", "Third"]
   })
 }
 

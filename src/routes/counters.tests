@@ -16,7 +16,29 @@ test "a player joins once, with the invite that only the host is shown" {
     expect bo.get("{dry.path}/counter").int_at("free_freezer_slots") == 150
     expect bo.get("/seasons").text_at("seasons.0.title") == "The Dry"
     expect ann.get(dry.path).text_at("players.0.keeper") == "bo"
+    expect ann.get(dry.path).text_at("players.0.counter") == "Dingo Flat"
     expect ann.get(dry.path).contains(dry.invite) and not bo.get(dry.path).contains(dry.invite)
+  })
+}
+
+test "an invite has 128 bits, and is like no other" {
+  with_server(() => {
+    ann = sign_up("ann")
+    invites = List.filled_by(4, _ => host_season(ann, 2).invite)
+    expect invites.all(invite => invite.size == 32)
+    for at in 0..32 by 8 {
+      expect Set.of(invites.map(it => copy it[at..at + 8])).size == 4
+    }
+  })
+}
+
+test "a title or a counter's name has at most 80 characters" {
+  with_server(() => {
+    ann = sign_up("ann")
+    (longest, too_long) = ("é".repeat(80), "e".repeat(81))
+    expect ann.post("/seasons", json.object().put("title", too_long).finish()).status() == 400
+    dry = host_season(ann, 2, longest)
+    expect dry.join(ann, too_long).status() == 400 and dry.join(ann, longest).status() == 201
   })
 }
 

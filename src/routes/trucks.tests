@@ -27,6 +27,19 @@ test "the host sends each truck in turn, once everyone has ordered" {
   })
 }
 
+test "one missing order holds up the truck, and a forced truck brings that player nothing" {
+  with_server(() => {
+    (ann, bo) = (sign_up("ann"), sign_up("bo"))
+    dry = host_season(ann, 2)
+    for player in [ann, bo] { _ = dry.join(player) }
+    _ = dry.order(ann, 1, `{"rice":7}`)
+    expect refusal(dry.send(ann, 1)) == "409 orders_missing"
+    expect ann.post("{dry.path}/trucks/1?force=true", "").status() == 200
+    expect [ann, bo].map(it => it.get("{dry.path}/counter").int_at("free_shelf_slots"))
+      == [293, 300]
+  })
+}
+
 test "a player sees register totals and spoiled goods, and nothing of who went without" {
   with_server(() => {
     ann = sign_up("ann")
