@@ -58,6 +58,10 @@ pub fn Stock.has_room(self, cartons: [Carton], storage: Storage) -> Bool {
 pub fn Stock.receive(edit self, cartons: [Carton]) {
   require @has_room(cartons, :shelf) and @has_room(cartons, :freezer)
 
+  // Each carton is dated today, and no older lot is.
+  claim @lots
+    == old @lots + cartons.map(it => Lot { good: it.good, packs: it.packs, arrived: @today })
+
   for at, carton in cartons {
     invariant every storage: Storage {
       @lots.sum(lot => lot.slots_in(storage))
@@ -82,6 +86,14 @@ pub fn Stock.sell(edit self, good: Good) {
     @on_hand(other) == (old self).on_hand(other) - if other == good { 1 } else { 0 }
   }
 
+  // No lot's date changes, and none of this good was ahead of the one that it came from.
+  claim @lots.size == old @lots.size and every at, lot in @lots {
+    lot.good == (old @lots)[at].good
+      and lot.arrived == (old @lots)[at].arrived
+      and (lot.packs == (old @lots)[at].packs
+        or (old @lots)[..at].all(it => it.packs_of(good) == 0))
+  }
+
   edit oldest = @lots.first_where(lot => lot.packs_of(good) > 0)
     else panic("only a good that's on hand is sold")
   oldest.packs -= 1
@@ -90,6 +102,11 @@ pub fn Stock.sell(edit self, good: Good) {
 
 // Moves on to tomorrow, and throws out what won't keep until then.
 pub fn Stock.end_day(edit self) {
+  // All that still keeps stays, with its date.
+  claim @today == old @today + 1
+  claim @lots
+    == (old @lots).filter(lot => lot.packs > 0 and @today < lot.arrived + lot.good.keeps_days)
+
   @today += 1
   var kept = List<Lot>()
   for at, lot in @lots {
