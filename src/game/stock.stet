@@ -62,6 +62,10 @@ pub fn Stock.receive(edit self, cartons: [Carton]) {
   claim @lots
     == old @lots + cartons.map(it => Lot { good: it.good, packs: it.packs, arrived: @today })
 
+  claim every good: Good {
+    @delivered.of(good) == (old @delivered).of(good) + cartons.sum(it => it.packs_of(good))
+  }
+
   for at, carton in cartons {
     invariant every storage: Storage {
       @lots.sum(lot => lot.slots_in(storage))
