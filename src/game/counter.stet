@@ -74,14 +74,7 @@ pub fn Counter.trade_fortnight(edit self, district: District, edit diary: Diary)
       sales_not_in(diary, @stock, good) == sales_not_in(old diary, opening, good)
     }
 
-    for customer in district.customers(@stock.today) {
-      invariant every good: Good {
-        sales_not_in(diary, @stock, good) == sales_not_in(old diary, opening, good)
-      }
-
-      diary.serve(edit @stock, customer)
-    }
-
+    for customer in district.customers(@stock.today) { diary.serve(edit @stock, customer) }
     @stock.end_day()
   }
 

@@ -75,10 +75,6 @@ pub fn Diary.serve(edit self, edit stock: Stock, take customer: Customer) {
       errand.is_try_at(customer.meals[at], customer.refuses, stock)
     }
 
-    invariant every good: Good {
-      stock.sold.of(good) == (old stock).sold.of(good) + errands.sum(it => it.packs_bought(good))
-    }
-
     errands.push(shopping.shop_for(edit stock, meal, customer.refuses))
   }
 

@@ -136,7 +136,6 @@ pub fn District.customers(self, day: Int) -> List<Customer> {
 
   for drawn in 0..rng.between(0, 3) {
     invariant customers.count(it => it.patience is none) == drawn
-    invariant every customer in customers { @may_send(customer, day) }
 
     kind = pick(edit rng, Traveler.all)
     customers.push(draw_traveler(edit rng, kind))

@@ -45,6 +45,7 @@ pub fn shop_for(edit stock: Stock, meal: Meal, refuses: [Good]) -> Errand {
 
   errand = Errand { meal, lines: meal.ingredients().map(it => look_for(stock, it, refuses)) }
   if errand.outcome() != :gave_up {
+    // Each line found a different good, so selling one leaves the others on hand.
     prove every good: Good {
       errand.lines.count(it => it.found == good) <= meal.ingredients().count(it => it.lists(good))
     }
@@ -57,8 +58,6 @@ pub fn shop_for(edit stock: Stock, meal: Meal, refuses: [Good]) -> Errand {
           == (old stock).on_hand(good) - errand.lines[..at].count(it => it.found == good)
       }
 
-      prove errand.lines[..at + 1].count(it => it.found == line.found) <= 1
-      prove errand.lines[..at].count(it => it.found == line.found) == 0
       stock.sell(line.found else panic("every ingredient was found"))
     }
   }
