@@ -8,6 +8,8 @@ limits src/main.stet
   may edit ($DATA or data) including $MORE_DATA
   // A handler can't look inside a stored row by itself.
   only src/access, src/hidden, src/privacy, src/state may use private_rows.read_as
+  only src/state may use private_rows.Private.read_for_index
+  // No route gets round the proofs of `State.rules`.
   nobody may use saved_state.Tx.skip_proof
   // A season's customers come from nowhere but a fresh seed.
   only src/hidden may use src/game/district.District.new
