@@ -67,22 +67,60 @@ family that `stayed_away`.
 
 ## What's proved, and what's tested
 
-Proved:
-- A customer buys for a meal exactly when every ingredient, or a substitute that they accept, is in
-  stock. They buy a pack for each ingredient or nothing, and only settle if their first choice is out.
+The proofs take the store and the rest of the library at their word, and are about calls that return.
+
+### Proved
+
+**Shopping**
+- A customer tries for each of their own meals, and buys for one exactly when every ingredient, or a
+  substitute that they accept, is in stock. They buy a pack for each ingredient or nothing, and only
+  settle if their first choice is out. No sale is ever tried on a good that's out.
+- In a fortnight, a counter sells just the whole meals that are written in its diary. That the diary's
+  visitors are the season's customers, each on their own day, is only tested.
+- A visit only loses a family if it had to swap or go without, and changes no other family's grudge.
+  How much a grudge grows, and that it's carried from one visit to the next, are only tested.
+
+**Stock**
 - For every good, what was delivered equals what was sold, spoiled and is still on hand. Each
-  fortnight's totals balance too. Copying them into a reply is only tested.
-- Until the last truck has come and the record is open, reading a season, a counter or the record
-  gives the same answer whatever the hidden customers and visits are, even for the host. That the
-  routes send just those answers, for the right caller, is only tested, and timing isn't covered.
-- Stock always fits its shelves and freezer, and none of it is past its shelf life.
-- A truck brings a counter just what its accepted order lists, once.
-- Only its host can move a season on, and never by more than one truck at a time.
-- A family is only lost on a visit where it had to swap or go without.
+  fortnight's totals come from those books, and balance too. Copying them into a reply is only tested.
+- Stock always fits its shelves and freezer, and none of it is past its shelf life. A pack is dated
+  when it's delivered, and a day's end throws out only what won't keep. That the oldest pack sells
+  first is only tested.
 
-Checked on every change: only its player or its host changes a counter, and a season's customers
-are never redrawn.
+**Hidden demand**
+- Whatever the hidden customers and diaries are, everyone gets the same answers and refusals, even the
+  host. That covers listing, reading, hosting, joining, ordering, leaving and deleting, opening the
+  record, and whether a truck is refused. The one exception is reading a season's record, once its
+  last truck has come and it's open. Even that depends on no other season's customers or diaries.
+- A truck is the only one of those writes that lets demand change a season or a counter. A fortnight's
+  trade leaves a counter nothing of it but its stock and the register's totals.
+- The proof stops at the handlers. The compiler checks that they look inside no row by another way,
+  but that they send just those answers, for the right caller, is only tested. Timing isn't covered.
+- The function that draws a season's customers uses 64 fresh random bits. That hosting a season calls
+  it is only tested.
+- Up to three travelers come each day, and one more in just the rush's fortnight, for one or two meals.
+  A family only comes on its own weekday, for three to five of its favorites. Nobody refuses more than
+  three goods. That a family comes every week, and that the draws vary, are only tested.
 
-Only tested: that strangers and rivals can't see your counter; that a truck reaches every counter or
-none through races, crashes and disk failures; that the oldest pack sells first and nothing is thrown
-out early; how customers are drawn; profit and ranks; and the record's counts and stories.
+**Saved data.** These hold for every route, including any that's added. Each save is checked too.
+- Only its host can change a season, and never by more than one truck at a time.
+- Every counter has traded one fortnight for each truck that its season has sent. So a truck reaches
+  all of them, once, and nobody joins late. No counter or diary outlasts its season.
+- Only its player opens a counter or orders for it. The host can only send it a truck, or remove it.
+- Stock only changes with a truck, which brings just the order that was saved, and uses it up. That
+  the saved order is the one that the player sent is only tested.
+- A season's customers are never redrawn, and a diary is only added to.
+
+### Checked as it runs
+
+A member hosts at most 20 seasons, and plays in at most 100. A record can't be saved as open before
+the last truck. Names, and the numbers of fortnights and packs, are checked as they're read.
+
+### Only tested
+
+- That valid requests are accepted, and that strangers and rivals can't see your counter.
+- That a truck is saved whole or not at all, through races, crashes and disk failures.
+- Takings, profit, ranks, grudges and the record's visits. src/replay.tests plays a season on the
+  server, and works those out again on a plain model.
+- Which substitute is taken first, the record's demand and stories, invites, and the limit of 30
+  players.
