@@ -1,21 +1,15 @@
 // Plays the largest season on the built server, with a crash halfway through.
 import exec
 import json { Json }
-import settings
 import tasks
 import unix
 import web
+import ./served { Catalog, Order, Season, sign_up, start }
 
 const players = 30
 const fortnights = 13
 const level = 11  // This many packs of every good all but fill the freezer.
 
-data Login is Json { name: Text, password: Text }
-data Joined is Json { token: Text }
-data Catalog is Json { goods: List<Entry> }
-data Entry { good: Text }
-data Season is Json { id: Text, invite: Text }
-data Order is Json { packs: Map<Text, Int> }
 data Counter is Json { fortnights: List<Report> }
 data Report { goods: Map<Text, Totals> }
 data Totals { delivered: Int, sold: Int, spoiled: Int, on_hand: Int }
@@ -23,24 +17,6 @@ data Record is Json { standings: List<Standing> }
 data Standing { player: Text, rank: Int }
 data Diary is Json { demand: Map<Text, Demand> }
 data Demand { bought: Int, sold_as_substitute: Int }
-
-// Starts the server, and waits until it says that it's ready.
-fn start() -> exec.Child {
-  program = settings.program("PROGRAM") else panic("PROGRAM isn't set")
-  options = exec.Start { output: :pipe, error: :inherit, overrides: exec.any_environment() }
-  :started(server) = exec.start(program, options) else panic("the server didn't start")
-  if Exec.stream(server, :output)?.next() is none { panic("the server didn't start") }
-  server
-}
-
-fn sign_up(name: Str) -> web.Client {
-  url = settings.url("URL") else panic("URL isn't set")
-  var api = web.Client { site: web.site(url) }
-  login = Login { name, password: "a long password" }
-  token = api.post_json<Joined>("/join", json.encode(login)).token
-  api.auth = web.bearer_from_secret(copy token, url)
-  api
-}
 
 // Returns false if the season is full.
 fn join(player: web.Client, season: Season) -> Bool {
