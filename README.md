@@ -61,6 +61,10 @@ api GET /seasons/$ID/record/$PLAYER
 
 A refusal looks like `{"error":"no_room","message":"that needs 151 freezer slots, and 150 are free"}`.
 
+To retry a write safely, send it with an `idempotency-key` header. For a day, a repeat then gets the
+first reply and isn't done again. A member may use 2,000 keys in that time, and a write with another
+gets 429 `too_many`. A write with no key isn't counted.
+
 In the record, every pack that was `wanted` was either `bought`, `swapped` for a substitute,
 `missing` with no substitute, `put_back` because the meal lacked something else, or wanted by a
 family that `stayed_away`.

@@ -12,6 +12,8 @@
 // - A truck brings the wrong goods, misses a counter, comes twice, or isn't sent by the host. The
 //   claims on `Counter.trade_fortnight` and `State.rules` refuse those.
 // - A family that was never let down stops coming. The claims on `Diary.serve` rule that out.
+// - One member fills the server's memory. `State.rules` limits their seasons and counters, and
+//   `main` limits the replies that are kept for their retries.
 
 import cores
 import settings
@@ -71,9 +73,12 @@ fn main() {
     logged_params: ["id"],  // The log shows each write's :id, so it mustn't be a secret.
   }
 
+  // Each key holds its reply in memory for a day, and a counter's can be 30 KB.
+  store_options = saved_state.Options { max_idempotency_keys_per_caller: 2_000 }
+
   // Check the settings first, since opening the data may upgrade it, and that can't be undone.
   http_config.validate(host)
-  with saved_state.Store = database.open() {
+  with saved_state.Store = database.open(store_options) {
     cores.each(config.core_count(port), _ => {
       http.serve(
         host,
