@@ -58,7 +58,7 @@ pub fn Counter.trade_fortnight(edit self, district: District, edit diary: Diary)
   claim @stock.today == old @stock.today + 14
 
   // Besides its stock, the counter keeps nothing of the fortnight but the register's totals.
-  claim @name == old @name and @keeper == old @keeper
+  claim identical(self, Counter { ..old self, stock: @stock, order: none, reports: @reports })
   claim @reports == old @reports + [register.totals_between(old @stock, @stock)]
 
   // The diary is only added to, and the register rings up just the whole meals that are in it.

@@ -32,6 +32,9 @@ pub fn shop_for(edit stock: Stock, meal: Meal, refuses: [Good]) -> Errand {
       == if result.outcome() == :gave_up { 0 } else { result.lines.count(it => it.found == good) }
   }
 
+  // A meal that's given up leaves no mark on the stock, which its player may see.
+  claim if result.outcome() == :gave_up { identical(stock, old stock) }
+
   claim result.lines == meal.ingredients().map(it => look_for(old stock, it, refuses))
 
   claim result.is_try_at(meal, refuses, stock)
