@@ -37,7 +37,12 @@ fn Lot.packs_of(self, good: Good) -> Packs {
   if @good == good { @packs } else { 0 }
 }
 
-fn Lot.slots_in(self, storage: Storage) -> Int { @packs * @good.slots_in(storage) }
+fn Lot.slots_in(self, storage: Storage) -> Int {
+  // "Everything fits" is measured by this, so it has to count the room that the catalog gives.
+  claim result == if @good.storage == storage { @packs * @good.slots } else { 0 }
+
+  @packs * @good.slots_in(storage)
+}
 
 pub fn slots_needed(cartons: [Carton], storage: Storage) -> Int {
   cartons.sum(carton => carton.packs * carton.good.slots_in(storage))
