@@ -25,6 +25,7 @@
 - A family comes on the same day each week, for three to five meals from its four favorites.
 - Up to three travelers come each day, for one or two meals. One more comes on each day of the
   season's rush, which is one fortnight that isn't announced. Travelers hold no grudge.
+- A traveler's meals are among their kind's favorites. A day's customers come in a random order.
 - A visit adds 3 to a family's grudge for each meal given up and 1 for each with a swap, and takes
   off 1 for each as wanted. It never ends below 0. Once it reaches their patience, which is 12 to
   30, they never come back to that counter. The record still has what they would have wanted.

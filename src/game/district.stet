@@ -163,6 +163,7 @@ fn draw_family_visit(edit rng: Rng, family: Family) -> Customer {
 
 fn draw_traveler(edit rng: Rng, kind: Traveler) -> Customer {
   claim result.is_traveler()
+  claim every meal in result.meals { kind.favorites().has(meal) }
 
   count = rng.between(1, 2)
   meals = rng.sample(kind.favorites(), count)

@@ -64,6 +64,18 @@ test "a traveler wants one or two meals, and refuses up to three goods" {
   expect distinct(travelers.map(it => it.refuses.size)) == [0, 1, 2, 3]
 }
 
+test "each kind of traveler wants all of its favorites, and nothing else" {
+  kind = each(Traveler.all)
+  travelers = customers_in(District(1, 13), 1, 182).filter(it => it.name == kind.words())
+  expect Set.of(travelers.flat_map(it => it.meals)) == Set.of(kind.favorites())
+}
+
+test "a family may come before a traveler or after, so neither always gets the last pack" {
+  days = List.filled_by(182, at => District(1, 13).customers(at + 1))
+  queues = days.map(customers => customers.map(it => it.patience is none))
+  expect queues.any(it => it == [true, false]) and queues.any(it => it == [false, true])
+}
+
 test "no week repeats another, and the same families have other weeks under another seed" {
   district = District(1, 6)
   weeks = List.filled_by(12, week => customers_in(district, week * 7 + 1, 7))
