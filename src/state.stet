@@ -7,7 +7,7 @@ import ./game/counter { Counter }
 import ./game/diary { Diary }
 import ./game/district { District }
 import ./game/goods { Good }
-import ./game/season { Season }
+import ./game/season { Season, max_players }
 import ./game/stock { Stock }
 
 // Any module can find, count, save and remove a `Private` row, but can only look inside one through
@@ -144,6 +144,13 @@ pub State is saved_state.Stored {
     kept_by_its_player =
       tx.keeps_rule("only its player opens a counter, or orders for it", by_its_player)
     proved require kept_by_its_player
+
+    has_place = counters.all_changes(before.counters, ((id, _), old_row, _) => {
+      old_row is not none or counters.count_under(id) <= max_players
+    })
+
+    kept_has_place = tx.keeps_rule("nobody joins a full season", has_place)
+    proved require kept_has_place
 
     as_ordered = counters.all_changes(before.counters, (_, old_row, new_row) => {
       now = inside(new_row else return true)

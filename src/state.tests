@@ -168,6 +168,19 @@ test "no counter joins late or outlasts its season, and its diary comes and goes
   expect broken_rule("bo", state => state.diaries.remove(bo_in_dry)) == rule
 }
 
+test "nobody joins a full season" {
+  players = each(29, 30)
+  var before = State {}, tx = saved_state.fake_tx("cy", Moment.epoch())
+  add_season(edit before, "dry", "ann", trucks_sent: 0)
+  for i in 0..players { add_counter(edit before, "dry", "player{i}") }
+
+  var after = copy before
+  add_counter(edit after, "dry", "cy")
+  saved_state.run_rules(before, after, edit tx)
+  broken = if tx.broken_rule is some(rule) { "{rule.text()}" } else { "" }
+  expect broken == if players == 29 { "" } else { "nobody joins a full season" }
+}
+
 test "a member hosts at most 20 seasons" {
   expect broken_rule("ann", state => for i in 1..20 { add_season(edit state, "{i}", "ann") }) == ""
   expect broken_rule("ann", state => for i in 1..21 { add_season(edit state, "{i}", "ann") })

@@ -2,6 +2,7 @@
 import error
 
 pub const max_fortnights = 13  // Half a year.
+pub const max_players = 30
 
 pub type Fortnights = Int where 1 <= it <= max_fortnights
 pub type Name = Text where not it.is_blank() and it.char_count() <= 80, "must be 1 to 80 characters"

@@ -8,11 +8,9 @@ import ../access
 import ../game/counter { Counter }
 import ../game/goods { Dollars, Good }
 import ../game/register { Totals }
-import ../game/season { Name }
+import ../game/season { Name, max_players }
 import ../game/stock { Carton, Packs }
 import ../state { State, database }
-
-const max_players = 30
 
 pub fn add_routes(edit router: http.Router<Text>) {
   router.write("POST /counters", join)

@@ -21,6 +21,19 @@ test "a player joins once, with the invite that only the host is shown" {
   })
 }
 
+test "a season takes 30 players, and another once one has left" {
+  with_server(() => {
+    ann = sign_up("ann")
+    dry = host_season(ann, 2)
+    players = List.filled_by(30, i => sign_up("player{i}"))
+    for player in players { expect dry.join(player).status() == 201 }
+    expect refusal(dry.join(ann)) == "409 season_full"
+
+    expect players[0].delete("{dry.path}/counter").status() == 204
+    expect dry.join(ann).status() == 201
+  })
+}
+
 test "an invite has 128 bits, and is like no other" {
   with_server(() => {
     ann = sign_up("ann")
