@@ -97,20 +97,28 @@ The proofs take the store and the rest of the library at their word, and are abo
   record, and whether a truck is refused. The one exception is reading a season's record, once its
   last truck has come and it's open. Even that depends on no other season's customers or diaries.
 - A truck is the only one of those writes that lets demand change a season or a counter. A fortnight's
-  trade leaves a counter nothing of it but its stock and the register's totals.
+  trade leaves a counter nothing of it but its stock and the register's totals, and shopping for a
+  meal that's given up leaves the stock as it was.
+- That doesn't limit what can be worked out from the totals. Someone who sees two counters' totals,
+  as with a second account, can tell what one of them failed to sell.
 - The proof stops at the handlers. The compiler checks that they look inside no row by another way,
   but that they send just those answers, for the right caller, is only tested. Timing isn't covered.
+  Nor is a refusal that comes as a change is saved. Today those are the limits of 20 and 100 seasons,
+  which read no demand.
 - The function that draws a season's customers uses 64 fresh random bits. That hosting a season calls
   it is only tested.
 - Up to three travelers come each day, and one more in just the rush's fortnight, for one or two meals.
   A family only comes on its own weekday, for three to five of its favorites. Nobody refuses more than
-  three goods. That a family comes every week, and that the draws vary, are only tested.
+  three goods. That a family comes every week, that a day's travelers keep to their kind's favorites,
+  and that the draws and the customers' order vary, are only tested.
 
 **Saved data.** These hold for every route, including any that's added. Each save is checked too.
 - Only its host can change a season, and never by more than one truck at a time.
 - Every counter has traded one fortnight for each truck that its season has sent. So a truck reaches
   all of them, once, and nobody joins late. No counter or diary outlasts its season.
-- Only its player opens a counter or orders for it. The host can only send it a truck, or remove it.
+- Only its player opens a counter or orders for it. The host can only send it a truck, or remove it,
+  which today takes deleting the season.
+- Nobody joins a season that already has 30 players.
 - Stock only changes with a truck, which brings just the order that was saved, and uses it up. That
   the saved order is the one that the player sent is only tested.
 - A season's customers are never redrawn, and a diary is only added to.
@@ -126,5 +134,6 @@ the last truck. Names, and the numbers of fortnights and packs, are checked as t
 - That a truck is saved whole or not at all, through races, crashes and disk failures.
 - Takings, profit, ranks, grudges and the record's visits. src/replay.tests plays a season on the
   server, and works those out again on a plain model.
-- Which substitute is taken first, the record's demand and stories, invites, and the limit of 30
-  players.
+- Which substitute is taken first, the record's demand and stories, and invites.
+- That a member is held to 2,000 idempotency keys, and that those are enough to play 100 of
+  the longest seasons and host 20 in a day.
