@@ -6,6 +6,21 @@
 - **Do players compete for the same customers?** Here they don't. Every counter in a season meets
   its own copy of the same people, so profits can be compared and nobody can spoil another's game.
 - **May the host play, or look at the record early?** The host may play, and so sees nothing early.
+- **Should a second counter be able to give away demand?** Here it can. A player who joins again under
+  another name, and stocks plenty for one meal, reads from that register just what their first counter
+  failed to sell. Drawing each counter's visits separately would blur that, but bring luck into the
+  standings. An invite for each player would let the host keep second accounts out.
+- **Should the record keep a player who leaves?** Here it doesn't, even once it's open, so the ranks
+  can change and a second account leaves no trace. If everyone leaves midway, the season can't end,
+  and can only be deleted. The alternative is to keep their counter in the record, marked as left.
+- **Should a perfect keeper be able to keep every family?** Here about one family in ten leaves within
+  six fortnights whatever is ordered, since bread, lettuce, milk and tomatoes never last to the next
+  truck. Longer shelf lives, or no grudge for what couldn't have been stocked, would change that.
+- **May a title or a counter's name have control characters?** Here it may, and marks that reverse
+  text too, and other players are sent them. Accounts' names refuse control characters.
+- **May anyone sign up?** Here they may, and seasons are kept in memory until they're deleted. One
+  account can hold about 80 MB, so many accounts can fill a server. A public one would need a limit on
+  members, or seasons that expire.
 
 ## Rules that must always hold
 1. A customer buys for a meal only when every ingredient, or a substitute that they accept, is in
