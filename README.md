@@ -11,7 +11,9 @@ it, or because the mince ran out? At the season's end the host opens the record,
 > In 3 visits they gave up on 7 meals for want of sausages and bacon, and made do without bread in
 > 3 meals.
 
-Every player in a season meets the same customers, and the highest profit wins.
+Every counter in a season meets its own copy of the same customers, and the highest profit wins. The
+host may play, and sees nothing early. Even a perfect keeper may lose a family, since fresh goods
+don't last until the next truck.
 
 ## Running it
 
@@ -19,7 +21,10 @@ Every player in a season meets the same customers, and the highest profit wins.
     tmp/main
 
 It listens on 127.0.0.1:8080 and keeps its data in data/. `HOST`, `PORT` and `DATA` change those, and
-`HOSTS` lists the names that it answers to. Here's a season of one fortnight, played alone:
+`HOSTS` lists the names that it answers to. Anyone may sign up, and one account can hold about 80 MB
+of memory, so many accounts could fill a public server.
+
+Here's a season of one fortnight, played alone:
 
 ```sh
 api() { curl -s -X "$1" "127.0.0.1:8080$2" ${TOKEN:+-H "Authorization: Bearer $TOKEN"} ${3:+--json "$3"}; echo; }
