@@ -86,6 +86,10 @@ fn State.fortnights_traded(self, key: (Text, Text)) -> Int {
   inside(@counters.get(key) else return 0).reports.size
 }
 
+fn State.has_started(self, id: Str) -> Bool {
+  inside(@seasons.get(id) else return false).trucks_sent > 0
+}
+
 pub fn got_its_order(was: Counter, now: Counter) -> Bool {
   now.order is none and Good.all.all(good => {
     i128(now.stock.delivered.of(good)) - i128(was.stock.delivered.of(good))
@@ -198,6 +202,23 @@ pub State is saved_state.Stored {
       proved require if before.is_valid() { after.is_valid() }
       proved require if before.is_valid() { has_district and in_step }
     }
+
+    // A profit is worked out from the counter's stock, and a rank from the season's profits.
+    is_final = counters.all_changes(before.counters, ((id, _), old_row, new_row) => {
+      was_open = before.seasons.get(id) is some(season) and inside(season).is_record_open
+      if not was_open or not seasons.has(id) { return true }
+      old_row is some(was) and new_row is some(now) and inside(now).stock == inside(was).stock
+    })
+
+    kept_final = tx.keeps_rule("an open record keeps its counters and their profits", is_final)
+    proved require kept_final
+
+    stays = counters.all_changes(before.counters, ((id, _), _, new_row) => {
+      new_row is not none or not seasons.has(id) or not before.has_started(id)
+    })
+
+    kept_stays = tx.keeps_rule("from the first truck, a counter lasts as long as its season", stays)
+    proved require kept_stays
 
     // A rule with a message is one that a request may break, and it then gets 409.
     tx.guard_rule(

@@ -5,14 +5,22 @@ import ./game/counter { NoRoom }
 import ./game/stock { Carton }
 
 const bo_in_dry: (Text, Text) = ("dry", "bo")
+const bo_in_new: (Text, Text) = ("new", "bo")
+const bo_in_open: (Text, Text) = ("open", "bo")
 
 // Returns the first rule that `user_id` would break by this edit, or "" if there's none. It starts
-// from a State in which Ann hosts the season "dry", and Bo has traded in it for one fortnight.
+// from a State in which Ann hosts the season "dry", and Bo has traded in it for one fortnight. He
+// also plays in two of Eve's: "new" has had no truck, and "open" has opened its record.
 fn broken_rule(user_id: Str, make_edit: fn(edit State)) -> Text {
   var before = State {}
   add_season(edit before, "dry", "ann")
   add_counter(edit before, "dry", "bo")
   trade(edit before, bo_in_dry)
+  add_season(edit before, "new", "eve", trucks_sent: 0)
+  add_counter(edit before, "new", "bo")
+  add_season(edit before, "open", "eve", fortnights: 1, is_record_open: true)
+  add_counter(edit before, "open", "bo")
+  trade(edit before, bo_in_open)
   for i in 0..101 { add_season(edit before, "new{i}", "dee", trucks_sent: 0) }
   var after = copy before, tx = saved_state.fake_tx(user_id, Moment.epoch())
   make_edit(edit after)
@@ -20,12 +28,20 @@ fn broken_rule(user_id: Str, make_edit: fn(edit State)) -> Text {
   if tx.broken_rule is some(rule) { "{rule.text()}" } else { "" }
 }
 
-fn add_season(edit state: State, id: Str, host: Str, trucks_sent: Size = 1, fortnights: Int = 4) {
+fn add_season(
+  edit state: State,
+  id: Str,
+  host: Str,
+  trucks_sent: Size = 1,
+  fortnights: Int = 4,
+  is_record_open: Bool = false,
+) {
   state.seasons.put(id, Private(host, Season {
     title: "The Dry",
     invite: id,
     fortnights,
     trucks_sent,
+    is_record_open,
   }))
 
   if not state.districts.has(id) { state.districts.put(id, Private("nobody", District(1, 4))) }
@@ -65,8 +81,8 @@ test "a season moves on one truck at a time" {
 }
 
 test "only its player or its host can change a counter" {
-  user = each("ann", "bo", "cy")
-  expect broken_rule(user, state => state.remove_counter(bo_in_dry))
+  user = each("eve", "bo", "cy")
+  expect broken_rule(user, state => state.remove_counter(bo_in_new))
     == if user == "cy" { "only its player or its host can change a counter" } else { "" }
 }
 
@@ -166,6 +182,17 @@ test "no counter joins late or outlasts its season, and its diary comes and goes
 
   expect broken_rule("bo", state => state.counters.remove(bo_in_dry)) == rule
   expect broken_rule("bo", state => state.diaries.remove(bo_in_dry)) == rule
+}
+
+test "an open record keeps its counters and their profits" {
+  expect broken_rule(each("eve", "bo"), state => state.remove_counter(bo_in_open))
+    == "an open record keeps its counters and their profits"
+  expect broken_rule("eve", state => state.remove_season("open")) == ""
+}
+
+test "from the first truck, a counter lasts as long as its season" {
+  expect broken_rule(each("ann", "bo"), state => state.remove_counter(bo_in_dry))
+    == "from the first truck, a counter lasts as long as its season"
 }
 
 test "nobody joins a full season" {
