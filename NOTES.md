@@ -1,9 +1,6 @@
 # Notes
 
 ## Open questions about the spec
-- **Should the record keep a player who leaves?** Here it doesn't, even once it's open, so the ranks
-  can change and a second account leaves no trace. If everyone leaves midway, the season can't end,
-  and can only be deleted. The alternative is to keep their counter in the record, marked as left.
 - **May a title or a counter's name have control characters?** Here it may, and marks that reverse
   text too, and other players are sent them. Accounts' names refuse control characters.
 
@@ -16,8 +13,10 @@
 5. Nobody is sold spoiled goods.
 6. Each fortnight has one truck, which only the host sends, and it brings me just what I ordered.
 7. A family stops coming only after my counter has let them down.
-8. After the first truck, nobody but me can take me out of a season, short of deleting it.
-9. No refusal tells anyone what customers wanted before the record opens.
+8. Once a record is open, its counters, profits and ranks never change for as long as the season
+   exists.
+9. After the first truck, nobody but me can take me out of a season, short of deleting it.
+10. No refusal tells anyone what customers wanted before the record opens.
 
 ## Other rules that a player would notice
 - The truck comes on a fortnight's first morning, which is the first day of a good's shelf life.
@@ -41,8 +40,14 @@
   stock. They never say who bought, or on which day.
 - Until the record opens, others see only a counter's name, its keeper, and whether it has ordered.
   Only the host is shown the invite. To anyone outside a season, it doesn't exist.
-- Leaving a season removes that counter from its record too. Deleting an account removes its counters,
-  and the seasons that it hosts, for all of their players.
+- Leaving before the first truck removes the counter. From then on it stays, with `left` true in
+  `players` and `standings`, and loses any waiting order. No truck waits for it. It trades on with the
+  stock that it has, and is ranked like any other, with its visits in the record.
+- To a player who has left, the season doesn't exist, and doesn't count toward their 100. They can't
+  come back once it has started. A host who leaves their counter still hosts, but can't read it.
+- Deleting an account leaves each season in the same way. Its `keeper` and `counter` then both read
+  "A former keeper", even where it had already left or the record is open. The seasons that it hosts
+  are deleted, for all of their players.
 - Until the first truck, the host may remove any counter, even their own, and its order goes with it.
   That replaces the invite, and the player may rejoin by the new one. The refusals, in order, are 404
   for a stranger, 403 `host_only`, 409 `season_started`, and 404 for an unknown player.

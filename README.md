@@ -53,14 +53,14 @@ api GET /seasons/$ID/record/$PLAYER
 | `POST /seasons` | Member | Hosts a season with a `title` and 1 to 13 `fortnights` (6 by default), and returns its `invite` |
 | `GET /seasons` | Member | The seasons that you host or play in |
 | `POST /counters` | Member | Joins by an `invite`, before the first truck, with a `name` for your counter. A host may join too |
-| `GET /seasons/:id` | Host, player | The phase, the `next_truck`, and who has ordered |
+| `GET /seasons/:id` | Host, player | The phase, the `next_truck`, and who has ordered or `left` |
 | `PUT /seasons/:id/orders/:truck` | Player | Orders `packs` for the next truck, in place of any earlier order. They have to fit beside your stock |
 | `POST /seasons/:id/trucks/:truck` | Host | Delivers the orders and plays the fortnight. With `?force=true`, it doesn't wait for missing orders |
 | `GET /seasons/:id/counter` | Player | Your free slots, order and profit, and each fortnight's register totals and spoiled goods |
 | `POST /seasons/:id/record` | Host | Opens the record, after the last fortnight |
 | `GET /seasons/:id/record` | Host, player | The standings, who stopped coming and why, and each family's tastes |
 | `GET /seasons/:id/record/:player` | Host, player | Every visit to one counter, and the true demand for each good |
-| `DELETE /seasons/:id/counter` | Player | Leaves the season |
+| `DELETE /seasons/:id/counter` | Player | Leaves the season. Once the first truck has come, the counter trades on and stays in the record, marked `left` |
 | `DELETE /seasons/:id` | Host | Deletes the season |
 | `GET /healthz` | Anyone | Says whether the server is ready |
 

@@ -5,7 +5,7 @@ import ./game/counter { Counter }
 import ./game/season { Season }
 import ./state { State }
 
-// A season's host, or one of its players.
+// A season's host, or one of its players who hasn't left.
 pub check Viewer {
   user: Text,
   pub readonly season_id: Text,
@@ -17,11 +17,14 @@ pub check Viewer {
 pub fn viewer_for(state: State, user: Str, season_id: Str) -> Viewer {
   claim succeeds
     == (state.seasons.row(season_id) is some(row)
-      and (row.owner == user or state.counters.row((season_id, user)) is not none))
+      and (row.owner == user
+        or (state.counters.row((season_id, user)) is some(own)
+          and own.read(read_as(user)) is some(counter)
+          and not counter.has_left)))
 
   stored = error.found(state.seasons.get(season_id))
   is_host = stored.owner == user
-  if not is_host and not state.counters.has((season_id, user)) { fail error.not_found() }
+  if not is_host and kept_counter(state, user, season_id) is none { fail error.not_found() }
   Viewer { user, season_id, season: error.found(stored.read(read_as(stored.owner))), is_host }
 }
 
@@ -35,17 +38,29 @@ pub fn Viewer.counter_key(self) -> (Text, Text) { (@season_id, @user) }
 
 // Returns the season's id too.
 pub fn invited_season(state: State, invite: Str) -> (Text, Season) {
+  claim if succeeds {
+    state.seasons.row(result.0) is some(row)
+      and row.read(read_as(row.owner)) is some(season)
+      and identical(season, result.1)
+  }
+
   (id, stored) = error.found(state.seasons.find(it => it.invite, invite))
   (id, error.found(stored.read(read_as(stored.owner))))
 }
 
 pub fn own_counter(state: State, viewer: Viewer) -> Counter {
-  stored = error.found(state.counters.get(viewer.counter_key()))
-  error.found(stored.read(read_as(viewer.user)))
+  error.found(kept_counter(state, viewer.user, viewer.season_id))
+}
+
+// A counter that its player has left is no longer theirs to see or change.
+fn kept_counter(state: State, user: Str, season_id: Str) -> Counter? {
+  stored = try state.counters.get((season_id, user))
+  counter = try stored.read(read_as(user))
+  if counter.has_left { none } else { counter }
 }
 
 // The part of a counter that everyone in its season may see.
-pub data Player { id: Text, keeper: Text, counter: Text, has_ordered: Bool }
+pub data Player { id: Text, keeper: Text, counter: Text, has_ordered: Bool, left: Bool }
 
 pub fn players(state: State, viewer: Viewer) -> List<Player> {
   state.counters.all().under(viewer.season_id).values().map(stored => {
@@ -55,6 +70,7 @@ pub fn players(state: State, viewer: Viewer) -> List<Player> {
       keeper: seen.keeper,
       counter: seen.name,
       has_ordered: seen.order is not none,
+      left: seen.has_left,
     }
   })
 }

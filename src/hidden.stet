@@ -6,7 +6,7 @@ import ./access { Viewer }
 import ./game/counter { Counter }
 import ./game/diary { Diary }
 import ./game/district { District }
-import ./state { State, got_its_order }
+import ./state { State, got_its_order, is_untouched }
 
 // Their owner. No member has this id.
 const nobody = "nobody"
@@ -61,16 +61,12 @@ spec fn has_traded(before: State, after: State, key: (Text, Text)) -> Bool {
     and after.counters.row(key) is some(now)
     and unseal(now).reports.size == unseal(was).reports.size + 1
     and now.owner == was.owner
+    and unseal(now).has_left == unseal(was).has_left
     and got_its_order(unseal(was), unseal(now))
     and after.diaries.row(key) is some(diary)
     and if before.diaries.row(key) is some(kept) {
       unseal(kept).visits.is_prefix_of(unseal(diary).visits)
     }
-}
-
-spec fn is_untouched(before: State, after: State, key: (Text, Text)) -> Bool {
-  identical(after.counters.row(key), before.counters.row(key))
-    and identical(after.diaries.row(key), before.diaries.row(key))
 }
 
 // Permission to read all of one season. It's the only way for a hidden row to get out of this

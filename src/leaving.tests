@@ -1,13 +1,14 @@
 // What becomes of a counter whose player leaves its season, or deletes their account.
 import json { Json }
-import server/scenarios { TestClient, becomes_true, kill, start }
+import tasks
+import server/scenarios { TestClient, becomes_true, kill, start, wait }
 import ./game/goods { Dollars }
-import ./scenes { Hosted, host_season, sign_up, with_server }
+import ./scenes { Hosted, host_season, refusal, sign_up, with_server }
 
 with scenarios
 
 data Record is Json { standings: List<Standing> }
-data Standing { rank: Int, keeper: Text, counter: Text, profit: Dollars, left: Bool = false }
+data Standing { rank: Int, keeper: Text, counter: Text, profit: Dollars, left: Bool }
 
 fn standings(reader: TestClient, season: Hosted) -> List<Text> {
   record = reader.get("{season.path}/record")
@@ -69,5 +70,97 @@ test "a season ends though everyone leaves midway, and no truck waits for them" 
     _ = hal.post("{dry.path}/record", "")
     expect standings(hal, dry).sorted()
       == ["1 ann (Dingo Flat) -30.00 left", "1 bob (Dingo Flat) -30.00 left"]
+  })
+}
+
+// Each counter in `players`, as "keeper (counter)", and then whether it has ordered or left.
+fn players(reader: TestClient, season: Hosted) -> List<Text> {
+  seen = json.decode<Roll>(reader.get(season.path).body)
+  seen.players
+    .map(it => {
+      marks = (if it.has_ordered { " ordered" } else { "" }) + if it.left { " left" } else { "" }
+      "{it.keeper} ({it.counter}){marks}"
+    })
+    .sorted()
+}
+
+data Roll is Json { players: List<Player> }
+data Player { keeper: Text, counter: Text, has_ordered: Bool, left: Bool }
+
+test "a player who goes loses their counter before the first truck, and their order after it" {
+  (trucks, deletes_account) = (each(0, 1), each(false, true))
+  with_server(() => {
+    (hal, ann, bob) = (sign_up("hal"), sign_up("ann"), sign_up("bob"))
+    dry = host_season(hal, 3)
+    for player in [ann, bob] { _ = dry.join(player) }
+    if trucks == 1 { _ = hal.post("{dry.path}/trucks/1?force=true", "") }
+    _ = dry.order(ann, trucks + 1, `{"tea":5}`)
+    expect players(bob, dry) == ["ann (Dingo Flat) ordered", "bob (Dingo Flat)"]
+
+    expect ann.delete(if deletes_account { "/me" } else { "{dry.path}/counter" }).status() == 204
+    wait(1m)
+    anns = if deletes_account { "A former keeper (A former keeper)" } else { "ann (Dingo Flat)" }
+    expect players(bob, dry)
+      == if trucks == 0 { ["bob (Dingo Flat)"] } else { ["{anns} left", "bob (Dingo Flat)"] }
+    expect refusal(dry.send(hal, trucks + 1)) == "409 orders_missing"  // It still waits for Bob.
+
+    // Nor does a new account with her name get the counter.
+    outsider = if deletes_account { sign_up("ann") } else { ann }
+    expect outsider.get("/seasons").int_at("seasons.size") == 0
+    for page in ["", "/counter", "/record"] { expect outsider.get(dry.path + page).status() == 404 }
+
+    expect dry.order(outsider, trucks + 1, `{}`).status() == 404
+    expect dry.join(outsider).status() == if trucks == 0 { 201 } else { 409 }
+  })
+}
+
+test "a host who leaves their counter still hosts, but can't read it or order for it" {
+  with_server(() => {
+    hal = sign_up("hal")
+    dry = host_season(hal, 2)
+    own = "{dry.path}/counter"
+    expect hal.delete(own).status() == 404
+    _ = dry.join(hal)
+    _ = hal.post("{dry.path}/trucks/1?force=true", "")
+    expect hal.delete(own).status() == 204
+
+    expect [hal.get(own), hal.delete(own), dry.order(hal, 2, `{}`)].all(it => it.status() == 404)
+    expect hal.get("/seasons").text_at("seasons.0.invite") == dry.invite
+    expect dry.send(hal, 2).status() == 200 and hal.post("{dry.path}/record", "").status() == 200
+    expect hal.get("{dry.path}/record").json_at("standings.0.left") == "true"
+  })
+}
+
+test "a season that a player has left doesn't count toward their 100" {
+  with_server(() => {
+    ann = sign_up("ann")
+    hosts = List.filled_by(6, i => sign_up("host{i}"))
+    seasons = List.filled_by(102, i => host_season(hosts[i / 20], 2))
+    for season in seasons[..100] { expect season.join(ann).status() == 201 }
+    expect hosts[0].post("{seasons[0].path}/trucks/1?force=true", "").status() == 200
+    expect seasons[100].join(ann).status() == 409
+
+    expect ann.delete("{seasons[0].path}/counter").status() == 204
+    expect seasons[100].join(ann).status() == 201 and seasons[101].join(ann).status() == 409
+  })
+}
+
+test "a player who leaves as the first truck comes is either gone, or kept with their delivery" {
+  with_server(() => {
+    (hal, ann) = (sign_up("hal"), sign_up("ann"))
+    dry = host_season(hal, 1)
+    _ = dry.join(ann)
+    _ = dry.order(ann, 1, `{"tea":10}`)
+    statuses = simulate(only: [], () => tasks.map_index(2, i => {
+      if i == 0 { ann.delete("{dry.path}/counter").status() } else { dry.send(hal, 1).status() }
+    }))
+
+    if statuses == [204, 409] {
+      expect players(hal, dry).is_empty()
+    } else {
+      expect statuses == [204, 200] and players(hal, dry) == ["ann (Dingo Flat) left"]
+      _ = hal.post("{dry.path}/record", "")
+      expect hal.get("{dry.path}/record").json_at("standings.0.profit") == "-30.00"
+    }
   })
 }

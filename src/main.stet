@@ -12,6 +12,8 @@
 // - A truck brings the wrong goods, misses a counter, comes twice, or isn't sent by the host. The
 //   claims on `Counter.trade_fortnight` and `State.rules` refuse those.
 // - A family that was never let down stops coming. The claims on `Diary.serve` rule that out.
+// - An open record changes its winner, or someone else takes a player out of a season that has
+//   started. `State.rules` refuses those.
 // - One member fills the server's memory. `State.rules` limits their seasons and counters, and
 //   `main` limits the replies that are kept for their retries.
 
@@ -42,10 +44,12 @@ claim never uses private_rows.read_as except [
   counters.counter_reply,
   counters.join_season,
   counters.take_order,
+  counters.leave_season,
   trucks.send_truck,
   records.record_reply,
   records.diary_reply,
   records.open_to_players,
+  State.disown_counter,
   State.rules,
 ]
 

@@ -12,6 +12,7 @@ import ./routes/trucks
 import ./state { State }
 
 // Each route about a season has a case in one of these two, apart from the one that sends a truck.
+// `disown` is what deleting an account does in each season that it played in.
 pub type Question = seasons | season | counter | record | diary(player: Text)
 
 pub type Write =
@@ -19,6 +20,7 @@ pub type Write =
   | join(keeper: Text, new: NewCounter)
   | order(truck: Int, cartons: List<Carton>)
   | leave
+  | disown
   | open_record
   | delete
 
@@ -52,6 +54,7 @@ fn carry_out(edit state: State, user: Str, id: Str, write: Write) -> Answer {
     :order(truck, cartons) =>
       return :counter(counters.take_order(edit state, user, id, truck, cartons))
     :leave => counters.leave_season(edit state, user, id)
+    :disown => state.disown_counter((id, user))
     :open_record => return :season(records.open_to_players(edit state, user, id))
     :delete => seasons.delete_season(edit state, user, id)
   }
@@ -108,6 +111,9 @@ pub fn demand_changes_no_write(
   make_twin(state, edit twin)
   first = outcome(edit state, user, id, write)
   second = outcome(edit twin, user, id, write)
+  prove identical(state.seasons, twin.seasons) by { cases write }
+  prove identical(state.counters, twin.counters) by { cases write }
+  prove identical(first, second) by { cases write }
   proof_only(
     identical(first, second)
       and identical(state.seasons, twin.seasons)

@@ -37,6 +37,7 @@ data Standing {
   rank: Int,
   player: Text,
   keeper: Text,
+  left: Bool,
   profit: Money,
   meals: Map<Text, Int>,
   stopped_coming: List<Departure>,
@@ -177,19 +178,20 @@ fn check_counter(
   edit model: Model,
   orders: [Order],
   visits: [Visit],
-  counter: Counter,
+  counter: Counter?,  // A player who has left can't read theirs.
   standing: Standing,
 ) {
-  expect counter.fortnights.size == orders.size
-  for at, order in orders {
-    expect model.fortnight(at + 1, order, visits) == counter.fortnights[at]
+  var reports = List<Report>()
+  for at, order in orders { reports.push(model.fortnight(at + 1, order, visits)) }
+  profit = reports.sum(it => it.takings - it.cost)
+  if counter is some(seen) {
+    expect seen.fortnights == reports and seen.profit == profit
+    expect seen.free_shelf_slots == 300 - model.slots_used("shelf")
+    expect seen.free_freezer_slots == 150 - model.slots_used("freezer")
   }
 
-  expect counter.free_shelf_slots == 300 - model.slots_used("shelf")
-  expect counter.free_freezer_slots == 150 - model.slots_used("freezer")
-  expect counter.profit == counter.fortnights.sum(it => it.takings - it.cost)
-
-  expect standing.profit == counter.profit and standing.stopped_coming == model.departures
+  expect standing.left == (counter is none)
+  expect standing.profit == profit and standing.stopped_coming == model.departures
   errands = visits.flat_map(visit => visit.errands)
   for outcome in ["as_wanted", "swapped", "gave_up"] {
     expect standing.meals[outcome] == tally(errands, outcome)
@@ -220,17 +222,31 @@ test "every register, visit and standing agrees with a plain model" with scenari
   var rng = random.new(each(1, 2, 3))
   with_server(() => {
     catalog = json.decode<Catalog>(anonymous().get("/catalog").body)
-    names: List<Text> = ["ann", "bo", "cy"]
+    names: List<Text> = ["ann", "bo", "cy", "di"]
     players = names.map(name => sign_up(name))
     dry = host_season(players[0], fortnights)
     for player in players { _ = dry.join(player) }
 
-    // Ann runs short of everything, and Cy runs out of room.
-    var orders = List.filled(3, List<Order>())
+    // Ann runs short of everything, and Cy runs out of room. Di leaves with her second order
+    // waiting, so her counter gets nothing more.
+    nothing = Order { packs: Map.of(catalog.goods, it => (it.good, 0)), status: 200 }
+    var orders = List.filled(4, List<Order>())
     for truck in 1..=fortnights {
       for at, most in [4, 12, 22] {
         orders[at].push(order_at_random(edit rng, dry, players[at], truck, catalog, most))
       }
+
+      if truck <= 2 {
+        order = order_at_random(edit rng, dry, players[3], truck, catalog, 8)
+        expect order.status == 200
+        if truck == 1 { orders[3].push(order) }
+      }
+
+      if truck == 2 {
+        expect players[3].delete("{dry.path}/counter").status() == 204
+      }
+
+      if truck >= 2 { orders[3].push(nothing) }
 
       expect players[0].post("{dry.path}/trucks/{truck}?force=true", "").status() == 200
     }
@@ -244,7 +260,8 @@ test "every register, visit and standing agrees with a plain model" with scenari
     for standing in record.standings {
       expect standing.rank == 1 + record.standings.count(it => it.profit > standing.profit)
       at = names.find(standing.keeper) else panic("they played")
-      counter = json.decode<Counter>(players[at].get("{dry.path}/counter").body)
+      own = players[at].get("{dry.path}/counter")
+      counter = if standing.keeper == "di" { none } else { some(json.decode<Counter>(own.body)) }
       visits = json.decode<Diary>(players[1].get("{dry.path}/record/{standing.player}").body).visits
       var model = Model { catalog, families: record.families }
       check_counter(edit model, orders[at], visits, counter, standing)

@@ -34,10 +34,14 @@ pub SeasonIndexes is store.Indexes<Text, Private<Season>> {
   }
 }
 
-pub data CounterIndexes { player: store.Index<Text> }
+// `playing` leaves out the counters that their players have left.
+pub data CounterIndexes { player: store.Index<Text>, playing: store.Index<Text> }
 
 pub CounterIndexes is store.Indexes<(Text, Text), Private<Counter>> {
-  fn add_keys(edit self, key: (Text, Text), _counter: Private<Counter>) { @player.add(key.1) }
+  fn add_keys(edit self, key: (Text, Text), counter: Private<Counter>) {
+    @player.add(key.1)
+    if not counter.read_for_index(@playing).has_left { @playing.add(key.1) }
+  }
 }
 
 pub const database = saved_state.Database<State>.new()
@@ -45,7 +49,7 @@ pub const database = saved_state.Database<State>.new()
 // The ids of the seasons that a member hosts or plays in, oldest first.
 pub fn State.seasons_of(self, user: Str) -> List<Text> {
   var ids = @seasons.all_with_key(it => it.host, user).keys()
-  for (id, _) in @counters.all_with_key(it => it.player, user).keys() { ids.push_unique(id) }
+  for (id, _) in @counters.all_with_key(it => it.playing, user).keys() { ids.push_unique(id) }
   ids.sorted()
 }
 
@@ -63,11 +67,80 @@ pub fn State.remove_counter(edit self, key: (Text, Text)) {
   @diaries.remove(key)
 }
 
-// Deletes a removed member's counters, and the seasons that they hosted. The library calls it as
-// that member.
+pub fn State.leave_counter(edit self, key: (Text, Text)) {
+  @retire_counter(key, counter => counter.leave())
+}
+
+// Leaves it for a player whose account is gone.
+pub fn State.disown_counter(edit self, key: (Text, Text)) {
+  @retire_counter(key, counter => counter.disown())
+}
+
+// Before the first truck, this removes the counter. From then on it's marked, and stays for the
+// record.
+fn State.retire_counter(edit self, key: (Text, Text), mark: fn(edit Counter)) {
+  if not @has_started(key.0) { return @remove_counter(key) }
+
+  stored = @counters.get(key) else panic("its player has this counter")
+  var counter = inside(stored)
+  mark(edit counter)
+  @counters.put(key, Private(stored.owner, counter))
+}
+
+// Leaves a removed member's counters, and deletes the seasons that they hosted. The library calls
+// it as that member.
 pub fn State.remove_member(edit self, edit tx: Tx, _member_id: Str) {
+  @disown_counters(tx.user_id)
   for id in @seasons.all_with_key(it => it.host, tx.user_id).keys() { @remove_season(id) }
-  for key in @counters.all_with_key(it => it.player, tx.user_id).keys() { @remove_counter(key) }
+}
+
+fn State.disown_counters(edit self, player: Str) {
+  // Every one of theirs is disowned, even if they had already left it, and no other counter is.
+  claim every key: (Text, Text) {
+    if key.1 == player and (old self).counters.has(key) {
+      is_disowned(old self, self, key)
+    } else {
+      is_untouched(old self, self, key)
+    }
+  }
+
+  keys = @counters.all_with_key(it => it.player, player).keys()
+  for done, key in keys {
+    invariant every other: (Text, Text) {
+      if keys[..done].has(other) {
+        is_disowned(old self, self, other)
+      } else {
+        is_untouched(old self, self, other)
+      }
+    }
+
+    spec earlier = self
+    prove is_untouched(old self, self, key)
+    @disown_counter(key)
+    prove is_disowned(old self, self, key)
+    prove every other: (Text, Text) { other == key or is_untouched(earlier, self, other) }
+  }
+}
+
+spec fn is_disowned(before: State, after: State, key: (Text, Text)) -> Bool {
+  if not before.has_started(key.0) {
+    return after.counters.row(key) is none and after.diaries.row(key) is none
+  }
+
+  before.counters.row(key) is some(was)
+    and after.counters.row(key) is some(now)
+    and now.owner == was.owner
+    and inside(now).has_left
+    and inside(now).name == "A former keeper"
+    and inside(now).keeper == "A former keeper"
+    and inside(now).stock == inside(was).stock
+    and inside(now).reports == inside(was).reports
+    and identical(after.diaries.row(key), before.diaries.row(key))
+}
+
+pub spec fn is_untouched(before: State, after: State, key: (Text, Text)) -> Bool {
+  identical(after.counters.row(key), before.counters.row(key))
+    and identical(after.diaries.row(key), before.diaries.row(key))
 }
 
 fn inside<T: Copy + Owned>(row: Private<T>) -> T {
@@ -220,6 +293,15 @@ pub State is saved_state.Stored {
     kept_stays = tx.keeps_rule("from the first truck, a counter lasts as long as its season", stays)
     proved require kept_stays
 
+    by_choice = counters.all_changes(before.counters, ((_, player), old_row, new_row) => {
+      (some(was), some(now)) = (old_row, new_row) else return true
+      inside(now).has_left == inside(was).has_left
+        or (inside(now).has_left and player == tx.user_id)
+    })
+
+    kept_by_choice = tx.keeps_rule("only its player leaves a counter, and for good", by_choice)
+    proved require kept_by_choice
+
     // A rule with a message is one that a request may break, and it then gets 409.
     tx.guard_rule(
       "a member hosts at most 20 seasons",
@@ -229,7 +311,7 @@ pub State is saved_state.Stored {
 
     tx.guard_rule(
       "a member plays in at most 100 seasons",
-      counters.count_by(it => it.player, tx.user_id) <= 100,
+      counters.count_by(it => it.playing, tx.user_id) <= 100,
       message: "You already play in 100 seasons. Leave one first.",
     )
   }

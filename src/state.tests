@@ -195,6 +195,28 @@ test "from the first truck, a counter lasts as long as its season" {
     == "from the first truck, a counter lasts as long as its season"
 }
 
+test "only its player leaves a counter, and for good" {
+  rule = "only its player leaves a counter, and for good"
+  expect broken_rule("bo", state => state.leave_counter(bo_in_dry)) == ""
+
+  // The host puts Bo out under cover of a truck.
+  expect broken_rule("ann", state => {
+    trade(edit state, bo_in_dry)
+    add_season(edit state, "dry", "ann", trucks_sent: 2)
+    state.leave_counter(bo_in_dry)
+  }) == rule
+
+  // Bo leaves, and then comes back.
+  var playing = State {}, tx = saved_state.fake_tx("bo", Moment.epoch())
+  add_season(edit playing, "dry", "ann")
+  add_counter(edit playing, "dry", "bo")
+  trade(edit playing, bo_in_dry)
+  var gone = copy playing
+  gone.leave_counter(bo_in_dry)
+  saved_state.run_rules(gone, playing, edit tx)
+  expect "{tx.broken_rule?.text() else ""}" == rule
+}
+
 test "nobody joins a full season" {
   players = each(29, 30)
   var before = State {}, tx = saved_state.fake_tx("cy", Moment.epoch())
@@ -221,14 +243,16 @@ test "a member plays in at most 100 seasons" {
     == "You already play in 100 seasons. Leave one first."
 }
 
-test "a removed member's seasons and counters are deleted, and nobody else's are" {
+test "a removed member's seasons are deleted, and so are their counters that have had no truck" {
   var state = State {}, tx = saved_state.fake_tx("ann", Moment.epoch())
-  for (id, host) in [("dry", "ann"), ("wet", "bo")] {
-    add_season(edit state, id, host)
+  for (id, host) in [("dry", "ann"), ("new", "bo"), ("wet", "bo")] {
+    add_season(edit state, id, host, trucks_sent: if id == "new" { 0 } else { 1 })
     for player in ["ann", "bo"] { add_counter(edit state, id, player) }
   }
 
   state.remove_member(edit tx, "ann")
-  expect state.seasons.all().keys() == ["wet"]
-  expect state.counters.all().keys() == [("wet", "bo")]
+  expect state.seasons.all().keys() == ["new", "wet"]
+  expect state.counters.all().keys() == [("new", "bo"), ("wet", "ann"), ("wet", "bo")]
+  expect state.counters.all().values().map(it => (inside(it).keeper, inside(it).has_left))
+    == [("bo", false), ("A former keeper", true), ("bo", false)]
 }

@@ -10,13 +10,16 @@ pub type Counter {
   pub readonly name: Text,
   pub readonly keeper: Text,
   pub readonly stock: Stock = Stock(),
-  pub readonly order: List<Carton>? = none,       // For the next truck.
+  pub readonly order: List<Carton>? = none,  // For the next truck.
   pub readonly reports: List<List<Totals>> = [],  // One for each fortnight so far.
+  pub readonly has_left: Bool = false,  // Its player has gone, and it trades on without them.
 }
   // An order that was accepted will fit when the truck comes.
   claim if @order is some(cartons) {
     @stock.has_room(cartons, :shelf) and @stock.has_room(cartons, :freezer)
   }
+  // Nothing more is delivered to a player who has left.
+  claim if @has_left { @order is none }
 
 pub Counter is store.Row, Equal
 
@@ -26,6 +29,7 @@ pub fn Counter.new(name: Str, keeper: Str) -> Counter { Counter { name, keeper }
 
 // Replaces any earlier order for the same truck.
 pub fn Counter.place_order(edit self, cartons: [Carton]) {
+  require not @has_left
   claim succeeds == every storage: Storage { @stock.has_room(cartons, storage) }
   claim if succeeds {
     @order is some(placed) and placed == cartons
@@ -44,6 +48,20 @@ pub fn Counter.place_order(edit self, cartons: [Carton]) {
   }
 
   @order = copy cartons
+}
+
+pub fn Counter.leave(edit self) {
+  @order = none
+  @has_left = true
+}
+
+const former_keeper = "A former keeper"
+
+// Its player's account is gone, so it keeps neither of their names.
+pub fn Counter.disown(edit self) {
+  @leave()
+  @name = former_keeper
+  @keeper = former_keeper
 }
 
 // Unloads the truck, and serves two weeks of customers.

@@ -96,8 +96,9 @@ fn join(caller: SignedIn<Text>, request: Request, new: NewCounter) -> Response {
 }
 
 pub fn leave_season(edit state: State, user: Str, id: Str) {
-  if not state.counters.has((id, user)) { fail error.not_found() }
-  state.remove_counter((id, user))
+  viewer = access.viewer_for(state, user, id)
+  _ = access.own_counter(state, viewer)  // The host may have none.
+  state.leave_counter(viewer.counter_key())
 }
 
 fn leave(caller: SignedIn<Text>, request: Request, id: Str) -> Response {

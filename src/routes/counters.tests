@@ -65,7 +65,7 @@ test "the host has no counter unless they join too" {
   })
 }
 
-test "a player who leaves takes their counter and diary, and no longer holds up the truck" {
+test "a player who leaves is shut out, though their counter and diary stay, and no longer holds up the truck" {
   with_server(() => {
     (ann, bo) = (sign_up("ann"), sign_up("bo"))
     dry = host_season(ann, 2)
@@ -75,7 +75,7 @@ test "a player who leaves takes their counter and diary, and no longer holds up 
     expect bo.delete("{dry.path}/counter").status() == 204
     expect bo.delete("{dry.path}/counter").status() == 404 and bo.get(dry.path).status() == 404
     expect refusal(dry.join(bo)) == "409 season_started"
-    expect stored_rows("counters").size == 1 and stored_rows("diaries").size == 1
+    expect stored_rows("counters").size == 2 and stored_rows("diaries").size == 2
     _ = dry.order(ann, 2, `{}`)
     expect dry.send(ann, 2).status() == 200
   })

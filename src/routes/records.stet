@@ -51,6 +51,7 @@ data Standing {
   player: Text,
   keeper: Text,
   counter: Text,
+  left: Bool,
   profit: Dollars,
   meals: MealCounts,
   stopped_coming: List<Departure>,
@@ -66,6 +67,7 @@ pub fn record_reply(state: State, user: Str, id: Str) -> RecordReply {
       player,
       keeper: counter.keeper,
       counter: counter.name,
+      left: counter.has_left,
       profit: counter.profit(),
       meals: record.meal_counts(diary.visits),
       stopped_coming: record.departures(diary),

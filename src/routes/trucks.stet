@@ -24,7 +24,7 @@ pub fn send_truck(edit state: State, user: Str, id: Str, truck: Int, force: Bool
     fail error.conflict("the season has no players", code: "no_players")
   }
 
-  if not force and players.any(player => not player.has_ordered) {
+  if not force and players.any(player => not player.has_ordered and not player.left) {
     fail error.conflict("not every player has ordered", code: "orders_missing")
   }
 
