@@ -35,7 +35,8 @@
 - Equal profits share a rank.
 - An empty order counts as an order. If a truck is forced, a player who hasn't ordered gets nothing,
   and trades on with the stock that they have.
-- An order or a sending that names any truck but the next is refused, as is a truck with no players.
+- An order or a sending that names any truck but the next is refused, as is a first truck with no
+  players. A season that was saved with no counters left in it can still be played out.
 - Totals are for each good, over the whole fortnight, and leave out the goods that the counter didn't
   stock. They never say who bought, or on which day.
 - Until the record opens, others see only a counter's name, its keeper, and whether it has ordered.

@@ -20,7 +20,7 @@ pub fn send_truck(edit state: State, user: Str, id: Str, truck: Int, force: Bool
   viewer.season.check_is_next(truck)
 
   players = access.players(state, viewer)
-  if players.is_empty() {
+  if players.is_empty() and viewer.season.phase() is :gathering {
     fail error.conflict("the season has no players", code: "no_players")
   }
 

@@ -1,0 +1,48 @@
+// old_data/ is a data folder that a scene wrote before leavers were kept, and before names were
+// checked for control characters. Hal hosts two seasons of two fortnights. In each, Ann ordered 10
+// tea and the first truck came. She still plays in "The\nDry", and she left "The Wet".
+import server/scenarios
+import ./main
+import ./scenes { Hosted, log_in }
+
+with scenarios
+
+const saved_files = embed "old_data/"
+
+fn with_old_data(scene: fn()) {
+  files = saved_files.map(((name, bytes)) => ("data/{name}", bytes))
+  scenarios.run(main.main, files: files.map(it => (it.0[..], it.1)), scene)
+}
+
+fn saved_season(at: Int) -> Hosted {
+  listed = log_in("hal").get("/seasons")
+  Hosted {
+    path: "/seasons/{listed.text_at("seasons.{at}.id")}",
+    invite: listed.text_at("seasons.{at}.invite"),
+  }
+}
+
+test "a season that was saved with a newline in its title still opens and plays" {
+  with_old_data(() => {
+    (hal, ann, dry) = (log_in("hal"), log_in("ann"), saved_season(0))
+    seen = ann.get("/seasons")
+    expect seen.text_at("seasons.0.title") == "The\nDry"
+    expect seen.text_at("seasons.0.players.0.counter") == "Dingo\u{1b}[2J"
+    expect seen.json_at("seasons.0.players.0.left") == "false"
+
+    expect dry.order(ann, 2, `{"tea":5}`).status() == 200
+    expect dry.send(hal, 2).text_at("title") == "The\nDry"
+    expect hal.post("{dry.path}/record", "").status() == 200
+    expect ann.delete("{dry.path}/counter").status() == 204
+    expect hal.get("{dry.path}/record").json_at("standings.0.profit") == "-45.00"
+  })
+}
+
+test "a season that was saved with nobody left in it can end" {
+  with_old_data(() => {
+    (hal, wet) = (log_in("hal"), saved_season(1))
+    expect wet.send(hal, 2).status() == 200
+    expect hal.post("{wet.path}/record", "").status() == 200
+    expect hal.get("{wet.path}/record").int_at("standings.size") == 0
+  })
+}

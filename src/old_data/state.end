@@ -1,0 +1,2 @@
+
+246464744 25010 17 2 4803
