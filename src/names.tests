@@ -1,0 +1,34 @@
+// A title or a counter's name is sent to other players, so it mustn't be able to control a screen.
+import json
+import server/scenarios { Reply }
+import ./scenes { host_season, refusal, sign_up, with_server }
+
+with scenarios
+
+fn refused_field(reply: Reply) -> Text { "{refusal(reply)} {reply.text_at("field")}" }
+
+test "a title or a counter's name can't have an escape, a newline or a direction mark" {
+  with_server(() => {
+    (hal, ann) = (sign_up("hal"), sign_up("ann"))
+    dry = host_season(hal, 2)
+    for name in ["Dingo\u{1b}[2J", "The\nDry", "The \u{202e}Dry"] {
+      expect refused_field(dry.join(ann, name)) == "400 bad_request name"
+      plan = json.object().put("title", name).finish()
+      expect refused_field(hal.post("/seasons", plan)) == "400 bad_request title"
+    }
+
+    listed = hal.get("/seasons")
+    expect listed.int_at("seasons.size") == 1 and listed.int_at("seasons.0.players.size") == 0
+  })
+}
+
+test "a title or a counter's name may have accents, or a joined emoji" {
+  name = each("Zoë's Café", "Dingo \u{1f469}\u{200d}\u{1f373}")
+  with_server(() => {
+    (hal, ann) = (sign_up("hal"), sign_up("ann"))
+    dry = host_season(hal, 2, name)
+    expect dry.join(ann, name).status() == 201
+    seen = ann.get(dry.path)
+    expect seen.text_at("title") == name and seen.text_at("players.0.counter") == name
+  })
+}
