@@ -61,6 +61,7 @@ spec fn has_traded(before: State, after: State, key: (Text, Text)) -> Bool {
     and after.counters.row(key) is some(now)
     and unseal(now).reports.size == unseal(was).reports.size + 1
     and now.owner == was.owner
+    and unseal(now).name == unseal(was).name
     and unseal(now).has_left == unseal(was).has_left
     and got_its_order(unseal(was), unseal(now))
     and after.diaries.row(key) is some(diary)

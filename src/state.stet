@@ -7,7 +7,7 @@ import ./game/counter { Counter }
 import ./game/diary { Diary }
 import ./game/district { District }
 import ./game/goods { Good }
-import ./game/season { Season, max_players }
+import ./game/season { Season, is_plain, max_players }
 import ./game/stock { Stock }
 
 // Any module can find, count, save and remove a `Private` row, but can only look inside one through
@@ -301,6 +301,15 @@ pub State is saved_state.Stored {
 
     kept_by_choice = tx.keeps_rule("only its player leaves a counter, and for good", by_choice)
     proved require kept_by_choice
+
+    // A name that's already saved isn't looked at, so its season still plays.
+    plain_names = seasons.all_new_values(
+      before.seasons,
+      row => inside(row).title,
+      it => is_plain(it),
+    ) and counters.all_new_values(before.counters, row => inside(row).name, it => is_plain(it))
+    kept_plain_names = tx.keeps_rule("no new title or name can control a screen", plain_names)
+    proved require kept_plain_names
 
     // A rule with a message is one that a request may break, and it then gets 409.
     tx.guard_rule(

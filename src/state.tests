@@ -217,6 +217,16 @@ test "only its player leaves a counter, and for good" {
   expect "{tx.broken_rule?.text() else ""}" == rule
 }
 
+test "no new title or name can control a screen" {
+  (name, rule) =
+    each(("Dingo", ""), ("Dingo\u{1b}[2J", "no new title or name can control a screen"))
+  season = Private("eve", Season { title: name, invite: "new", fortnights: 4 })
+  expect broken_rule("eve", state => state.seasons.put("new", season)) == rule
+  player = each("bo", "cy")  // Bo renames his counter, and Cy opens one.
+  counter = Private(player, Counter(name, player))
+  expect broken_rule(player, state => state.counters.put(("new", player), counter)) == rule
+}
+
 test "nobody joins a full season" {
   players = each(29, 30)
   var before = State {}, tx = saved_state.fake_tx("cy", Moment.epoch())

@@ -7,6 +7,17 @@ pub const max_players = 30
 pub type Fortnights = Int where 1 <= it <= max_fortnights
 pub type Name = Text where not it.is_blank() and it.char_count() <= 80, "must be 1 to 80 characters"
 
+// Whether it's safe to show on another player's screen. `Char.is_unsafe_to_print` isn't used, since
+// it also refuses some private-use characters.
+pub fn is_plain(text: Str) -> Bool { not text.char_list().any(c => controls_a_screen(Int(c))) }
+
+table controls_a_screen(code: Int) -> Bool {
+  0x00..=0x1f or 0x7f..=0x9f => true                                       // Control characters.
+  0x2028 or 0x2029           => true                                       // Line separators.
+  0x61c or 0x200e or 0x200f or 0x202a..=0x202e or 0x2066..=0x2069 => true  // Direction marks.
+  else                       => false
+}
+
 pub data Season {
   title: Name,
   invite: Text,
