@@ -1,8 +1,7 @@
 # Notes
 
 ## Open questions about the spec
-- **May a title or a counter's name have control characters?** Here it may, and marks that reverse
-  text too, and other players are sent them. Accounts' names refuse control characters.
+None.
 
 ## Rules that must always hold
 1. A customer buys for a meal only when every ingredient, or a substitute that they accept, is in
@@ -54,3 +53,6 @@
   for a stranger, 403 `host_only`, 409 `season_started`, and 404 for an unknown player.
 - A season has at most 30 players. A member hosts at most 20 seasons, and plays in at most 100.
   Titles and counters' names have at most 80 characters.
+- A new title or counter's name gets 400 `bad_request`, with its `field`, if it has a control character
+  (U+0000–001F, U+007F–009F), a line separator (U+2028, U+2029) or a direction mark (U+061C, U+200E,
+  U+200F, U+202A–202E, U+2066–2069). Names that were already saved stay, and are still sent as they are.

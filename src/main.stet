@@ -14,6 +14,8 @@
 // - A family that was never let down stops coming. The claims on `Diary.serve` rule that out.
 // - An open record changes its winner, or someone else takes a player out of a season that has
 //   started. `State.rules` refuses those.
+// - A title or a counter's name takes over another player's screen. `NewName` refuses it as it's
+//   read, and `State.rules` as it's saved.
 // - One member fills the server's memory. `State.rules` limits their seasons and counters, and
 //   `main` limits the replies that are kept for their retries.
 

@@ -1,6 +1,6 @@
 // A title or a counter's name is sent to other players, so it mustn't be able to control a screen.
 import json
-import server/scenarios { Reply }
+import server/scenarios { Reply, anonymous }
 import ./scenes { host_season, refusal, sign_up, with_server }
 
 with scenarios
@@ -15,6 +15,12 @@ test "a title or a counter's name can't have an escape, a newline or a direction
       expect refused_field(dry.join(ann, name)) == "400 bad_request name"
       plan = json.object().put("title", name).finish()
       expect refused_field(hal.post("/seasons", plan)) == "400 bad_request title"
+    }
+
+    // A keeper's name is their account's, which the library checks.
+    for name in ["Dingo\u{1b}[2J", "The\u{2028}Dry", "The \u{202e}Dry"] {
+      account = json.object().put("name", name).put("password", "a long password").finish()
+      expect refusal(anonymous().post("/join", account)) == "400 bad_name"
     }
 
     listed = hal.get("/seasons")

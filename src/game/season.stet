@@ -7,9 +7,13 @@ pub const max_players = 30
 pub type Fortnights = Int where 1 <= it <= max_fortnights
 pub type Name = Text where not it.is_blank() and it.char_count() <= 80, "must be 1 to 80 characters"
 
+// What a request may send. A saved Name needn't be plain, since older ones weren't checked.
+pub type NewName = Name
+  where is_plain(it), "can't have a control character, a line separator or a direction mark"
+
 // Whether it's safe to show on another player's screen. `Char.is_unsafe_to_print` isn't used, since
 // it also refuses some private-use characters.
-pub fn is_plain(text: Str) -> Bool { not text.char_list().any(c => controls_a_screen(Int(c))) }
+pub fn is_plain(text: Str) -> Bool { not text.chars.any(c => controls_a_screen(Int(c))) }
 
 table controls_a_screen(code: Int) -> Bool {
   0x00..=0x1f or 0x7f..=0x9f => true                                       // Control characters.

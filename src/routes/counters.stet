@@ -2,13 +2,13 @@
 import error
 import json { Json }
 import server/http { Created, Reply, Request, Response, SignedIn }
-import server/private_rows { Private }
+import server/private_rows { Private, read_as }
 import server/verbs { Verbs }
 import ../access
 import ../game/counter { Counter }
 import ../game/goods { Dollars, Good }
 import ../game/register { Totals }
-import ../game/season { Name, max_players }
+import ../game/season { NewName, is_plain, max_players }
 import ../game/stock { Carton, Packs }
 import ../state { State, database }
 
@@ -68,9 +68,15 @@ fn show(caller: SignedIn<Text>, request: Request, id: Str) -> CounterReply {
   database.read(request, state => counter_reply(state, caller.id, id))
 }
 
-pub data NewCounter is Json { invite: Text, name: Name }
+pub data NewCounter is Json { invite: Text, name: NewName }
 
 pub fn join_season(edit state: State, user: Str, keeper: Str, new: NewCounter) -> CounterReply {
+  claim if succeeds {
+    state.counters.row((result.season, user)) is some(row)
+      and row.read(read_as(user)) is some(opened)
+      and is_plain(opened.name)
+  }
+
   (id, invited) = access.invited_season(state, new.invite)
   if invited.phase() is not :gathering {
     fail error.conflict("the first truck has already come", code: "season_started")

@@ -5,7 +5,7 @@ import server/http { Created, Reply, Request, Response, SignedIn }
 import server/private_rows { Private }
 import server/verbs { Verbs }
 import ../access { Player }
-import ../game/season { Fortnights, Name, Phase, Season }
+import ../game/season { Fortnights, NewName, Phase, Season }
 import ../hidden
 import ../state { State, database }
 
@@ -54,7 +54,7 @@ fn list(caller: SignedIn<Text>, request: Request) -> SeasonsReply {
   database.read(request, state => seasons_reply(state, caller.id))
 }
 
-pub data NewSeason is Json { title: Name, fortnights: Fortnights = 6 }
+pub data NewSeason is Json { title: NewName, fortnights: Fortnights = 6 }
 
 pub fn add_season(
   edit state: State,
