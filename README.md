@@ -15,6 +15,10 @@ Every counter in a season meets its own copy of the same customers, and the high
 host may play, and sees nothing early. Even a perfect keeper may lose a family, since fresh goods
 don't last until the next truck.
 
+Demand is only hidden from someone who has one counter. A second one, under another account, can
+reveal it, and nobody can tell whether two accounts are one person. So a host should check the players
+before the first truck, and remove any that they don't know.
+
 ## Running it
 
     stet build
@@ -61,6 +65,7 @@ api GET /seasons/$ID/record/$PLAYER
 | `GET /seasons/:id/record` | Host, player | The standings, who stopped coming and why, and each family's tastes |
 | `GET /seasons/:id/record/:player` | Host, player | Every visit to one counter, and the true demand for each good |
 | `DELETE /seasons/:id/counter` | Player | Leaves the season. Once the first truck has come, the counter trades on and stays in the record, marked `left` |
+| `DELETE /seasons/:id/players/:player` | Host | Before the first truck, removes a counter by its `id` in `players`, and replaces the invite |
 | `DELETE /seasons/:id` | Host | Deletes the season |
 | `GET /healthz` | Anyone | Says whether the server is ready |
 

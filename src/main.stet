@@ -43,6 +43,7 @@ claim never uses private_rows.read_as except [
   seasons.season_reply,
   seasons.add_season,
   seasons.delete_season,
+  seasons.turn_away,
   counters.counter_reply,
   counters.join_season,
   counters.take_order,

@@ -91,6 +91,12 @@ fn set_up_customer(name: Str) -> Customer {
   expect ended.join(host, "{name}'s last counter").status() == 201
   expect host.post("{ended.path}/trucks/1?force=true", "").status() == 200
   expect host.post("{ended.path}/record", "").status() == 200
+  var gathering = host_season(host, 1, "{name}'s next season")
+  expect gathering.join(host, "{name}'s spare counter").status() == 201
+  player = host.get(gathering.path).text_at("players.0.id")
+  expect host.delete("{gathering.path}/players/{player}").status() == 204
+  gathering.invite = host.get(gathering.path).text_at("invite")
+  expect gathering.join(host, "{name}'s next counter").status() == 201
   Customer { people: [host], leavers: [(spare, spare.new_request("POST", "/logout", ""))] }
 }
 

@@ -21,6 +21,7 @@ pub type Write =
   | order(truck: Int, cartons: List<Carton>)
   | leave
   | disown
+  | turn_away(player: Text, invite: Text)
   | open_record
   | delete
 
@@ -55,6 +56,7 @@ fn carry_out(edit state: State, user: Str, id: Str, write: Write) -> Answer {
       return :counter(counters.take_order(edit state, user, id, truck, cartons))
     :leave => counters.leave_season(edit state, user, id)
     :disown => state.disown_counter((id, user))
+    :turn_away(player, invite) => seasons.turn_away(edit state, user, id, player, invite)
     :open_record => return :season(records.open_to_players(edit state, user, id))
     :delete => seasons.delete_season(edit state, user, id)
   }

@@ -11,6 +11,7 @@ fn probe(season: Hosted, callers: [TestClient], truck: Int) -> List<Reply> {
     caller.get("{path}/counter"),
     caller.get("{path}/record"),
     caller.get("{path}/record/{player}"),
+    caller.delete("{path}/players/nobody"),
     season.send(caller, truck),  // Bo hasn't ordered yet.
     season.send(caller, truck + 1),
     season.order(caller, truck, `{"rice":301}`),

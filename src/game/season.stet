@@ -38,6 +38,12 @@ pub fn Season.phase(self) -> Phase {
   if @trucks_sent == 0 { :gathering } else { :trading }
 }
 
+pub fn Season.check_is_gathering(self) {
+  if @phase() is not :gathering {
+    fail error.conflict("the first truck has already come", code: "season_started")
+  }
+}
+
 // The truck that players are ordering for, counting from 1.
 pub fn Season.next_truck(self) -> Int? {
   if @trucks_sent < @fortnights { @trucks_sent + 1 } else { none }

@@ -78,9 +78,7 @@ pub fn join_season(edit state: State, user: Str, keeper: Str, new: NewCounter) -
   }
 
   (id, invited) = access.invited_season(state, new.invite)
-  if invited.phase() is not :gathering {
-    fail error.conflict("the first truck has already come", code: "season_started")
-  }
+  invited.check_is_gathering()
 
   if state.counters.has((id, user)) {
     fail error.conflict("you already have a counter in this season", code: "already_playing")

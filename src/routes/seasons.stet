@@ -1,5 +1,6 @@
 // Hosting a season, and seeing how far along it is.
 import codec
+import error
 import json { Json }
 import server/http { Created, Reply, Request, Response, SignedIn }
 import server/private_rows { Private }
@@ -14,6 +15,7 @@ pub fn add_routes(edit router: http.Router<Text>) {
   router.read("GET /seasons", list)
   router.read("GET /seasons/:id", show)
   router.write("DELETE /seasons/:id", delete)
+  router.write("DELETE /seasons/:id/players/:player", remove_player)
 }
 
 pub data SeasonReply is Json {
@@ -68,12 +70,13 @@ pub fn add_season(
   season_reply(state, user, id)
 }
 
+fn new_invite() -> Text { codec.hex(Random.bytes(16)) }
+
 fn create(caller: SignedIn<Text>, request: Request, new: NewSeason) -> Response {
   database.write(request, caller, (state, tx) => {
     id = tx.new_id()
-    invite = codec.hex(Random.bytes(16))
     hidden.add_district(edit state, id, new.fortnights)
-    Created(add_season(edit state, tx.user_id, id, invite, new)).respond()
+    Created(add_season(edit state, tx.user_id, id, new_invite(), new)).respond()
   })
 }
 
@@ -85,6 +88,24 @@ pub fn delete_season(edit state: State, user: Str, id: Str) {
 fn delete(caller: SignedIn<Text>, request: Request, id: Str) -> Response {
   database.write(request, caller, (state, tx) => {
     delete_season(edit state, tx.user_id, id)
+    http.empty(204)
+  })
+}
+
+// The season gets a new invite, or the player could come straight back by the old one.
+pub fn turn_away(edit state: State, user: Str, id: Str, player: Str, invite: Str) {
+  viewer = access.viewer_for(state, user, id)
+  viewer.check_is_host()
+  viewer.season.check_is_gathering()
+  if not state.counters.has((id, player)) { fail error.not_found() }
+
+  state.remove_counter((id, player))
+  state.seasons.put(id, Private(user, Season { ..viewer.season, invite }))
+}
+
+fn remove_player(caller: SignedIn<Text>, request: Request, id: Str, player: Str) -> Response {
+  database.write(request, caller, (state, tx) => {
+    turn_away(edit state, tx.user_id, id, player, new_invite())
     http.empty(204)
   })
 }

@@ -1,0 +1,118 @@
+import tasks
+import server/scenarios { TestClient, stored_rows }
+import ../scenes { Hosted, host_season, refusal, sign_up, with_server }
+
+with scenarios
+
+fn Hosted.seen_by(self, reader: TestClient) -> SeasonReply {
+  json.decode<SeasonReply>(reader.get(@path).body)
+}
+
+fn Hosted.keepers(self, reader: TestClient) -> List<Text> {
+  @seen_by(reader).players.map(it => it.keeper)
+}
+
+fn Hosted.id_of(self, reader: TestClient, keeper: Str) -> Text {
+  @seen_by(reader).players.first_where(it => it.keeper == keeper)?.id else panic("they play in it")
+}
+
+fn Hosted.turn_away(self, caller: TestClient, player: Str) -> scenarios.Reply {
+  caller.delete("{@path}/players/{player}")
+}
+
+test "a player who is turned away loses their order, and can only rejoin by the new invite" {
+  with_server(() => {
+    (hal, ann, bob) = (sign_up("hal"), sign_up("ann"), sign_up("bob"))
+    (dry, wet) = (host_season(hal, 2), host_season(hal, 2))
+    for player in [ann, bob] { _ = dry.join(player) }
+    _ = wet.join(bob)
+    _ = dry.order(bob, 1, `{"tea":10}`)
+
+    expect dry.turn_away(hal, dry.id_of(hal, "bob")).status() == 204
+    expect dry.keepers(hal) == ["ann"] and wet.keepers(hal) == ["bob"]
+    invite = hal.get(dry.path).text_at("invite")
+    expect invite != dry.invite and invite.size == 32 and not ann.get(dry.path).contains(invite)
+    expect bob.get(dry.path).status() == 404 and dry.join(bob).status() == 404
+
+    rejoined = Hosted { ..dry, invite }.join(bob)
+    expect rejoined.status() == 201 and not rejoined.contains(`"order"`)
+    expect ann.delete("{dry.path}/counter").status() == 204
+    expect dry.keepers(hal) == ["bob"] and not dry.seen_by(hal).players[0].has_ordered
+  })
+}
+
+test "the host may remove their own counter, and gets another invite each time" {
+  with_server(() => {
+    hal = sign_up("hal")
+    var dry = host_season(hal, 2), invites = Set.of([dry.invite])
+    for _ in 0..2 {
+      expect dry.join(hal).status() == 201
+      expect dry.turn_away(hal, dry.id_of(hal, "hal")).status() == 204
+      expect dry.keepers(hal).is_empty()
+      dry.invite = hal.get(dry.path).text_at("invite")
+      invites.add(dry.invite)
+    }
+
+    expect invites.size == 3
+  })
+}
+
+test "only the host turns a player away, before the first truck, and a refusal changes nothing" {
+  with_server(() => {
+    (hal, ann, bob, stranger) = (sign_up("hal"), sign_up("ann"), sign_up("bob"), sign_up("cy"))
+    dry = host_season(hal, 2)
+    for player in [ann, bob] { _ = dry.join(player) }
+    bobs_id = dry.id_of(hal, "bob")
+    for has_started in [false, true] {
+      if has_started {
+        expect hal.post("{dry.path}/trucks/1?force=true", "").status() == 200
+      }
+
+      before = hal.get(dry.path).body
+      for player in [bobs_id, "nobody", "x".repeat(4000)] {
+        expect refusal(dry.turn_away(stranger, player)) == "404 not_found"
+        for caller in [ann, bob] {
+          expect refusal(dry.turn_away(caller, player)) == "403 host_only"
+        }
+
+        if has_started {
+          expect refusal(dry.turn_away(hal, player)) == "409 season_started"
+        } else if player != bobs_id {
+          expect refusal(dry.turn_away(hal, player)) == "404 not_found"
+        }
+      }
+
+      expect hal.get(dry.path).body == before
+      expect dry.keepers(hal).sorted() == ["ann", "bob"] and before.contains(dry.invite)
+    }
+
+    // A player who has left is a stranger.
+    _ = ann.delete("{dry.path}/counter")
+    expect refusal(dry.turn_away(ann, bobs_id)) == "404 not_found"
+  })
+}
+
+test "a player who is turned away as the first truck comes is either gone, or gets their order" {
+  with_server(() => {
+    (hal, ann, bob) = (sign_up("hal"), sign_up("ann"), sign_up("bob"))
+    dry = host_season(hal, 2)
+    for player in [ann, bob] {
+      _ = dry.join(player)
+      _ = dry.order(player, 1, `{"tea":10}`)
+    }
+
+    bobs_id = dry.id_of(hal, "bob")
+    statuses = simulate(only: [], () => tasks.map_index(3, i => match i {
+      0 => dry.turn_away(hal, bobs_id).status()
+      1 => dry.send(hal, 1).status()
+      else => dry.join(bob).status()
+    }))
+
+    if statuses[0] == 204 {
+      expect dry.keepers(hal) == ["ann"] and stored_rows("diaries").size == 1
+    } else {
+      expect statuses == [409, 200, 409] and hal.get(dry.path).text_at("invite") == dry.invite
+      expect bob.get("{dry.path}/counter").int_at("fortnights.0.goods.tea.delivered") == 10
+    }
+  })
+}
