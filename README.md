@@ -103,9 +103,13 @@ The proofs take the store and the rest of the library at their word, and are abo
 
 **Hidden demand**
 - Whatever the hidden customers and diaries are, everyone gets the same answers and refusals, even the
-  host. That covers listing, reading, hosting, joining, ordering, leaving and deleting, opening the
-  record, and whether a truck is refused. The one exception is reading a season's record, once its
-  last truck has come and it's open. Even that depends on no other season's customers or diaries.
+  host. That covers listing, reading, hosting, joining, ordering, leaving, turning a player away,
+  deleting a season, opening the record, and whether a truck is refused. The one exception is reading
+  a season's record, once its last truck has come and it's open. Even that depends on no other
+  season's customers or diaries.
+- No rule on the saved data lets demand decide a refusal. Whether those rules refuse a change, and in
+  what words, depends only on how many seasons the member hosts and plays in. Nor can a rule that looks
+  inside a row panic, unless the store's own checks fail.
 - A truck is the only one of those writes that lets demand change a season or a counter. A fortnight's
   trade leaves a counter nothing of it but its stock and the register's totals, and shopping for a
   meal that's given up leaves the stock as it was.
@@ -113,8 +117,10 @@ The proofs take the store and the rest of the library at their word, and are abo
   as with a second account, can tell what one of them failed to sell.
 - The proof stops at the handlers. The compiler checks that they look inside no row by another way,
   but that they send just those answers, for the right caller, is only tested. Timing isn't covered.
-  Nor is a refusal that comes as a change is saved. Today those are the limits of 20 and 100 seasons,
-  which read no demand.
+- Two other ways for demand to decide a refusal are only tested. One is the server's limits on a
+  request's time, memory and size. The other is code that fails or panics after comparing whole hidden
+  rows with `==`, which the compiler doesn't count as looking inside them. No code does that today.
+  src/privacy.tests compares the replies of seasons that have different customers.
 - The function that draws a season's customers uses 64 fresh random bits. That hosting a season calls
   it is only tested.
 - Up to three travelers come each day, and one more in just the rush's fortnight, for one or two meals.
@@ -126,12 +132,20 @@ The proofs take the store and the rest of the library at their word, and are abo
 - Only its host can change a season, and never by more than one truck at a time.
 - Every counter has traded one fortnight for each truck that its season has sent. So a truck reaches
   all of them, once, and nobody joins late. No counter or diary outlasts its season.
-- Only its player opens a counter or orders for it. The host can only send it a truck, or remove it,
-  which today takes deleting the season.
+- Only its player opens a counter or orders for it. The host can only send it a truck, or remove it.
+- From the first truck on, a counter lasts as long as its season. Only its player can leave it, and
+  then nothing more is delivered to it, and they can't come back.
+- Once a record is open, its season keeps the same counters, and the stock's books that their profits
+  come from. That the record lists and ranks them all, even those that were left, is only tested.
+- A new title or counter's name has passed the check for control characters, line separators and
+  direction marks. That the check has the right list is tested, on every Unicode character.
 - Nobody joins a season that already has 30 players.
 - Stock only changes with a truck, which brings just the order that was saved, and uses it up. That
   the saved order is the one that the player sent is only tested.
 - A season's customers are never redrawn, and a diary is only added to.
+
+**Deleting an account.** Its clean-up marks each counter that stays as left, and replaces both names
+with "A former keeper". That the clean-up is run is only tested.
 
 ### Checked as it runs
 
@@ -141,6 +155,9 @@ the last truck. Names, and the numbers of fortnights and packs, are checked as t
 ### Only tested
 
 - That valid requests are accepted, and that strangers and rivals can't see your counter.
+- That no truck waits for a player who has left, and that the season leaves their list and their 100.
+- That turning a player away replaces the invite, and the order of its refusals.
+- That seasons which were saved with names that are now refused still open and play.
 - That a truck is saved whole or not at all, through races, crashes and disk failures.
 - Takings, profit, ranks, grudges and the record's visits. src/replay.tests plays a season on the
   server, and works those out again on a plain model.

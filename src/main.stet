@@ -6,7 +6,8 @@
 //   `Diary.serve`, whose claims rule that out.
 // - Goods go missing, overfill a counter or are sold spoiled. The claims on `Stock` rule those out.
 // - Demand gets out before the record is open. It's kept by hidden.stet, and privacy.stet proves
-//   that no reply or refusal depends on it. The claim below keeps routes within that proof.
+//   that no reply or refusal depends on it. The claim below keeps routes within that proof,
+//   and the claim on `State.rules` does as much for a refusal that comes as a change is saved.
 // - One season's record gives away another's customers. `add_district` is proved to draw a new
 //   seed.
 // - A truck brings the wrong goods, misses a counter, comes twice, or isn't sent by the host. The
@@ -53,8 +54,17 @@ claim never uses private_rows.read_as except [
   records.diary_reply,
   records.open_to_players,
   State.disown_counter,
-  State.rules,
+  state.guard_invariants,
 ]
+
+// An index can refuse a change, or be counted, so no hidden row may be read for one.
+claim never uses private_rows.Private.read_for_index except [
+  state.SeasonIndexes.add_keys,
+  state.CounterIndexes.add_keys,
+]
+
+// A rule anywhere else would escape the claim on this one.
+claim never uses saved_state.Tx.guard_rule except [State.rules]
 
 fn add_routes(edit router: http.Router<Text>) {
   accounts.add_routes(edit router)

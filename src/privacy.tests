@@ -52,3 +52,20 @@ test "seasons with different customers get the same replies, if their registers 
     }
   })
 }
+
+test "an order is taken though every family has a grudge against the counter" with scenarios {
+  with_server(() => {
+    (hal, ann) = (sign_up("hal"), sign_up("ann"))
+    dry = host_season(hal, 2)
+    _ = dry.join(ann)
+    _ = dry.order(ann, 1, `{}`)
+    expect dry.send(hal, 1).status() == 200
+    expect dry.order(ann, 2, `{"tea":77}`).status() == 200
+
+    // Only space limits an order.
+    for packs in 0..=301 {
+      expect dry.order(ann, 2, "\{\"tea\":{packs}}").status()
+        == if packs <= 300 { 200 } else { 409 }
+    }
+  })
+}

@@ -183,145 +183,188 @@ pub State is saved_state.Stored {
 
   // This runs after every change, whichever route made it. If a rule is broken, nothing is saved.
   fn rules(before: State, after: State, edit tx: Tx) {
-    // A new table won't compile until it's listed here.
-    State { seasons, counters, districts, diaries } = after
-
-    only_host = seasons.all_old_rows(before.seasons, row => row.owner == tx.user_id)
-      and seasons.all_new_values(before.seasons, row => row.owner, host => host == tx.user_id)
-    kept_only_host = tx.keeps_rule("only its host can change a season", only_host)
-    proved require kept_only_host
-
-    in_order = seasons.all_changes(before.seasons, (_, old_row, new_row) => {
-      (some(was), some(now)) = (old_row, new_row) else return true
-      was.read(read_as(was.owner)) is some(earlier)
-        and now.read(read_as(now.owner)) is some(later)
-        and later.fortnights == earlier.fortnights
-        and earlier.trucks_sent <= later.trucks_sent <= earlier.trucks_sent + 1
-    })
-
-    kept_in_order = tx.keeps_rule("a season moves on one truck at a time", in_order)
-    proved require kept_in_order
-
-    player_or_host = counters.all_changes(before.counters, ((id, player), _, _) => {
-      player == tx.user_id or before.seasons.get(id)?.owner == tx.user_id
-    })
-
-    kept_player_or_host =
-      tx.keeps_rule("only its player or its host can change a counter", player_or_host)
-    proved require kept_player_or_host
-
-    // The host may change a counter, but only by sending a truck or removing it.
-    by_its_player = counters.all_changes(before.counters, ((_, player), old_row, new_row) => {
-      now = new_row else return true
-      was = old_row else return player == tx.user_id and now.owner == player
-      now.owner == was.owner
-        and (player == tx.user_id or inside(now).reports.size > inside(was).reports.size)
-    })
-
-    kept_by_its_player =
-      tx.keeps_rule("only its player opens a counter, or orders for it", by_its_player)
-    proved require kept_by_its_player
-
-    has_place = counters.all_changes(before.counters, ((id, _), old_row, _) => {
-      old_row is not none or counters.count_under(id) <= max_players
-    })
-
-    kept_has_place = tx.keeps_rule("nobody joins a full season", has_place)
-    proved require kept_has_place
-
-    as_ordered = counters.all_changes(before.counters, (_, old_row, new_row) => {
-      now = inside(new_row else return true)
-      was = inside(old_row else return now.stock == Stock())
-      if now.reports.size > was.reports.size { return got_its_order(was, now) }
-      now.stock == was.stock and now.reports == was.reports
-    })
-
-    kept_as_ordered =
-      tx.keeps_rule("stock only changes with a truck, which brings its order", as_ordered)
-    proved require kept_as_ordered
-
-    only_added_to = diaries.all_changes(before.diaries, (key, old_row, new_row) => {
-      (some(was), some(now)) = (old_row, new_row) else return true
-      earlier = inside(was).visits
-      after.fortnights_traded(key) > before.fortnights_traded(key)
-        and inside(now).visits.first_items(earlier.size) == earlier
-    })
-
-    kept_only_added_to =
-      tx.keeps_rule("a diary is only added to, as its counter trades", only_added_to)
-    proved require kept_only_added_to
-
-    is_settled =
-      districts.all_changes(before.districts, (_, was, now) => was is none or now is none)
-    kept_settled = tx.keeps_rule("a season's customers are drawn only once", is_settled)
-    proved require kept_settled
-
-    // Without this, one change could remove them and the next draw them again.
-    has_district = districts.all_changes(
-      before.districts,
-      (id, _, _) => districts.has(id) == seasons.has(id),
-    ) and seasons.all_changes(before.seasons, (id, _, _) => districts.has(id) == seasons.has(id))
-    tx.guard_rule("a season's customers come and go with it", has_district)
-
-    in_step = counters.all_changes(before.counters, (key, _, _) => after.is_in_step(key))
-      and diaries.all_changes(before.diaries, (key, _, _) => after.is_in_step(key))
-      and seasons.all_changes(before.seasons, (id, _, _) => {
-        counters.keys_in(:under(id)).all(key => after.is_in_step(key))
-      })
-
-    tx.guard_rule("each counter trades once for each of its season's trucks", in_step)
+    // No refusal gives demand away: whether a change is refused, and in what words, is decided by
+    // the two counts alone. Every route meets the `if`, by the `proved require` lines below.
+    claim if after.is_valid() and every Tx.keeps_rule(_, _, holds) returned _ { holds } {
+      identical(
+        tx,
+        after_quotas(
+          old tx,
+          hosting: after.seasons.count_by(it => it.host, (old tx).user_id),
+          playing: after.counters.count_by(it => it.playing, (old tx).user_id),
+        ),
+      )
+    }
 
     if not tx.skips_proof {
       proved require if before.is_valid() { after.is_valid() }
-      proved require if before.is_valid() { has_district and in_step }
     }
 
-    // A profit is worked out from the counter's stock, and a rank from the season's profits.
-    is_final = counters.all_changes(before.counters, ((id, _), old_row, new_row) => {
-      was_open = before.seasons.get(id) is some(season) and inside(season).is_record_open
-      if not was_open or not seasons.has(id) { return true }
-      old_row is some(was) and new_row is some(now) and inside(now).stock == inside(was).stock
-    })
-
-    kept_final = tx.keeps_rule("an open record keeps its counters and their profits", is_final)
-    proved require kept_final
-
-    stays = counters.all_changes(before.counters, ((id, _), _, new_row) => {
-      new_row is not none or not seasons.has(id) or not before.has_started(id)
-    })
-
-    kept_stays = tx.keeps_rule("from the first truck, a counter lasts as long as its season", stays)
-    proved require kept_stays
-
-    by_choice = counters.all_changes(before.counters, ((_, player), old_row, new_row) => {
-      (some(was), some(now)) = (old_row, new_row) else return true
-      inside(now).has_left == inside(was).has_left
-        or (inside(now).has_left and player == tx.user_id)
-    })
-
-    kept_by_choice = tx.keeps_rule("only its player leaves a counter, and for good", by_choice)
-    proved require kept_by_choice
-
-    // A name that's already saved isn't looked at, so its season still plays.
-    plain_names = seasons.all_new_values(
-      before.seasons,
-      row => inside(row).title,
-      it => is_plain(it),
-    ) and counters.all_new_values(before.counters, row => inside(row).name, it => is_plain(it))
-    kept_plain_names = tx.keeps_rule("no new title or name can control a screen", plain_names)
-    proved require kept_plain_names
-
-    // A rule with a message is one that a request may break, and it then gets 409.
-    tx.guard_rule(
-      "a member hosts at most 20 seasons",
-      seasons.count_by(it => it.host, tx.user_id) <= 20,
-      message: "You already host 20 seasons. Delete one first.",
-    )
-
-    tx.guard_rule(
-      "a member plays in at most 100 seasons",
-      counters.count_by(it => it.playing, tx.user_id) <= 100,
-      message: "You already play in 100 seasons. Leave one first.",
+    guard_invariants(before, after, edit tx)
+    guard_quotas(
+      edit tx,
+      hosting: after.seasons.count_by(it => it.host, tx.user_id),
+      playing: after.counters.count_by(it => it.playing, tx.user_id),
     )
   }
+}
+
+// The rules that look inside rows. They stop a bug, and no request may be able to break one.
+fn guard_invariants(before: State, after: State, edit tx: Tx) {
+  claim if after.is_valid() and every Tx.keeps_rule(_, _, holds) returned _ { holds } {
+    identical(tx, old tx)
+  }
+
+  // A panic would be a refusal too. These are the store's checks of its own workings.
+  claim never panics except [
+    store.panic_rule_is_inconsistent,
+    store.panic_row_holds_nan,
+    store.panic_key_has_wrong_type,
+    store.panic_too_many_rows,
+    store.Range.bounds,
+  ]
+
+  // A new table won't compile until it's listed here.
+  State { seasons, counters, districts, diaries } = after
+
+  only_host = seasons.all_old_rows(before.seasons, row => row.owner == tx.user_id)
+    and seasons.all_new_values(before.seasons, row => row.owner, host => host == tx.user_id)
+  kept_only_host = tx.keeps_rule("only its host can change a season", only_host)
+  proved require kept_only_host
+
+  in_order = seasons.all_changes(before.seasons, (_, old_row, new_row) => {
+    (some(was), some(now)) = (old_row, new_row) else return true
+    was.read(read_as(was.owner)) is some(earlier)
+      and now.read(read_as(now.owner)) is some(later)
+      and later.fortnights == earlier.fortnights
+      and earlier.trucks_sent <= later.trucks_sent <= earlier.trucks_sent + 1
+  })
+
+  kept_in_order = tx.keeps_rule("a season moves on one truck at a time", in_order)
+  proved require kept_in_order
+
+  player_or_host = counters.all_changes(before.counters, ((id, player), _, _) => {
+    player == tx.user_id or before.seasons.get(id)?.owner == tx.user_id
+  })
+
+  kept_player_or_host =
+    tx.keeps_rule("only its player or its host can change a counter", player_or_host)
+  proved require kept_player_or_host
+
+  // The host may change a counter, but only by sending a truck or removing it.
+  by_its_player = counters.all_changes(before.counters, ((_, player), old_row, new_row) => {
+    now = new_row else return true
+    was = old_row else return player == tx.user_id and now.owner == player
+    now.owner == was.owner
+      and (player == tx.user_id or inside(now).reports.size > inside(was).reports.size)
+  })
+
+  kept_by_its_player =
+    tx.keeps_rule("only its player opens a counter, or orders for it", by_its_player)
+  proved require kept_by_its_player
+
+  has_place = counters.all_changes(before.counters, ((id, _), old_row, _) => {
+    old_row is not none or counters.count_under(id) <= max_players
+  })
+
+  kept_has_place = tx.keeps_rule("nobody joins a full season", has_place)
+  proved require kept_has_place
+
+  as_ordered = counters.all_changes(before.counters, (_, old_row, new_row) => {
+    now = inside(new_row else return true)
+    was = inside(old_row else return now.stock == Stock())
+    if now.reports.size > was.reports.size { return got_its_order(was, now) }
+    now.stock == was.stock and now.reports == was.reports
+  })
+
+  kept_as_ordered =
+    tx.keeps_rule("stock only changes with a truck, which brings its order", as_ordered)
+  proved require kept_as_ordered
+
+  only_added_to = diaries.all_changes(before.diaries, (key, old_row, new_row) => {
+    (some(was), some(now)) = (old_row, new_row) else return true
+    earlier = inside(was).visits
+    after.fortnights_traded(key) > before.fortnights_traded(key)
+      and inside(now).visits.first_items(earlier.size) == earlier
+  })
+
+  kept_only_added_to =
+    tx.keeps_rule("a diary is only added to, as its counter trades", only_added_to)
+  proved require kept_only_added_to
+
+  is_settled = districts.all_changes(before.districts, (_, was, now) => was is none or now is none)
+  kept_settled = tx.keeps_rule("a season's customers are drawn only once", is_settled)
+  proved require kept_settled
+
+  // Without this, one change could remove them and the next draw them again.
+  has_district = districts.all_changes(
+    before.districts,
+    (id, _, _) => districts.has(id) == seasons.has(id),
+  ) and seasons.all_changes(before.seasons, (id, _, _) => districts.has(id) == seasons.has(id))
+  tx.guard_rule("a season's customers come and go with it", has_district)
+
+  in_step = counters.all_changes(before.counters, (key, _, _) => after.is_in_step(key))
+    and diaries.all_changes(before.diaries, (key, _, _) => after.is_in_step(key))
+    and seasons.all_changes(before.seasons, (id, _, _) => {
+      counters.keys_in(:under(id)).all(key => after.is_in_step(key))
+    })
+
+  tx.guard_rule("each counter trades once for each of its season's trucks", in_step)
+
+  if not tx.skips_proof {
+    proved require if before.is_valid() { has_district and in_step }
+  }
+
+  // A profit is worked out from the counter's stock, and a rank from the season's profits.
+  is_final = counters.all_changes(before.counters, ((id, _), old_row, new_row) => {
+    was_open = before.seasons.get(id) is some(season) and inside(season).is_record_open
+    if not was_open or not seasons.has(id) { return true }
+    old_row is some(was) and new_row is some(now) and inside(now).stock == inside(was).stock
+  })
+
+  kept_final = tx.keeps_rule("an open record keeps its counters and their profits", is_final)
+  proved require kept_final
+
+  stays = counters.all_changes(before.counters, ((id, _), _, new_row) => {
+    new_row is not none or not seasons.has(id) or not before.has_started(id)
+  })
+
+  kept_stays = tx.keeps_rule("from the first truck, a counter lasts as long as its season", stays)
+  proved require kept_stays
+
+  by_choice = counters.all_changes(before.counters, ((_, player), old_row, new_row) => {
+    (some(was), some(now)) = (old_row, new_row) else return true
+    inside(now).has_left == inside(was).has_left or (inside(now).has_left and player == tx.user_id)
+  })
+
+  kept_by_choice = tx.keeps_rule("only its player leaves a counter, and for good", by_choice)
+  proved require kept_by_choice
+
+  // A name that's already saved isn't looked at, so its season still plays.
+  plain_names = seasons.all_new_values(before.seasons, row => inside(row).title, it => is_plain(it))
+    and counters.all_new_values(before.counters, row => inside(row).name, it => is_plain(it))
+  kept_plain_names = tx.keeps_rule("no new title or name can control a screen", plain_names)
+  proved require kept_plain_names
+}
+
+// The only rules that a request may break, and it then gets 409. Pass this nothing that demand can
+// change, such as a counter's stock, or a refusal could give demand away.
+fn guard_quotas(edit tx: Tx, hosting: Int, playing: Int) {
+  tx.guard_rule(
+    "a member hosts at most 20 seasons",
+    hosting <= 20,
+    message: "You already host 20 seasons. Delete one first.",
+  )
+
+  tx.guard_rule(
+    "a member plays in at most 100 seasons",
+    playing <= 100,
+    message: "You already play in 100 seasons. Leave one first.",
+  )
+}
+
+// For the claim on `State.rules`, which can't make a call that edits.
+fn after_quotas(take tx: Tx, hosting: Int, playing: Int) -> Tx {
+  guard_quotas(edit tx, hosting, playing)
+  tx
 }
