@@ -10,12 +10,16 @@ None.
 3. Nobody learns what customers wanted until the season has ended and its host opens the record.
 4. My stock never takes more room than my shelves and my freezer have.
 5. Nobody is sold spoiled goods.
-6. Each fortnight has one truck, which only the host sends, and it brings me just what I ordered.
+6. Each fortnight has one truck, which only the host sends. It brings just what my counter showed: my
+   order by hand, or else my standing order's `packs`, or else nothing.
 7. A family stops coming only after my counter has let them down.
 8. Once a record is open, its counters, profits and ranks never change for as long as the season
    exists.
 9. After the first truck, nobody but me can take me out of a season, short of deleting it.
 10. No refusal tells anyone what customers wanted before the record opens.
+11. A standing order never takes a good above its level, and leaves one short only when another pack
+    of it won't fit.
+12. Nobody but me can see or change my standing order, beyond `has_ordered`.
 
 ## Other rules that a player would notice
 - The truck comes on a fortnight's first morning, which is the first day of a good's shelf life.
@@ -32,10 +36,26 @@ None.
 - Prices are fixed, and goods come on account, so only space limits an order. Profit is takings less
   the cost of all that was delivered, and may be negative. Leftover stock is worth nothing.
 - Equal profits share a rank.
-- An empty order counts as an order. If a truck is forced, a player who hasn't ordered gets nothing,
-  and trades on with the stock that they have.
-- An order or a sending that names any truck but the next is refused, as is a first truck with no
-  players. A season that was saved with no counters left in it can still be played out.
+- An empty order counts as an order. If a truck is forced, a player with no order by hand and no
+  standing order gets nothing, and trades on with the stock that they have.
+- An order, a withdrawal or a sending that names any truck but the next is refused, as is a first truck
+  with no players. A season that was saved with no counters left in it can still be played out.
+- A standing order brings each good up to its level, which is 0 if it isn't listed. All stock on hand
+  counts, however old, and a good that's over its level stays. The levels have to fit an empty counter.
+- Room is shared out one pack at a time. Among the goods that are below their level and whose next pack
+  fits, it goes to the one with the smallest fraction of its level, counting what's on hand and what
+  it has been given. Fractions are compared exactly, and a tie goes to the first in the catalog.
+- An order by hand, even an empty one, takes the standing order's place for that truck alone, whichever
+  was sent first. Withdrawing an order or removing a standing order succeeds even if there's none.
+- With `wait` true, which is the default, a standing order doesn't count for `has_ordered`, and only
+  serves a forced truck. With `wait` false, `has_ordered` is true whenever there's a next truck.
+- `standing_order` has `levels` as they were sent, zeros too. Its `packs` and `short` are in the catalog's
+  order, leave out zeros, ignore any order by hand, and are empty after the last truck.
+- A fortnight's `from_standing_order` is true if its truck went by the standing order, even if that
+  brought nothing. It's false for fortnights that were saved before there were standing orders.
+- A standing order's refusals, in order, are 400 for its body (as for an order), 404 for anyone with no
+  counter there, 409 `season_ended` and 409 `no_room`.
+- Leaving, being removed and deleting an account each end a standing order.
 - Totals are for each good, over the whole fortnight, and leave out the goods that the counter didn't
   stock. They never say who bought, or on which day.
 - Until the record opens, others see only a counter's name, its keeper, and whether it has ordered.
