@@ -59,6 +59,7 @@ api GET /seasons/$ID/record/$PLAYER
 | `POST /counters` | Member | Joins by an `invite`, before the first truck, with a `name` for your counter. A host may join too |
 | `GET /seasons/:id` | Host, player | The phase, the `next_truck`, and who has ordered or `left` |
 | `PUT /seasons/:id/orders/:truck` | Player | Orders `packs` for the next truck, in place of any earlier order. They have to fit beside your stock |
+| `DELETE /seasons/:id/orders/:truck` | Player | Withdraws your order for the next truck |
 | `POST /seasons/:id/trucks/:truck` | Host | Delivers the orders and plays the fortnight. With `?force=true`, it doesn't wait for missing orders |
 | `GET /seasons/:id/counter` | Player | Your free slots, order and profit, and each fortnight's register totals and spoiled goods |
 | `POST /seasons/:id/record` | Host | Opens the record, after the last fortnight |

@@ -48,6 +48,7 @@ claim never uses private_rows.read_as except [
   counters.counter_reply,
   counters.join_season,
   counters.take_order,
+  counters.drop_order,
   counters.leave_season,
   trucks.send_truck,
   records.record_reply,

@@ -19,6 +19,7 @@ pub type Write =
   | host(invite: Text, new: NewSeason)
   | join(keeper: Text, new: NewCounter)
   | order(truck: Int, cartons: List<Carton>)
+  | withdraw(truck: Int)
   | leave
   | disown
   | turn_away(player: Text, invite: Text)
@@ -54,6 +55,7 @@ fn carry_out(edit state: State, user: Str, id: Str, write: Write) -> Answer {
     :join(keeper, new) => return :counter(counters.join_season(edit state, user, keeper, new))
     :order(truck, cartons) =>
       return :counter(counters.take_order(edit state, user, id, truck, cartons))
+    :withdraw(truck) => counters.drop_order(edit state, user, id, truck)
     :leave => counters.leave_season(edit state, user, id)
     :disown => state.disown_counter((id, user))
     :turn_away(player, invite) => seasons.turn_away(edit state, user, id, player, invite)

@@ -17,6 +17,8 @@ fn probe(season: Hosted, callers: [TestClient], truck: Int) -> List<Reply> {
     season.order(caller, truck, `{"rice":301}`),
     season.order(caller, truck, `{"mince":151}`),
     season.order(caller, truck + 1, `{}`),
+    season.withdraw(caller, truck),
+    season.withdraw(caller, truck + 1),
   ])
 }
 

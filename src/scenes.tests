@@ -34,6 +34,10 @@ pub fn Hosted.order(self, player: TestClient, truck: Int, packs: Str) -> Reply {
   player.put("{@path}/orders/{truck}", "\{\"packs\":{packs}}")
 }
 
+pub fn Hosted.withdraw(self, player: TestClient, truck: Int) -> Reply {
+  player.delete("{@path}/orders/{truck}")
+}
+
 pub fn Hosted.send(self, host: TestClient, truck: Int) -> Reply {
   host.post("{@path}/trucks/{truck}", "")
 }

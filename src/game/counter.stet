@@ -50,6 +50,8 @@ pub fn Counter.place_order(edit self, cartons: [Carton]) {
   @order = copy cartons
 }
 
+pub fn Counter.withdraw_order(edit self) { @order = none }
+
 pub fn Counter.leave(edit self) {
   @order = none
   @has_left = true

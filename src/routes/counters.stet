@@ -17,6 +17,7 @@ pub fn add_routes(edit router: http.Router<Text>) {
   router.read("GET /seasons/:id/counter", show)
   router.write("DELETE /seasons/:id/counter", leave)
   router.write("PUT /seasons/:id/orders/:truck", place_order)
+  router.write("DELETE /seasons/:id/orders/:truck", withdraw_order)
 }
 
 pub data CounterReply is Json {
@@ -145,5 +146,20 @@ fn place_order(
   cartons = order.packs.map((good, packs) => Carton { good, packs })
   database.write(request, caller, (state, tx) => {
     http.json_of(200, take_order(edit state, tx.user_id, id, truck, cartons))
+  })
+}
+
+pub fn drop_order(edit state: State, user: Str, id: Str, truck: Int) {
+  viewer = access.viewer_for(state, user, id)
+  var own = access.own_counter(state, viewer)
+  viewer.season.check_is_next(truck)
+  own.withdraw_order()
+  state.counters.put(viewer.counter_key(), Private(user, own))
+}
+
+fn withdraw_order(caller: SignedIn<Text>, request: Request, id: Str, truck: Int) -> Response {
+  database.write(request, caller, (state, tx) => {
+    drop_order(edit state, tx.user_id, id, truck)
+    http.empty(204)
   })
 }

@@ -102,6 +102,48 @@ test "a new order replaces the last, unless it's refused" {
   })
 }
 
+test "a withdrawn order isn't delivered, and the truck waits for its player again" {
+  with_server(() => {
+    (hal, ann) = (sign_up("hal"), sign_up("ann"))
+    dry = host_season(hal, 2)
+    unordered = dry.join(ann)
+    _ = dry.order(ann, 1, `{"tea":50}`)
+    for _ in 0..2 { expect dry.withdraw(ann, 1).status() == 204 }
+
+    expect ann.get("{dry.path}/counter").body == unordered.body
+    expect refusal(dry.send(hal, 1)) == "409 orders_missing"
+    _ = hal.post("{dry.path}/trucks/1?force=true", "")
+    expect ann.get("{dry.path}/counter").json_at("fortnights.0.cost") == "0.00"
+  })
+}
+
+test "a withdrawal is refused just as an order is, and then leaves the order in place" {
+  with_server(() => {
+    (hal, ann, bob, eve) = (sign_up("hal"), sign_up("ann"), sign_up("bob"), sign_up("eve"))
+    dry = host_season(hal, 2)
+    for player in [ann, bob] { _ = dry.join(player) }
+    _ = hal.post("{dry.path}/trucks/1?force=true", "")
+    _ = bob.delete("{dry.path}/counter")
+    _ = dry.order(ann, 2, `{"tea":5}`)
+
+    for truck in [0, 1, 3] {
+      expect refusal(dry.withdraw(ann, truck)) == "409 wrong_truck"
+    }
+
+    for truck in 2..=3 {
+      for other in [hal, bob, eve] { expect dry.withdraw(other, truck).status() == 404 }
+    }
+
+    expect dry.send(hal, 2).status() == 200
+    expect ann.get("{dry.path}/counter").int_at("fortnights.1.goods.tea.delivered") == 5
+    for truck in 2..=3 {
+      expect refusal(dry.withdraw(ann, truck)) == "409 season_ended"
+    }
+
+    for other in [hal, bob, eve] { expect dry.withdraw(other, 3).status() == 404 }
+  })
+}
+
 test "others can tell that a player has ordered, but not what" {
   set_time_limit(5m)
   two_worlds.run(
