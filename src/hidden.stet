@@ -63,6 +63,7 @@ spec fn has_traded(before: State, after: State, key: (Text, Text)) -> Bool {
     and now.owner == was.owner
     and unseal(now).name == unseal(was).name
     and unseal(now).has_left == unseal(was).has_left
+    and unseal(now).standing_order == unseal(was).standing_order
     and got_its_order(unseal(was), unseal(now))
     and after.diaries.row(key) is some(diary)
     and if before.diaries.row(key) is some(kept) {

@@ -164,9 +164,10 @@ fn State.has_started(self, id: Str) -> Bool {
 }
 
 pub fn got_its_order(was: Counter, now: Counter) -> Bool {
+  due = was.next_delivery()
   now.order is none and Good.all.all(good => {
     i128(now.stock.delivered.of(good)) - i128(was.stock.delivered.of(good))
-      == (was.order else []).sum(carton => carton.packs_of(good))
+      == due.sum(carton => carton.packs_of(good))
   })
 }
 
@@ -262,6 +263,16 @@ fn guard_invariants(before: State, after: State, edit tx: Tx) {
   kept_by_its_player =
     tx.keeps_rule("only its player opens a counter, or orders for it", by_its_player)
   proved require kept_by_its_player
+
+  // Not even with a truck may the host change one.
+  own_standing_order = counters.all_changes(before.counters, ((_, player), old_row, new_row) => {
+    (some(was), some(now)) = (old_row, new_row) else return true
+    player == tx.user_id or inside(now).standing_order == inside(was).standing_order
+  })
+
+  kept_own_standing_order =
+    tx.keeps_rule("only its player changes a standing order", own_standing_order)
+  proved require kept_own_standing_order
 
   has_place = counters.all_changes(before.counters, ((id, _), old_row, _) => {
     old_row is not none or counters.count_under(id) <= max_players

@@ -2,6 +2,7 @@
 // would notice if a rule were weakened or removed.
 
 import ./game/counter { NoRoom }
+import ./game/standing_order { StandingOrder }
 import ./game/stock { Carton }
 
 const bo_in_dry: (Text, Text) = ("dry", "bo")
@@ -118,6 +119,41 @@ test "only its player opens a counter, or orders for it" {
   anns = Private("ann", Counter("Dingo Flat", "bo"))
   expect broken_rule("bo", state => state.counters.put(("new0", "bo"), anns)) == rule
   expect broken_rule("bo", state => state.counters.put(bo_in_dry, anns)) == rule
+}
+
+fn keep_rice_stocked(edit state: State) {
+  standing = StandingOrder { levels: Map.of_pairs([(Good.rice, 5)]), wait: true }
+  change_counter(edit state, counter => counter.set_standing_order(standing))
+}
+
+test "only its player changes a standing order" {
+  expect broken_rule("bo", state => keep_rice_stocked(edit state)) == ""
+
+  // The host gives Bo one under cover of a truck.
+  expect broken_rule("ann", state => {
+    trade(edit state, bo_in_dry)
+    add_season(edit state, "dry", "ann", trucks_sent: 2)
+    keep_rice_stocked(edit state)
+  }) == "only its player changes a standing order"
+}
+
+test "a truck can't pass over a standing order" {
+  is_passed_over = each(false, true)
+  var before = State {}, tx = saved_state.fake_tx("ann", Moment.epoch())
+  add_season(edit before, "dry", "ann", trucks_sent: 0)
+  add_counter(edit before, "dry", "bo")
+  keep_rice_stocked(edit before)
+
+  var after = copy before
+  if is_passed_over {
+    change_counter(edit after, counter => counter.place_order([]))
+  }
+
+  trade(edit after, bo_in_dry)
+  add_season(edit after, "dry", "ann")
+  saved_state.run_rules(before, after, edit tx)
+  expect "{tx.broken_rule?.text() else ""}"
+    == if is_passed_over { "stock only changes with a truck, which brings its order" } else { "" }
 }
 
 test "stock only changes with a truck, which brings its order" {

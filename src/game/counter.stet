@@ -4,14 +4,16 @@ import ./diary { Diary }
 import ./district { District, days_per_fortnight }
 import ./goods { Dollars, Good, Storage }
 import ./register { Totals }
+import ./standing_order { StandingOrder }
 import ./stock { Carton, Stock, slots_needed }
 
 pub type Counter {
   pub readonly name: Text,
   pub readonly keeper: Text,
   pub readonly stock: Stock = Stock(),
-  pub readonly order: List<Carton>? = none,  // For the next truck.
-  pub readonly reports: List<List<Totals>> = [],  // One for each fortnight so far.
+  pub readonly order: List<Carton>? = none,  // By hand, for the next truck.
+  pub readonly standing_order: StandingOrder? = none,
+  pub readonly reports: List<Fortnight> = [],  // One for each fortnight so far.
   pub readonly has_left: Bool = false,  // Its player has gone, and it trades on without them.
 }
   // An order that was accepted will fit when the truck comes.
@@ -19,9 +21,19 @@ pub type Counter {
     @stock.has_room(cartons, :shelf) and @stock.has_room(cartons, :freezer)
   }
   // Nothing more is delivered to a player who has left.
-  claim if @has_left { @order is none }
+  claim if @has_left { @order is none and @standing_order is none }
 
 pub Counter is store.Row, Equal
+
+pub data Fortnight { totals: List<Totals>, from_standing_order: Bool }
+
+// Before there were standing orders, just the totals were saved.
+pub Fortnight is store.Row {
+  version = 2
+  fn upgrade(take totals: List<Totals>) -> Fortnight {
+    Fortnight { totals, from_standing_order: false }
+  }
+}
 
 pub data NoRoom { storage: Storage, needed: Int, free: Int }
 
@@ -37,23 +49,43 @@ pub fn Counter.place_order(edit self, cartons: [Carton]) {
     identical(self, old self)
   }
 
+  check_room(@stock, cartons)
+  @order = copy cartons
+}
+
+fn check_room(stock: Stock, cartons: [Carton]) {
   for storage in Storage.all {
-    if not @stock.has_room(cartons, storage) {
+    if not stock.has_room(cartons, storage) {
       fail NoRoom {
         storage,
         needed: slots_needed(cartons, storage),
-        free: @stock.free_slots(storage),
+        free: stock.free_slots(storage),
       }
     }
   }
-
-  @order = copy cartons
 }
 
 pub fn Counter.withdraw_order(edit self) { @order = none }
 
+// Replaces any earlier one. Its levels have to fit an empty counter, whatever is on hand now.
+pub fn Counter.set_standing_order(edit self, standing: StandingOrder) {
+  require not @has_left
+
+  check_room(Stock(), standing.levels.map((good, packs) => Carton { good, packs }))
+  @standing_order = standing
+}
+
+pub fn Counter.end_standing_order(edit self) { @standing_order = none }
+
+// What the next truck brings. An order by hand comes first, even if it's empty.
+pub fn Counter.next_delivery(self) -> List<Carton> {
+  if @order is some(cartons) { return cartons }
+  if @standing_order is some(standing) { standing.top_up(@stock) } else { [] }
+}
+
 pub fn Counter.leave(edit self) {
   @order = none
+  @standing_order = none
   @has_left = true
 }
 
@@ -68,10 +100,16 @@ pub fn Counter.disown(edit self) {
 
 // Unloads the truck, and serves two weeks of customers.
 pub fn Counter.trade_fortnight(edit self, district: District, edit diary: Diary) {
-  // The truck brings just what was ordered, and the next one won't bring it again.
+  // The truck brings just what was ordered, and the next one won't bring an order by hand again.
   claim every good: Good {
     @stock.delivered.of(good) - (old @stock).delivered.of(good)
-      == if old @order is some(cartons) { cartons.sum(it => it.packs_of(good)) } else { 0 }
+      == if old @order is some(cartons) {
+        cartons.sum(it => it.packs_of(good))
+      } else if old @standing_order is some(standing) {
+        standing.top_up(old @stock).sum(it => it.packs_of(good))
+      } else {
+        0
+      }
   }
 
   claim @order is none and @reports.size == old @reports.size + 1
@@ -79,7 +117,13 @@ pub fn Counter.trade_fortnight(edit self, district: District, edit diary: Diary)
 
   // Besides its stock, the counter keeps nothing of the fortnight but the register's totals.
   claim identical(self, Counter { ..old self, stock: @stock, order: none, reports: @reports })
-  claim @reports == old @reports + [register.totals_between(old @stock, @stock)]
+  claim @reports
+    == old @reports + [
+      Fortnight {
+        totals: register.totals_between(old @stock, @stock),
+        from_standing_order: old @order is none and old @standing_order is not none,
+      },
+    ]
 
   // The diary is only added to, and the register rings up just the whole meals that are in it.
   claim (old diary).visits.is_prefix_of(diary.visits)
@@ -88,7 +132,10 @@ pub fn Counter.trade_fortnight(edit self, district: District, edit diary: Diary)
   }
 
   opening = @stock
-  if @order.take() is some(cartons) { @stock.receive(cartons) }
+  from_standing_order = @order is none and @standing_order is not none
+  cartons = @next_delivery()
+  @order = none
+  @stock.receive(cartons)
   for _ in 0..days_per_fortnight {
     invariant every good: Good {
       sales_not_in(diary, @stock, good) == sales_not_in(old diary, opening, good)
@@ -98,7 +145,7 @@ pub fn Counter.trade_fortnight(edit self, district: District, edit diary: Diary)
     @stock.end_day()
   }
 
-  @reports.push(register.totals_between(opening, @stock))
+  @reports.push(Fortnight { totals: register.totals_between(opening, @stock), from_standing_order })
 }
 
 spec fn sales_not_in(diary: Diary, stock: Stock, good: Good) -> Int {

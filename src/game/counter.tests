@@ -1,3 +1,5 @@
+import ./stock { Packs }
+
 fn carton(good: Good, packs: Int) -> Carton { Carton { good, packs } }
 
 test "an order has to fit beside what's on hand, and one that doesn't leaves the last in place" {
@@ -23,6 +25,41 @@ test "profit is the takings less the cost of all that was delivered" {
   expect counter.profit() == 1.50  // 5.00 + 14.00 - 7.50 - 6.00 - 4.00
 }
 
+fn standing(levels: [(Good, Packs)]) -> StandingOrder {
+  StandingOrder { levels: Map.of_pairs(levels), wait: true }
+}
+
+test "a standing order serves each truck that has no order by hand, even if it brings nothing" {
+  var counter = Counter("Dingo Flat", "ann"), diary = Diary {}
+  counter.place_order([carton(:tea, 3)])
+  counter.set_standing_order(standing([(:tea, 10)]))
+  for _ in 0..3 { counter.trade_fortnight(District(1, 6), edit diary) }  // Tea alone makes no meal.
+
+  counter.set_standing_order(standing([(:tea, 20)]))
+  counter.place_order([])
+  counter.trade_fortnight(District(1, 6), edit diary)
+  counter.end_standing_order()
+  counter.trade_fortnight(District(1, 6), edit diary)
+
+  expect counter.reports.map(it => (it.totals.sum(line => line.delivered), it.from_standing_order))
+    == [(3, false), (7, true), (0, true), (0, false), (0, false)]
+}
+
+test "levels have to fit an empty counter, whatever is on hand" {
+  var counter = Counter("Dingo Flat", "ann"), diary = Diary {}
+  counter.place_order([carton(:rice, 300)])
+  counter.trade_fortnight(District(1, 6), edit diary)
+
+  counter.set_standing_order(standing([(:tea, 298), (:milk, 1)]))
+  expect counter.set_standing_order(standing([(:tea, 299), (:milk, 1)])) fails NoRoom {
+    storage: :shelf,
+    needed: 301,
+    free: 300,
+  }
+
+  expect counter.standing_order == standing([(:tea, 298), (:milk, 1)])
+}
+
 type Modest = Int where 0 <= it <= 25
 
 test "the register agrees with the diary in each fortnight" (
@@ -42,7 +79,7 @@ test "the register agrees with the diary in each fortnight" (
     bought =
       errands.filter(it => it.lines.all(line => line.found is not none)).flat_map(it => it.lines)
     expect counter.stock.today == fortnight * 14 + 15
-    for totals in counter.reports[fortnight] {
+    for totals in counter.reports[fortnight].totals {
       expect totals.sold == bought.count(line => line.found == totals.good)
     }
   }

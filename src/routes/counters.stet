@@ -61,7 +61,7 @@ pub fn counter_reply(state: State, user: Str, id: Str) -> CounterReply {
     free_freezer_slots: own.stock.free_slots(:freezer),
     order: own.order.map(cartons => Map.of(cartons, carton => (carton.good, carton.packs))),
     profit: own.profit(),
-    fortnights: List.filled_by(own.reports.size, at => report(at + 1, own.reports[at])),
+    fortnights: List.filled_by(own.reports.size, at => report(at + 1, own.reports[at].totals)),
   }
 }
 
