@@ -49,6 +49,8 @@ claim never uses private_rows.read_as except [
   counters.join_season,
   counters.take_order,
   counters.drop_order,
+  counters.take_standing_order,
+  counters.drop_standing_order,
   counters.leave_season,
   trucks.send_truck,
   records.record_reply,

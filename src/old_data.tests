@@ -1,6 +1,9 @@
 // old_data/ is a data folder that a scene wrote before leavers were kept, and before names were
 // checked for control characters. Hal hosts two seasons of two fortnights. In each, Ann ordered 10
 // tea and the first truck came. She still plays in "The\nDry", and she left "The Wet".
+//
+// old_order/ was written before there were standing orders. Hal hosts a season of three fortnights,
+// whose first truck brought Ann and Bob 10 tea each. Ann has ordered 4 pasta for the second.
 import server/scenarios
 import ./main
 import ./scenes { Hosted, log_in }
@@ -8,9 +11,12 @@ import ./scenes { Hosted, log_in }
 with scenarios
 
 const saved_files = embed "old_data/"
+const saved_with_order = embed "old_order/"
 
-fn with_old_data(scene: fn()) {
-  files = saved_files.map(((name, bytes)) => ("data/{name}", bytes))
+fn with_old_data(scene: fn()) { with_folder(saved_files, scene) }
+
+fn with_folder(folder: [(Str, [u8])], scene: fn()) {
+  files = folder.map(((name, bytes)) => ("data/{name}", bytes))
   scenarios.run(main.main, files: files.map(it => (it.0[..], it.1)), scene)
 }
 
@@ -44,5 +50,28 @@ test "a season that was saved with nobody left in it can end" {
     expect wet.send(hal, 2).status() == 200
     expect hal.post("{wet.path}/record", "").status() == 200
     expect hal.get("{wet.path}/record").int_at("standings.size") == 0
+  })
+}
+
+test "a season that was saved before standing orders still opens, and keeps its waiting order" {
+  with_folder(saved_with_order, () => {
+    (hal, ann, bob, dry) = (log_in("hal"), log_in("ann"), log_in("bob"), saved_season(0))
+    for player in [ann, bob] {
+      seen = dry.counter(player)
+      expect not seen.contains(`"standing_order"`)
+      expect seen.json_at("fortnights.0.from_standing_order") == "false"
+      expect seen.int_at("fortnights.0.goods.tea.delivered") == 10
+      expect dry.set_levels(player, `{"tea":12}`).status() == 200
+    }
+
+    expect dry.force(hal, 2).status() == 200
+    scenarios.kill()
+    scenarios.start([])
+    (anns, bobs) = (dry.counter(ann), dry.counter(bob))
+    expect anns.int_at("fortnights.1.goods.pasta.delivered") == 4
+    expect anns.json_at("profit") == "-36.00"
+      and bobs.int_at("fortnights.1.goods.tea.delivered") == 2
+    expect [anns, bobs].map(it => it.json_at("fortnights.1.from_standing_order"))
+      == ["false", "true"]
   })
 }

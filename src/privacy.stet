@@ -4,6 +4,7 @@ import error
 import server/private_rows { Private, read_as }
 import ./game/diary { Diary }
 import ./game/district { District }
+import ./game/standing_order { StandingOrder }
 import ./game/stock { Carton }
 import ./routes/counters { CounterReply, NewCounter }
 import ./routes/records { DiaryReply, RecordReply }
@@ -20,6 +21,8 @@ pub type Write =
   | join(keeper: Text, new: NewCounter)
   | order(truck: Int, cartons: List<Carton>)
   | withdraw(truck: Int)
+  | set_standing_order(StandingOrder)
+  | remove_standing_order
   | leave
   | disown
   | turn_away(player: Text, invite: Text)
@@ -56,6 +59,9 @@ fn carry_out(edit state: State, user: Str, id: Str, write: Write) -> Answer {
     :order(truck, cartons) =>
       return :counter(counters.take_order(edit state, user, id, truck, cartons))
     :withdraw(truck) => counters.drop_order(edit state, user, id, truck)
+    :set_standing_order(standing) =>
+      return :counter(counters.take_standing_order(edit state, user, id, standing))
+    :remove_standing_order => counters.drop_standing_order(edit state, user, id)
     :leave => counters.leave_season(edit state, user, id)
     :disown => state.disown_counter((id, user))
     :turn_away(player, invite) => seasons.turn_away(edit state, user, id, player, invite)

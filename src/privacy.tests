@@ -17,6 +17,9 @@ fn probe(season: Hosted, callers: [TestClient], truck: Int) -> List<Reply> {
     season.order(caller, truck, `{"rice":301}`),
     season.order(caller, truck, `{"mince":151}`),
     season.order(caller, truck + 1, `{}`),
+    season.set_levels(caller, `{"rice":301}`),
+    season.set_levels(caller, `{"rice":9,"lettuce":145}`),
+    season.remove_levels(caller),
     season.withdraw(caller, truck),
     season.withdraw(caller, truck + 1),
   ])

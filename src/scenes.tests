@@ -38,6 +38,22 @@ pub fn Hosted.withdraw(self, player: TestClient, truck: Int) -> Reply {
   player.delete("{@path}/orders/{truck}")
 }
 
+// Sets a standing order. `levels` is a JSON object too, and `wait` is left out if it's none.
+pub fn Hosted.set_levels(self, player: TestClient, levels: Str, wait: Bool? = none) -> Reply {
+  rest = if wait is some(given) { ",\"wait\":{given}" } else { "" }
+  player.put("{@path}/standing-order", "\{\"levels\":{levels}{rest}}")
+}
+
+pub fn Hosted.remove_levels(self, player: TestClient) -> Reply {
+  player.delete("{@path}/standing-order")
+}
+
+pub fn Hosted.counter(self, player: TestClient) -> Reply { player.get("{@path}/counter") }
+
+pub fn Hosted.force(self, host: TestClient, truck: Int) -> Reply {
+  host.post("{@path}/trucks/{truck}?force=true", "")
+}
+
 pub fn Hosted.send(self, host: TestClient, truck: Int) -> Reply {
   host.post("{@path}/trucks/{truck}", "")
 }

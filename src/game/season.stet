@@ -49,9 +49,14 @@ pub fn Season.next_truck(self) -> Int? {
   if @trucks_sent < @fortnights { @trucks_sent + 1 } else { none }
 }
 
+// Returns the next truck.
+pub fn Season.check_has_next(self) -> Int {
+  @next_truck() else fail error.conflict("the season has ended", code: "season_ended")
+}
+
 // Requests name their truck, so that a late or repeated one can't land on the following fortnight.
 pub fn Season.check_is_next(self, truck: Int) {
-  next = @next_truck() else fail error.conflict("the season has ended", code: "season_ended")
+  next = @check_has_next()
   if truck != next {
     fail error.conflict("the next truck is number {next}", code: "wrong_truck")
   }

@@ -5,11 +5,12 @@ import server/http { Created, Reply, Request, Response, SignedIn }
 import server/private_rows { Private, read_as }
 import server/verbs { Verbs }
 import ../access
-import ../game/counter { Counter }
+import ../game/counter { Counter, Fortnight }
 import ../game/goods { Dollars, Good }
 import ../game/register { Totals }
-import ../game/season { NewName, is_plain, max_players }
-import ../game/stock { Carton, Packs }
+import ../game/season { NewName, Season, is_plain, max_players }
+import ../game/standing_order { StandingOrder }
+import ../game/stock { Carton, Packs, Stock }
 import ../state { State, database }
 
 pub fn add_routes(edit router: http.Router<Text>) {
@@ -18,6 +19,8 @@ pub fn add_routes(edit router: http.Router<Text>) {
   router.write("DELETE /seasons/:id/counter", leave)
   router.write("PUT /seasons/:id/orders/:truck", place_order)
   router.write("DELETE /seasons/:id/orders/:truck", withdraw_order)
+  router.write("PUT /seasons/:id/standing-order", set_standing_order)
+  router.write("DELETE /seasons/:id/standing-order", remove_standing_order)
 }
 
 pub data CounterReply is Json {
@@ -26,11 +29,44 @@ pub data CounterReply is Json {
   free_shelf_slots: Int,
   free_freezer_slots: Int,
   order: Map<Good, Packs>?,
+  standing_order: StandingOrderReply?,
   profit: Dollars,
   fortnights: List<Report>,
 }
 
-data Report { truck: Int, takings: Dollars, cost: Dollars, goods: Map<Good, ReportLine> }
+data StandingOrderReply {
+  levels: Map<Good, Packs>,
+  wait: Bool,
+  packs: Map<Good, Int> = Map(),
+  short: Map<Good, Int> = Map(),
+}
+
+fn standing_order_reply(
+  standing: StandingOrder,
+  stock: Stock,
+  season: Season,
+) -> StandingOrderReply {
+  var reply = StandingOrderReply { levels: standing.levels, wait: standing.wait }
+  if season.next_truck() is none { return reply }
+
+  cartons = standing.top_up(stock)
+  for good in Good.all {
+    packs = cartons.sum(carton => carton.packs_of(good))
+    short = standing.level(good) - stock.on_hand(good) - packs
+    if packs > 0 { reply.packs[good] = packs }
+    if short > 0 { reply.short[good] = short }
+  }
+
+  reply
+}
+
+data Report {
+  truck: Int,
+  from_standing_order: Bool,
+  takings: Dollars,
+  cost: Dollars,
+  goods: Map<Good, ReportLine>,
+}
 
 data ReportLine {
   carried_in: Int,
@@ -42,26 +78,37 @@ data ReportLine {
 }
 
 // Leaves out the goods that the counter didn't stock.
-fn report(truck: Int, lines: [Totals]) -> Report {
+fn report(truck: Int, fortnight: Fortnight) -> Report {
+  Fortnight { totals: lines, from_standing_order } = fortnight
   stocked = lines.filter(line => line.carried_in + line.delivered > 0)
   goods = Map.of(stocked, line => {
     Totals { good, carried_in, delivered, sold, spoiled, on_hand } = line
     (good, ReportLine { carried_in, delivered, sold, spoiled, on_hand, takings: line.takings() })
   })
 
-  Report { truck, takings: lines.sum(it => it.takings()), cost: lines.sum(it => it.cost()), goods }
+  Report {
+    truck,
+    from_standing_order,
+    takings: lines.sum(it => it.takings()),
+    cost: lines.sum(it => it.cost()),
+    goods,
+  }
 }
 
 pub fn counter_reply(state: State, user: Str, id: Str) -> CounterReply {
-  own = access.own_counter(state, access.viewer_for(state, user, id))
+  viewer = access.viewer_for(state, user, id)
+  own = access.own_counter(state, viewer)
   CounterReply {
     season: id,
     name: own.name,
     free_shelf_slots: own.stock.free_slots(:shelf),
     free_freezer_slots: own.stock.free_slots(:freezer),
     order: own.order.map(cartons => Map.of(cartons, carton => (carton.good, carton.packs))),
+    standing_order: own.standing_order.map(
+      it => standing_order_reply(it, own.stock, viewer.season)
+    ),
     profit: own.profit(),
-    fortnights: List.filled_by(own.reports.size, at => report(at + 1, own.reports[at].totals)),
+    fortnights: List.filled_by(own.reports.size, at => report(at + 1, own.reports[at])),
   }
 }
 
@@ -160,6 +207,55 @@ pub fn drop_order(edit state: State, user: Str, id: Str, truck: Int) {
 fn withdraw_order(caller: SignedIn<Text>, request: Request, id: Str, truck: Int) -> Response {
   database.write(request, caller, (state, tx) => {
     drop_order(edit state, tx.user_id, id, truck)
+    http.empty(204)
+  })
+}
+
+pub fn take_standing_order(
+  edit state: State,
+  user: Str,
+  id: Str,
+  standing: StandingOrder,
+) -> CounterReply {
+  viewer = access.viewer_for(state, user, id)
+  var own = access.own_counter(state, viewer)
+  _ = viewer.season.check_has_next()
+  own.set_standing_order(standing) catch e {
+    fail error.conflict(
+      "those levels need {e.needed} {e.storage} slots, and an empty counter has {e.free}",
+      code: "no_room",
+    )
+  }
+
+  state.counters.put(viewer.counter_key(), Private(user, own))
+  counter_reply(state, user, id)
+}
+
+data NewStandingOrder is Json { levels: Map<Good, Packs>, wait: Bool = true }
+
+fn set_standing_order(
+  caller: SignedIn<Text>,
+  request: Request,
+  id: Str,
+  new: NewStandingOrder,
+) -> Response {
+  standing = StandingOrder { levels: new.levels, wait: new.wait }
+  database.write(request, caller, (state, tx) => {
+    http.json_of(200, take_standing_order(edit state, tx.user_id, id, standing))
+  })
+}
+
+pub fn drop_standing_order(edit state: State, user: Str, id: Str) {
+  viewer = access.viewer_for(state, user, id)
+  var own = access.own_counter(state, viewer)
+  _ = viewer.season.check_has_next()
+  own.end_standing_order()
+  state.counters.put(viewer.counter_key(), Private(user, own))
+}
+
+fn remove_standing_order(caller: SignedIn<Text>, request: Request, id: Str) -> Response {
+  database.write(request, caller, (state, tx) => {
+    drop_standing_order(edit state, tx.user_id, id)
     http.empty(204)
   })
 }

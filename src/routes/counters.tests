@@ -152,6 +152,7 @@ test "others can tell that a player has ordered, but not what" {
       (ann, bo, cy) = (sign_up("ann"), sign_up("bo"), sign_up("cy"))
       dry = host_season(ann, 13)
       for player in [bo, cy] { _ = dry.join(player) }
+      for outsider in [ann, cy] { _ = dry.set_levels(outsider, `{"tea":9,"rice":1}`) }
       _ = worlds.secretly_either(
         owner: bo,
         outsiders: [ann, cy],

@@ -1,0 +1,150 @@
+// Standing orders, on the real server. The goods that a counter stocks here make no meal, so
+// nothing sells.
+import server/scenarios { Reply, TestClient, kill, start }
+import ./scenes { Hosted, host_season, refusal, sign_up, with_server }
+
+with scenarios
+
+// Hal hosts a season, and doesn't play. Ann has joined it.
+fn hal_and_ann(fortnights: Int) -> (TestClient, TestClient, Hosted) {
+  (hal, ann) = (sign_up("hal"), sign_up("ann"))
+  dry = host_season(hal, fortnights)
+  expect dry.join(ann).status() == 201
+  (hal, ann, dry)
+}
+
+fn packs_and_short(counter: Reply) -> Text {
+  "{counter.json_at("standing_order.packs")} short {counter.json_at("standing_order.short")}"
+}
+
+// A truck's cost, and whether it went by the standing order.
+fn bill(counter: Reply, truck: Int) -> Text {
+  at = "fortnights.{truck - 1}"
+  "{counter.json_at("{at}.cost")} {counter.json_at("{at}.from_standing_order")}"
+}
+
+fn has_ordered(reader: TestClient, season: Hosted) -> Bool {
+  reader.get(season.path).json_at("players.0.has_ordered") == "true"
+}
+
+test "a standing order tops up each forced truck, until an order by hand takes its place" {
+  with_server(() => {
+    (hal, ann, dry) = hal_and_ann(3)
+    set = dry.set_levels(ann, `{"tea":10,"milk":6}`)
+    expect set.status() == 200 and set.body == dry.counter(ann).body
+    expect not set.contains(`"order"`)
+    expect set.json_at("standing_order")
+      == `{"levels":{"tea":10,"milk":6},"wait":true,"packs":{"milk":6,"tea":10},"short":{}}`
+    expect not has_ordered(ann, dry) and refusal(dry.send(hal, 1)) == "409 orders_missing"
+
+    expect dry.force(hal, 1).status() == 200
+    expect bill(dry.counter(ann), 1) == "45.00 true"
+    for _ in 0..2 {
+      expect packs_and_short(dry.counter(ann)) == `{"milk":6} short {}`  // The milk has spoiled.
+      kill()
+      start([])
+    }
+
+    expect dry.force(hal, 2).status() == 200
+    expect bill(dry.counter(ann), 2) == "15.00 true"
+    expect dry.counter(ann).json_at("profit") == "-60.00"
+
+    expect packs_and_short(dry.order(ann, 3, `{"pasta":4}`)) == `{"milk":6} short {}`
+    expect dry.send(hal, 3).status() == 200
+    ended = dry.counter(ann)
+    expect bill(ended, 3) == "6.00 false" and ended.json_at("profit") == "-66.00"
+    expect ended.int_at("fortnights.2.goods.pasta.delivered") == 4
+    expect ended.json_at("standing_order")
+      == `{"levels":{"tea":10,"milk":6},"wait":true,"packs":{},"short":{}}`
+
+    for levels in [`{"tea":1}`, `{"tea":301}`] {
+      expect refusal(dry.set_levels(ann, levels)) == "409 season_ended"
+    }
+
+    expect refusal(dry.remove_levels(ann)) == "409 season_ended"
+    expect dry.set_levels(hal, `{}`).status() == 404 and dry.remove_levels(hal).status() == 404
+    expect dry.counter(ann).body == ended.body
+  })
+}
+
+test "too little room is shared out, and the truck brings just what was shown" {
+  with_server(() => {
+    (hal, ann, dry) = hal_and_ann(3)
+    _ = dry.order(ann, 1, `{"tea":280,"pasta":4}`)
+    _ = dry.send(hal, 1)
+    set = dry.set_levels(ann, `{"tea":10,"milk":10,"potatoes":4,"pasta":20,"ice_cream":5}`)
+    short = ` short {"milk":6,"potatoes":2,"pasta":14}`
+    expect set.status() == 200 and set.int_at("free_shelf_slots") == 16
+    expect packs_and_short(set) == `{"milk":4,"potatoes":2,"pasta":2,"ice_cream":5}` + short
+
+    _ = dry.force(hal, 2)
+    seen = dry.counter(ann)
+    expect ["milk", "potatoes", "pasta", "ice_cream", "tea"].map(
+      good => seen.int_at("fortnights.1.goods.{good}.delivered")
+    ) == [4, 2, 2, 5, 0]
+    expect bill(seen, 2) == "49.00 true" and packs_and_short(seen) == `{"milk":4}` + short
+  })
+}
+
+test "a tie goes by the catalog, and a good that won't fit doesn't hold up the rest" {
+  with_server(() => {
+    (hal, ann, dry) = hal_and_ann(2)
+    _ = dry.order(ann, 1, `{"tea":295,"chips":74}`)
+    _ = dry.send(hal, 1)
+    set = dry.set_levels(ann, `{"rice":10,"pasta":10,"ice_cream":2,"frozen_veg":3}`)
+    expect packs_and_short(set)
+      == `{"pasta":3,"rice":2,"frozen_veg":2} short {"pasta":7,"rice":8,"frozen_veg":1,"ice_cream":2}`
+
+    _ = dry.force(hal, 2)
+    expect packs_and_short(dry.counter(ann)) == `{} short {}`
+  })
+}
+
+test "a standing order replaces the last, may be empty, and can be removed twice" {
+  with_server(() => {
+    (hal, ann, dry) = hal_and_ann(2)
+    _ = dry.set_levels(ann, `{"tea":10,"milk":6}`, wait: false)
+    expect dry.set_levels(ann, `{"tea":0,"rice":1}`).json_at("standing_order")
+      == `{"levels":{"tea":0,"rice":1},"wait":true,"packs":{"rice":1},"short":{}}`
+    expect dry.set_levels(ann, `{}`).status() == 200
+    _ = dry.force(hal, 1)
+
+    _ = dry.set_levels(ann, `{"tea":10}`)
+    for _ in 0..2 { expect dry.remove_levels(ann).status() == 204 }
+    _ = dry.force(hal, 2)
+    expect [1, 2].map(truck => bill(dry.counter(ann), truck)) == ["0.00 true", "0.00 false"]
+  })
+}
+
+test "a refusal leaves a standing order as it was, and nobody else can see or change it" {
+  with_server(() => {
+    (hal, ann, dry) = hal_and_ann(2)
+    (bob, eve) = (sign_up("bob"), sign_up("eve"))
+    _ = dry.join(bob)
+    pages: List<Text> = [dry.path, "{dry.path}/counter", "/seasons"]
+    bobs = pages.map(page => bob.get(page).body)
+    set = dry.set_levels(ann, `{"tea":300,"ice_cream":50}`)
+    expect set.status() == 200
+
+    for levels in [`{"tea":301}`, `{"ice_cream":51}`, `{"tea":1000}`] {
+      expect refusal(dry.set_levels(ann, levels)) == "409 no_room"
+    }
+
+    for (good, level) in [("beer", "1"), ("tea", "-1"), ("tea", "1.5"), ("tea", "1001")] {
+      refused = dry.set_levels(ann, "\{\"{good}\":{level}}")
+      expect refused.status() == 400 and refused.text_at("field") == "levels.{good}"
+    }
+
+    for body in [`{"wait":false}`, `{"levels":{},"wait":"no"}`] {
+      expect ann.put("{dry.path}/standing-order", body).status() == 400
+    }
+
+    for other in [hal, eve] {
+      replies = [dry.set_levels(other, `{}`), dry.remove_levels(other), dry.withdraw(other, 1)]
+      expect replies.all(reply => reply.status() == 404)
+    }
+
+    expect pages.map(page => bob.get(page).body) == bobs
+    expect dry.remove_levels(bob).status() == 204 and dry.counter(ann).body == set.body
+  })
+}
