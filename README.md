@@ -60,7 +60,7 @@ api GET /seasons/$ID/record/$PLAYER
 | `GET /seasons/:id` | Host, player | The phase, the `next_truck`, and who has ordered or `left` |
 | `PUT /seasons/:id/orders/:truck` | Player | Orders `packs` for the next truck, in place of any earlier order. They have to fit beside your stock |
 | `DELETE /seasons/:id/orders/:truck` | Player | Withdraws your order for the next truck |
-| `PUT /seasons/:id/standing-order` | Player | Sets the `levels` that each truck tops your stock up to, unless you order by hand. They have to fit an empty counter |
+| `PUT /seasons/:id/standing-order` | Player | Sets the `levels` that each truck tops your stock up to, unless you order by hand. They have to fit an empty counter. With `wait` false, no truck waits for you |
 | `DELETE /seasons/:id/standing-order` | Player | Removes your standing order |
 | `POST /seasons/:id/trucks/:truck` | Host | Delivers the orders and plays the fortnight. With `?force=true`, it doesn't wait for missing orders |
 | `GET /seasons/:id/counter` | Player | Your free slots, order, standing order and profit, and each fortnight's register totals and spoiled goods |

@@ -69,7 +69,7 @@ pub fn players(state: State, viewer: Viewer) -> List<Player> {
       id: stored.owner,
       keeper: seen.keeper,
       counter: seen.name,
-      has_ordered: seen.order is not none,
+      has_ordered: viewer.season.next_truck() is not none and seen.has_ordered(),
       left: seen.has_left,
     }
   })

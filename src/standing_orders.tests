@@ -1,6 +1,8 @@
 // Standing orders, on the real server. The goods that a counter stocks here make no meal, so
 // nothing sells.
-import server/scenarios { Reply, TestClient, kill, start }
+import tasks
+import server/scenarios { Reply, TestClient, kill, start, wait }
+import server/two_worlds
 import ./scenes { Hosted, host_season, refusal, sign_up, with_server }
 
 with scenarios
@@ -147,4 +149,115 @@ test "a refusal leaves a standing order as it was, and nobody else can see or ch
     expect pages.map(page => bob.get(page).body) == bobs
     expect dry.remove_levels(bob).status() == 204 and dry.counter(ann).body == set.body
   })
+}
+
+test "with `wait` false no truck waits, and an order by hand still comes first" {
+  with_server(() => {
+    (hal, ann, dry) = hal_and_ann(3)
+    _ = dry.set_levels(ann, `{"tea":10,"milk":6}`, wait: false)
+    expect has_ordered(ann, dry)
+    expect dry.order(ann, 1, `{"tea":50}`).status() == 200
+    expect refusal(dry.withdraw(ann, 2)) == "409 wrong_truck"
+    for _ in 0..2 { expect dry.withdraw(ann, 1).status() == 204 }
+
+    expect dry.send(hal, 1).status() == 200
+    expect bill(dry.counter(ann), 1) == "45.00 true" and has_ordered(ann, dry)
+
+    _ = dry.order(ann, 2, `{}`)
+    expect dry.send(hal, 2).status() == 200 and bill(dry.counter(ann), 2) == "0.00 false"
+
+    expect dry.remove_levels(ann).status() == 204
+    expect not dry.counter(ann).contains(`"standing_order"`)
+    expect refusal(dry.send(hal, 3)) == "409 orders_missing"
+  })
+}
+
+test "a truck still waits for everyone else, and nobody has ordered after the last" {
+  with_server(() => {
+    (hal, ann, dry) = hal_and_ann(1)
+    bob = sign_up("bob")
+    _ = dry.join(bob)
+    _ = dry.set_levels(ann, `{}`, wait: false)
+    expect refusal(dry.send(hal, 1)) == "409 orders_missing"
+
+    _ = dry.set_levels(bob, `{}`, wait: false)
+    ended = dry.send(hal, 1)
+    expect ended.status() == 200 and not ended.contains(`"has_ordered":true`)
+  })
+}
+
+test "leaving, being removed and deleting an account each end a standing order" {
+  deletes_account = each(false, true)
+  with_server(() => {
+    (hal, ann, dry) = hal_and_ann(2)
+    bob = sign_up("bob")
+    _ = dry.join(bob)
+    for player in [ann, bob] { _ = dry.set_levels(player, `{"milk":6}`, wait: false) }
+
+    expect hal.get(dry.path).text_at("players.1.keeper") == "bob"
+    expect hal.delete("{dry.path}/players/{hal.get(dry.path).text_at("players.1.id")}").status()
+      == 204
+    rejoined = Hosted { ..dry, invite: hal.get(dry.path).text_at("invite") }.join(bob)
+    expect rejoined.status() == 201 and not rejoined.contains(`"standing_order"`)
+    _ = dry.set_levels(bob, `{"milk":6}`, wait: false)
+    expect dry.send(hal, 1).status() == 200
+
+    expect ann.delete(if deletes_account { "/me" } else { "{dry.path}/counter" }).status() == 204
+    if deletes_account {
+      wait(1m)
+    } else {
+      expect dry.set_levels(ann, `{}`).status() == 404 and dry.remove_levels(ann).status() == 404
+    }
+
+    expect not has_ordered(hal, dry) and dry.send(hal, 2).status() == 200
+    _ = hal.post("{dry.path}/record", "")
+    record = hal.get("{dry.path}/record")
+    expect record.json_at("standings.0.left") == "true"
+    expect record.text_at("standings.1.keeper") == "bob"
+    expect [0, 1].map(at => record.int_at("standings.{at}.rank")) == [1, 2]
+    expect [0, 1].map(at => record.json_at("standings.{at}.profit")) == ["-15.00", "-30.00"]
+  })
+}
+
+test "a truck that races a withdrawal and new levels brings what the counter last showed" {
+  with_server(() => {
+    (hal, ann, dry) = hal_and_ann(2)
+    _ = dry.set_levels(ann, `{"tea":2}`, wait: false)
+    _ = dry.order(ann, 1, `{"tea":50}`)
+    replies = simulate(only: [], () => tasks.map_index(3, i => match i {
+      0 => dry.send(hal, 1)
+      1 => dry.withdraw(ann, 1)
+      else => dry.set_levels(ann, `{"tea":9}`, wait: false)
+    }))
+
+    expect replies[0].status() == 200 and replies[2].status() == 200
+    was_set_in_time = replies[2].int_at("fortnights.size") == 0
+    expect bill(dry.counter(ann), 1) == match (replies[1].status(), was_set_in_time) {
+      (409, _) => "150.00 false"
+      (204, true) => "27.00 true"
+      (204, false) => "6.00 true"
+      else => panic("a withdrawal is in time or too late")
+    }
+  })
+}
+
+test "others can't tell what a player's levels are, even by sending trucks" {
+  set_time_limit(5m)
+  two_worlds.run(
+    with_server,
+    worlds => {
+      (hal, ann, dry) = hal_and_ann(2)
+      bob = sign_up("bob")
+      _ = dry.join(bob)
+      for outsider in [hal, bob] { _ = dry.set_levels(outsider, `{"tea":9,"rice":1}`) }
+      _ = worlds.secretly_either(
+        owner: ann,
+        outsiders: [hal, bob],
+        () => dry.set_levels(ann, `{"bread":5}`, wait: false),
+        () => dry.set_levels(ann, `{"tea":9,"flour":9,"milk":9}`, wait: false),
+      )
+    },
+    // The record is meant to tell each counter's profit.
+    except: ["POST /seasons/:id/record"],
+  )
 }

@@ -77,6 +77,11 @@ pub fn Counter.set_standing_order(edit self, standing: StandingOrder) {
 
 pub fn Counter.end_standing_order(edit self) { @standing_order = none }
 
+// Whether the next truck may go without waiting for its player.
+pub fn Counter.has_ordered(self) -> Bool {
+  @order is not none or (@standing_order is some(standing) and not standing.wait)
+}
+
 // What the next truck brings. An order by hand comes first, even if it's empty.
 pub fn Counter.next_delivery(self) -> List<Carton> {
   if @order is some(cartons) { return cartons }
