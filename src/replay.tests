@@ -19,7 +19,16 @@ data Counter is Json {
   fortnights: List<Report>,
 }
 
-data Report { truck: Int, takings: Money, cost: Money, goods: Map<Text, Totals> }
+data Report {
+  truck: Int,
+  from_standing_order: Bool,
+  takings: Money,
+  cost: Money,
+  goods: Map<Text, Totals>,
+}
+
+data Shown is Json { standing_order: StandingOrder }
+data StandingOrder { levels: Map<Text, Int>, packs: Map<Text, Int>, short: Map<Text, Int> }
 
 data Totals {
   carried_in: Int,
@@ -63,6 +72,10 @@ data Line { wanted: Text, found: Text? }
 // What a player asked for, and the status of the reply.
 data Order { packs: Map<Text, Int>, status: Int }
 
+// What a player did for one truck: an order by hand, or else the standing order that they were
+// shown.
+type Turn = by_hand(Order) | standing(StandingOrder)
+
 data Pack { good: Good, last_day: Int }
 
 type Model {
@@ -90,6 +103,27 @@ fn Model.deliver(edit self, order: Map<Text, Int>, day: Int) -> Bool {
   fits = @slots_used("shelf") <= 300 and @slots_used("freezer") <= 150
   if not fits { @packs.truncate(earlier) }
   fits
+}
+
+// What a standing order with these levels should show.
+fn Model.plan(self, levels: Map<Text, Int>) -> StandingOrder {
+  var held = Map.of(@catalog.goods, it => (it.good, @on_hand(it.good)))
+  var free =
+    Map.of_pairs([("shelf", 300 - @slots_used("shelf")), ("freezer", 150 - @slots_used("freezer"))])
+  var packs = Map<Text, Int>()
+  loop {
+    open =
+      @catalog.goods.filter(it => held[it.good] < levels[it.good] and it.slots <= free[it.storage])
+
+    // Two fractions with such small parts are only the same float if they're equal.
+    next = open.min_by(it => F64(held[it.good]) / F64(levels[it.good])) else break
+    held[next.good] += 1
+    free[next.storage] -= next.slots
+    packs.increment(next.good)
+  }
+
+  short = Map.of(@catalog.goods, it => (it.good, levels[it.good] - held[it.good]))
+  StandingOrder { levels, packs, short: short.filter((_, lacking) => lacking > 0) }
 }
 
 fn Model.shop(edit self, meal: Str, refuses: [Text]) -> Errand {
@@ -141,7 +175,16 @@ fn Model.serve(edit self, visit: Visit) -> Visit {
 
 fn tally(errands: [Errand], outcome: Str) -> Int { errands.count(it => it.outcome == outcome) }
 
-fn Model.fortnight(edit self, truck: Int, order: Order, visits: [Visit]) -> Report {
+fn Model.fortnight(edit self, truck: Int, turn: Turn, visits: [Visit]) -> Report {
+  order = match turn {
+    :by_hand(placed) => placed
+    :standing(shown) => {
+      expect shown == @plan(shown.levels)
+      packs = Map.of(@catalog.goods, it => (it.good, shown.packs.get(it.good) else 0))
+      Order { packs, status: 200 }
+    }
+  }
+
   carried_in = @packs.map(pack => pack.good.good)
   first_day = truck * 14 - 13
   fits = @deliver(order.packs, first_day)
@@ -155,7 +198,14 @@ fn Model.fortnight(edit self, truck: Int, order: Order, visits: [Visit]) -> Repo
     @packs.retain(pack => pack.last_day > day)
   }
 
-  var report = Report { truck, takings: 0, cost: 0, goods: Map() }
+  var report = Report {
+    truck,
+    from_standing_order: turn is :standing(_),
+    takings: 0,
+    cost: 0,
+    goods: Map(),
+  }
+
   for Good { good, cost, price, .. } in @catalog.goods {
     totals = Totals {
       carried_in: carried_in.count(it => it == good),
@@ -176,13 +226,13 @@ fn Model.fortnight(edit self, truck: Int, order: Order, visits: [Visit]) -> Repo
 
 fn check_counter(
   edit model: Model,
-  orders: [Order],
+  turns: [Turn],
   visits: [Visit],
   counter: Counter?,  // A player who has left can't read theirs.
   standing: Standing,
 ) {
   var reports = List<Report>()
-  for at, order in orders { reports.push(model.fortnight(at + 1, order, visits)) }
+  for at, turn in turns { reports.push(model.fortnight(at + 1, turn, visits)) }
   profit = reports.sum(it => it.takings - it.cost)
   if counter is some(seen) {
     expect seen.fortnights == reports and seen.profit == profit
@@ -217,36 +267,54 @@ fn order_at_random(
   Order { packs, status: season.order(player, truck, json.encode(packs)).status() }
 }
 
+// Sets uneven levels that all but fill an empty counter.
+fn set_levels_at_random(edit rng: Rng, season: Hosted, player: TestClient, catalog: Catalog) {
+  var levels = Map.of(catalog.goods, it => (it.good, 0))
+  var free = Map.of_pairs([("shelf", 300), ("freezer", 150)])
+  for _ in 0..100 {
+    good = rng.choice(catalog.goods) else panic("the catalog has goods")
+    packs = min(rng.between(1, 20), free[good.storage] / good.slots)
+    levels[good.good] += packs
+    free[good.storage] -= packs * good.slots
+  }
+
+  expect season.set_levels(player, json.encode(levels)).status() == 200
+}
+
 test "every register, visit and standing agrees with a plain model" with scenarios {
   set_time_limit(120s)
   var rng = random.new(each(1, 2, 3))
   with_server(() => {
     catalog = json.decode<Catalog>(anonymous().get("/catalog").body)
-    names: List<Text> = ["ann", "bo", "cy", "di"]
+    names: List<Text> = ["ann", "bo", "cy", "di", "ed"]
     players = names.map(name => sign_up(name))
     dry = host_season(players[0], fortnights)
     for player in players { _ = dry.join(player) }
 
     // Ann runs short of everything, and Cy runs out of room. Di leaves with her second order
-    // waiting, so her counter gets nothing more.
+    // waiting, so her counter gets nothing more. Ed has a standing order, whose levels change once,
+    // so that his old stock is in the way.
     nothing = Order { packs: Map.of(catalog.goods, it => (it.good, 0)), status: 200 }
-    var orders = List.filled(4, List<Order>())
+    var turns = List.filled(5, List<Turn>())
     for truck in 1..=fortnights {
       for at, most in [4, 12, 22] {
-        orders[at].push(order_at_random(edit rng, dry, players[at], truck, catalog, most))
+        turns[at].push(:by_hand(order_at_random(edit rng, dry, players[at], truck, catalog, most)))
       }
 
       if truck <= 2 {
         order = order_at_random(edit rng, dry, players[3], truck, catalog, 8)
         expect order.status == 200
-        if truck == 1 { orders[3].push(order) }
+        if truck == 1 { turns[3].push(:by_hand(order)) }
       }
 
       if truck == 2 {
         expect players[3].delete("{dry.path}/counter").status() == 204
       }
 
-      if truck >= 2 { orders[3].push(nothing) }
+      if truck >= 2 { turns[3].push(:by_hand(nothing)) }
+
+      if truck is 1 | 3 { set_levels_at_random(edit rng, dry, players[4], catalog) }
+      turns[4].push(:standing(json.decode<Shown>(dry.counter(players[4]).body).standing_order))
 
       expect players[0].post("{dry.path}/trucks/{truck}?force=true", "").status() == 200
     }
@@ -264,7 +332,7 @@ test "every register, visit and standing agrees with a plain model" with scenari
       counter = if standing.keeper == "di" { none } else { some(json.decode<Counter>(own.body)) }
       visits = json.decode<Diary>(players[1].get("{dry.path}/record/{standing.player}").body).visits
       var model = Model { catalog, families: record.families }
-      check_counter(edit model, orders[at], visits, counter, standing)
+      check_counter(edit model, turns[at], visits, counter, standing)
       check_crowds(record, visits)
       all_visits += visits
     }
@@ -272,7 +340,9 @@ test "every register, visit and standing agrees with a plain model" with scenari
     // The season has to reach every case, or agreeing would show little.
     errands = all_visits.flat_map(visit => visit.errands)
     expect ["as_wanted", "swapped", "gave_up"].all(outcome => tally(errands, outcome) > 0)
-    expect all_visits.any(visit => visit.stayed_away) and orders[2].any(it => it.status == 409)
+    expect all_visits.any(visit => visit.stayed_away)
+    expect turns[2].any(turn => turn is :by_hand(order) and order.status == 409)
+    expect turns[4].any(turn => turn is :standing(shown) and not shown.short.is_empty())
   })
 }
 

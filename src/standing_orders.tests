@@ -249,7 +249,11 @@ test "others can't tell what a player's levels are, even by sending trucks" {
       (hal, ann, dry) = hal_and_ann(2)
       bob = sign_up("bob")
       _ = dry.join(bob)
-      for outsider in [hal, bob] { _ = dry.set_levels(outsider, `{"tea":9,"rice":1}`) }
+      for outsider in [hal, bob] {
+        _ = dry.set_levels(outsider, `{"tea":9,"rice":1}`)
+        _ = dry.order(outsider, 1, `{"tea":9}`)
+      }
+
       _ = worlds.secretly_either(
         owner: ann,
         outsiders: [hal, bob],

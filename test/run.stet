@@ -1,4 +1,5 @@
-// Plays the largest season on the built server, with a crash halfway through.
+// Plays the largest season on the built server, with a crash halfway through. Half of the players
+// top up their stock by hand, and the rest by a standing order, so they all have to tie.
 import exec
 import json { Json }
 import tasks
@@ -13,6 +14,7 @@ const level = 11  // This many packs of every good all but fill the freezer.
 data Counter is Json { fortnights: List<Report> }
 data Report { goods: Map<Text, Totals> }
 data Totals { delivered: Int, sold: Int, spoiled: Int, on_hand: Int }
+data StandingOrder is Json { levels: Map<Text, Int>, wait: Bool }
 data Record is Json { standings: List<Standing> }
 data Standing { player: Text, rank: Int }
 data Diary is Json { demand: Map<Text, Demand> }
@@ -39,6 +41,13 @@ fn top_up(player: web.Client, season: Season, truck: Int, catalog: Catalog) {
   order = json.encode(Order { packs })
   request = web.Request { method: "PUT", body: :bytes("application/json", order) }
   _ = player.request("/seasons/{season.id}/orders/{truck}", request)
+}
+
+fn set_levels(player: web.Client, season: Season, catalog: Catalog) {
+  levels = Map.of(catalog.goods, entry => (entry.good, level))
+  standing = json.encode(StandingOrder { levels, wait: false })
+  request = web.Request { method: "PUT", body: :bytes("application/json", standing) }
+  _ = player.request("/seasons/{season.id}/standing-order", request)
 }
 
 fn check_record(player: web.Client, season: Season) {
@@ -74,8 +83,10 @@ fn main() {
     .filter_map(place => place)
   if admitted.size != players { panic("the wrong number of players got in") }
 
+  (by_hand, away) = (admitted[..players / 2], admitted[players / 2..])
+  _ = tasks.map(away, i => set_levels(hopefuls[i], season, catalog))
   for truck in 1..=fortnights {
-    _ = tasks.map(admitted, i => top_up(hopefuls[i], season, truck, catalog))
+    _ = tasks.map(by_hand, i => top_up(hopefuls[i], season, truck, catalog))
     if truck == 7 {
       _ = exec.stop(server, :kill, 0s)
       server = start()
