@@ -50,9 +50,15 @@ pub fn trade_fortnight(edit state: State, season_id: Str) {
     stored = state.counters.get(key) else panic("its key was just listed")
     var counter = unseal(stored)
     var diary = if state.diaries.get(key) is some(kept) { unseal(kept) } else { Diary {} }
+    spec earlier = state
+    prove is_untouched(old state, state, key)
     counter.trade_fortnight(district, edit diary)
+    prove got_its_order(unseal(stored), counter)
+    prove was_supplied(unseal(stored), counter)
     state.counters.put(key, Private(stored.owner, counter))
     state.diaries.put(key, Private(nobody, diary))
+    prove has_traded(old state, state, key)
+    prove every other: (Text, Text) { other == key or is_untouched(earlier, state, other) }
   }
 }
 
@@ -63,12 +69,18 @@ spec fn has_traded(before: State, after: State, key: (Text, Text)) -> Bool {
     and now.owner == was.owner
     and unseal(now).name == unseal(was).name
     and unseal(now).has_left == unseal(was).has_left
-    and unseal(now).standing_order == unseal(was).standing_order
-    and got_its_order(unseal(was), unseal(now))
+    and identical(unseal(now).standing_order, unseal(was).standing_order)
+    and was_supplied(unseal(was), unseal(now))
     and after.diaries.row(key) is some(diary)
     and if before.diaries.row(key) is some(kept) {
       unseal(kept).visits.is_prefix_of(unseal(diary).visits)
     }
+}
+
+// The other rules' proofs get lost in the sharing out, if they can see it.
+spec fn was_supplied(was: Counter, now: Counter) -> Bool {
+  opaque
+  got_its_order(was, now)
 }
 
 // Permission to read all of one season. It's the only way for a hidden row to get out of this

@@ -12,6 +12,10 @@
 //   seed.
 // - A truck brings the wrong goods, misses a counter, comes twice, or isn't sent by the host. The
 //   claims on `Counter.trade_fortnight` and `State.rules` refuse those.
+// - A standing order overstocks a good, wastes room, or brings other than what its player was
+//   shown. The claims on `StandingOrder.top_up` and `counter_reply` rule those out.
+// - Someone else sees or changes a standing order. access.stet only gives a rival `has_ordered`,
+//   and `State.rules` refuses the change.
 // - A family that was never let down stops coming. The claims on `Diary.serve` rule that out.
 // - An open record changes its winner, or someone else takes a player out of a season that has
 //   started. `State.rules` refuses those.

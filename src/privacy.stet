@@ -118,17 +118,40 @@ pub fn demand_changes_no_write(
 ) -> ProofOnly<Bool> fails nothing {
   claim result
 
+  if write is :join(keeper, new) {
+    return demand_changes_no_join(edit state, edit twin, user, id, keeper, new)
+  }
+
   make_twin(state, edit twin)
   first = outcome(edit state, user, id, write)
   second = outcome(edit twin, user, id, write)
   prove identical(state.seasons, twin.seasons) by { cases write }
+  prove if write is :disown { identical(state.counters, twin.counters) }
   prove identical(state.counters, twin.counters) by { cases write }
   prove identical(first, second) by { cases write }
-  proof_only(
-    identical(first, second)
-      and identical(state.seasons, twin.seasons)
-      and identical(state.counters, twin.counters)
-  )
+  proof_only(identical(first, second) and look_alike(state, twin))
+}
+
+// This case is too long to prove along with the others.
+fn demand_changes_no_join(
+  edit state: State,
+  edit twin: State,
+  user: Str,
+  id: Str,
+  keeper: Text,
+  new: NewCounter,
+) -> ProofOnly<Bool> fails nothing {
+  claim result
+
+  make_twin(state, edit twin)
+  first = outcome(edit state, user, id, :join(keeper, new))
+  second = outcome(edit twin, user, id, :join(keeper, new))
+  prove identical(state.counters, twin.counters)
+  proof_only(identical(first, second) and look_alike(state, twin))
+}
+
+spec fn look_alike(state: State, twin: State) -> Bool {
+  identical(state.seasons, twin.seasons) and identical(state.counters, twin.counters)
 }
 
 fn truck_refusal(edit state: State, user: Str, id: Str, truck: Int, force: Bool) -> error.Error? {

@@ -70,6 +70,7 @@ pub fn Counter.withdraw_order(edit self) { @order = none }
 // Replaces any earlier one. Its levels have to fit an empty counter, whatever is on hand now.
 pub fn Counter.set_standing_order(edit self, standing: StandingOrder) {
   require not @has_left
+  claim if fails { identical(self, old self) }
 
   check_room(Stock(), standing.levels.map((good, packs) => Carton { good, packs }))
   @standing_order = standing

@@ -63,7 +63,7 @@ pub fn StandingOrder.top_up(self, stock: Stock) -> List<Carton> {
   cartons.filter(carton => carton.packs > 0)
 }
 
-spec fn packs_in(cartons: [Carton], good: Good) -> Int { cartons.sum(it => it.packs_of(good)) }
+pub spec fn packs_in(cartons: [Carton], good: Good) -> Int { cartons.sum(it => it.packs_of(good)) }
 
 // The position of the good that gets the next pack. `free` has the free slots in each Storage.
 fn neediest(needs: [Need], free: [Int]) -> Int? {

@@ -9,7 +9,7 @@ import ../game/counter { Counter, Fortnight }
 import ../game/goods { Dollars, Good }
 import ../game/register { Totals }
 import ../game/season { NewName, Season, is_plain, max_players }
-import ../game/standing_order { StandingOrder }
+import ../game/standing_order { StandingOrder, packs_in }
 import ../game/stock { Carton, Packs, Stock }
 import ../state { State, database }
 
@@ -46,11 +46,20 @@ fn standing_order_reply(
   stock: Stock,
   season: Season,
 ) -> StandingOrderReply {
+  claim every good: Good {
+    (result.packs.get(good) else 0)
+      == if season.next_truck() is none { 0 } else { packs_in(standing.top_up(stock), good) }
+  }
+
   var reply = StandingOrderReply { levels: standing.levels, wait: standing.wait }
   if season.next_truck() is none { return reply }
 
   cartons = standing.top_up(stock)
-  for good in Good.all {
+  for at, good in Good.all {
+    invariant every other: Good {
+      (reply.packs.get(other) else 0) == if Int(other) < at { packs_in(cartons, other) } else { 0 }
+    }
+
     packs = cartons.sum(carton => carton.packs_of(good))
     short = standing.level(good) - stock.on_hand(good) - packs
     if packs > 0 { reply.packs[good] = packs }
@@ -96,6 +105,20 @@ fn report(truck: Int, fortnight: Fortnight) -> Report {
 }
 
 pub fn counter_reply(state: State, user: Str, id: Str) -> CounterReply {
+  // With no order by hand, the next truck brings just the `packs` that are shown, or else nothing.
+  claim if succeeds and result.order is none {
+    state.seasons.row(id) is some(hosted)
+      and hosted.read(read_as(hosted.owner)) is some(season)
+      and state.counters.row((id, user)) is some(row)
+      and row.read(read_as(user)) is some(kept)
+      and if season.next_truck() is not none {
+        every good: Good {
+          packs_in(kept.next_delivery(), good)
+            == if result.standing_order is some(shown) { shown.packs.get(good) else 0 } else { 0 }
+        }
+      }
+  }
+
   viewer = access.viewer_for(state, user, id)
   own = access.own_counter(state, viewer)
   CounterReply {
