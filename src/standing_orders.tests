@@ -249,6 +249,9 @@ test "others can't tell what a player's levels are, even by sending trucks" {
       (hal, ann, dry) = hal_and_ann(2)
       bob = sign_up("bob")
       _ = dry.join(bob)
+      spare = host_season(hal, 2)
+      _ = spare.join(ann)
+      _ = hal.delete("{spare.path}/players/{hal.get(spare.path).text_at("players.0.id")}")
       for outsider in [hal, bob] {
         _ = dry.set_levels(outsider, `{"tea":9,"rice":1}`)
         _ = dry.order(outsider, 1, `{"tea":9}`)
