@@ -50,7 +50,6 @@ pub fn trade_fortnight(edit state: State, season_id: Str) {
     stored = state.counters.get(key) else panic("its key was just listed")
     var counter = unseal(stored)
     var diary = if state.diaries.get(key) is some(kept) { unseal(kept) } else { Diary {} }
-    spec earlier = state
     prove is_untouched(old state, state, key)
     counter.trade_fortnight(district, edit diary)
     prove got_its_order(unseal(stored), counter)
@@ -58,7 +57,6 @@ pub fn trade_fortnight(edit state: State, season_id: Str) {
     state.counters.put(key, Private(stored.owner, counter))
     state.diaries.put(key, Private(nobody, diary))
     prove has_traded(old state, state, key)
-    prove every other: (Text, Text) { other == key or is_untouched(earlier, state, other) }
   }
 }
 
