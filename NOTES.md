@@ -55,7 +55,8 @@ None.
   brought nothing. It's false for fortnights that were saved before there were standing orders.
 - A standing order's refusals, in order, are 400 for its body (as for an order), 404 for anyone with no
   counter there, 409 `season_ended` and 409 `no_room`.
-- Leaving, being removed and deleting an account each end a standing order.
+- Leaving, being removed and deleting an account each end a standing order. `DELETE /me` waits up to
+  five seconds for the member's counters to be left, so that the next truck brings them nothing.
 - Totals are for each good, over the whole fortnight, and leave out the goods that the counter didn't
   stock. They never say who bought, or on which day.
 - Until the record opens, others see only a counter's name, its keeper, and whether it has ordered.

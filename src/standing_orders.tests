@@ -1,7 +1,7 @@
 // Standing orders, on the real server. The goods that a counter stocks here make no meal, so
 // nothing sells.
 import tasks
-import server/scenarios { Reply, TestClient, kill, start, wait }
+import server/scenarios { Reply, TestClient, kill, start }
 import server/two_worlds
 import ./scenes { Hosted, host_season, refusal, sign_up, with_server }
 
@@ -203,9 +203,7 @@ test "leaving, being removed and deleting an account each end a standing order" 
     expect dry.send(hal, 1).status() == 200
 
     expect ann.delete(if deletes_account { "/me" } else { "{dry.path}/counter" }).status() == 204
-    if deletes_account {
-      wait(1m)
-    } else {
+    if not deletes_account {
       expect dry.set_levels(ann, `{}`).status() == 404 and dry.remove_levels(ann).status() == 404
     }
 
@@ -216,6 +214,20 @@ test "leaving, being removed and deleting an account each end a standing order" 
     expect record.text_at("standings.1.keeper") == "bob"
     expect [0, 1].map(at => record.int_at("standings.{at}.rank")) == [1, 2]
     expect [0, 1].map(at => record.json_at("standings.{at}.profit")) == ["-15.00", "-30.00"]
+  })
+}
+
+test "once an account's deletion is answered, the very next truck brings it nothing" {
+  with_server(() => {
+    (hal, ann, dry) = hal_and_ann(2)
+    _ = dry.set_levels(ann, `{"milk":6}`, wait: false)
+    _ = dry.send(hal, 1)
+    scenarios.set_disk_fault(:slow(50ms))
+    statuses = simulate(only: [], () => [ann.delete("/me").status(), dry.send(hal, 2).status()])
+    expect statuses == [204, 200]
+
+    _ = hal.post("{dry.path}/record", "")
+    expect hal.get("{dry.path}/record").json_at("standings.0.profit") == "-15.00"
   })
 }
 

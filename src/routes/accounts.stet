@@ -2,6 +2,7 @@
 import server/account
 import server/http { Anyone, NoLimit, Request, Response, SignedIn }
 import server/members
+import server/store
 import server/verbs { Verbs }
 import ../state { database, State }
 
@@ -34,5 +35,13 @@ fn log_out(caller: SignedIn<Text>, request: Request) -> Response {
 // Ten minutes after logging in, a member has to send their password to do this.
 fn leave(caller: SignedIn<Text>, request: Request) -> Response {
   password = account.password_if_sent(request)
-  members.delete_account(request, caller, password, database, password_grace: 600s)
+  reply = members.delete_account(request, caller, password, database, password_grace: 600s)
+
+  // Their counters are left in the background, and until then a truck would bring their orders. The
+  // account is gone even if that's held up, so the reply is the same.
+  _ = store.on_sync.wait_until(5s, () => {
+    database.state().counters.count_by(it => it.playing, caller.id) == 0
+  })
+
+  reply
 }
