@@ -78,6 +78,11 @@ To retry a write safely, send it with an `idempotency-key` header. For a day, a 
 first reply and isn't done again. A member may use 2,000 keys in that time, and a write with another
 gets 429 `too_many`. A write with no key isn't counted.
 
+A standing order, such as `{"levels":{"tea":10,"milk":6},"wait":true}`, serves each truck that you
+haven't ordered for by hand. With `wait` true, that's only a truck that the host forces. Your counter's
+`standing_order` shows the `packs` that it would bring next, and what would still be `short` for want
+of room. Each fortnight says whether it was `from_standing_order`.
+
 In the record, every pack that was `wanted` was either `bought`, `swapped` for a substitute,
 `missing` with no substitute, `put_back` because the meal lacked something else, or wanted by a
 family that `stayed_away`.
@@ -104,12 +109,21 @@ The proofs take the store and the rest of the library at their word, and are abo
   when it's delivered, and a day's end throws out only what won't keep. That the oldest pack sells
   first is only tested.
 
+**Standing orders**
+- What a standing order brings always fits, and takes no good above its level. It leaves a good short
+  only when another pack of it won't fit.
+- With no order by hand, the next truck brings just the `packs` that the counter shows, or nothing if it
+  shows no standing order. A fortnight is saved as `from_standing_order` just when it had a standing
+  order and no order by hand. What's shown as `short` is only tested.
+- The function that picks who gets the next pack takes the smallest fraction that fits, and the first
+  of any that tie. That the whole sharing out follows from it is only tested, against plain models.
+
 **Hidden demand**
 - Whatever the hidden customers and diaries are, everyone gets the same answers and refusals, even the
-  host. That covers listing, reading, hosting, joining, ordering, leaving, turning a player away,
-  deleting a season, opening the record, and whether a truck is refused. The one exception is reading
-  a season's record, once its last truck has come and it's open. Even that depends on no other
-  season's customers or diaries.
+  host. That covers listing, reading, hosting, joining, ordering, withdrawing an order, setting or
+  removing a standing order, leaving, turning a player away, deleting a season, opening the record,
+  and whether a truck is refused. The one exception is reading a season's record, once its last truck
+  has come and it's open. Even that depends on no other season's customers or diaries.
 - No rule on the saved data lets demand decide a refusal. Whether those rules refuse a change, and in
   what words, depends only on how many seasons the member hosts and plays in. Nor can a rule that looks
   inside a row panic, unless the store's own checks fail.
@@ -135,7 +149,8 @@ The proofs take the store and the rest of the library at their word, and are abo
 - Only its host can change a season, and never by more than one truck at a time.
 - Every counter has traded one fortnight for each truck that its season has sent. So a truck reaches
   all of them, once, and nobody joins late. No counter or diary outlasts its season.
-- Only its player opens a counter or orders for it. The host can only send it a truck, or remove it.
+- Only its player opens a counter, orders for it or changes its standing order. The host can only send
+  it a truck, or remove it.
 - From the first truck on, a counter lasts as long as its season. Only its player can leave it, and
   then nothing more is delivered to it, and they can't come back.
 - Once a record is open, its season keeps the same counters, and the stock's books that their profits
@@ -143,8 +158,9 @@ The proofs take the store and the rest of the library at their word, and are abo
 - A new title or counter's name has passed the check for control characters, line separators and
   direction marks. That the check has the right list is tested, on every Unicode character.
 - Nobody joins a season that already has 30 players.
-- Stock only changes with a truck, which brings just the order that was saved, and uses it up. That
-  the saved order is the one that the player sent is only tested.
+- Stock only changes with a truck, which brings just the order by hand that was saved, and uses it up.
+  With none, it brings the standing order's top-up, or else nothing. That the saved orders are the ones
+  that the player sent, and that an order by hand is shown as it was saved, are only tested.
 - A season's customers are never redrawn, and a diary is only added to.
 
 **Deleting an account.** Its clean-up marks each counter that stays as left, and replaces both names
@@ -157,10 +173,13 @@ the last truck. Names, and the numbers of fortnights and packs, are checked as t
 
 ### Only tested
 
-- That valid requests are accepted, and that strangers and rivals can't see your counter.
+- That valid requests are accepted, and that strangers and rivals can't see your counter or your
+  standing order.
+- That a standing order's levels have to fit an empty counter, and what `wait` does to `has_ordered`.
 - That no truck waits for a player who has left, and that the season leaves their list and their 100.
 - That turning a player away replaces the invite, and the order of its refusals.
-- That seasons which were saved with names that are now refused still open and play.
+- That seasons which were saved with names that are now refused, or before there were standing orders,
+  still open and play.
 - That a truck is saved whole or not at all, through races, crashes and disk failures.
 - Takings, profit, ranks, grudges and the record's visits. src/replay.tests plays a season on the
   server, and works those out again on a plain model.
