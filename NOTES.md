@@ -1,12 +1,15 @@
 # Notes
 
 ## Open questions about the spec
-None.
+- Should a player be able to tell what they threw out from what went off? Goods delivered have to equal
+  those sold, spoiled and on hand, and past fortnights can't change. So for now thrown-out packs are
+  part of the next fortnight's `spoiled`, and have no figure of their own.
 
 ## Rules that must always hold
 1. A customer buys for a meal only when every ingredient, or a substitute that they accept, is in
    stock. Then they buy all of it, and otherwise none of it.
-2. The goods delivered to my counter always equal those sold, spoiled and still on hand.
+2. The goods delivered to my counter always equal those sold, spoiled and still on hand. What I throw
+   out counts as spoiled.
 3. Nobody learns what customers wanted until the season has ended and its host opens the record.
 4. My stock never takes more room than my shelves and my freezer have.
 5. Nobody is sold spoiled goods.
@@ -20,6 +23,8 @@ None.
 11. A standing order never takes a good above its level, and leaves one short only when another pack
     of it won't fit.
 12. Nobody but me can see or change my standing order, beyond `has_ordered`.
+13. Just the packs that I name are thrown out, all of them or none.
+14. Nobody but me can throw out my stock.
 
 ## Other rules that a player would notice
 - The truck comes on a fortnight's first morning, which is the first day of a good's shelf life.
@@ -57,6 +62,15 @@ None.
   counter there, 409 `season_ended` and 409 `no_room`.
 - Leaving, being removed and deleting an account each end a standing order. `DELETE /me` waits up to
   five seconds for the member's counters to be left, so that the next truck brings them nothing.
+- Stock may be thrown out as often as its player likes, until the last truck. The oldest packs go first,
+  and their slots are free at once, for an order by hand or a standing order. There's no fee and no
+  refund, and nobody else is told. Zeros, or no goods at all, throw nothing out.
+- Throwing out is refused, in order, with 400 for its body (as for an order), 404 for anyone with no
+  counter there, 409 `season_ended` and 409 `not_on_hand`. That names the first good in the catalog that
+  there's too little of, and says how many are on hand.
+- A fortnight's `carried_in` is always the last one's `on_hand`. Packs that were thrown out in between
+  are in its `carried_in` and its `spoiled`, even if none of that good was left. Until that truck comes,
+  they're in no fortnight's `spoiled`, and show only in the free slots and the standing order.
 - Totals are for each good, over the whole fortnight, and leave out the goods that the counter didn't
   stock. They never say who bought, or on which day.
 - Until the record opens, others see only a counter's name, its keeper, and whether it has ordered.
