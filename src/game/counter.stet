@@ -5,7 +5,7 @@ import ./district { District, days_per_fortnight }
 import ./goods { Dollars, Good, Storage }
 import ./register { Totals }
 import ./standing_order { StandingOrder }
-import ./stock { Carton, Stock, slots_needed }
+import ./stock { Carton, Packs, Stock, slots_needed }
 
 pub type Counter {
   pub readonly name: Text,
@@ -36,6 +36,7 @@ pub Fortnight is store.Row {
 }
 
 pub data NoRoom { storage: Storage, needed: Int, free: Int }
+pub data NotOnHand { good: Good, on_hand: Int }
 
 pub fn Counter.new(name: Str, keeper: Str) -> Counter { Counter { name, keeper } }
 
@@ -77,6 +78,30 @@ pub fn Counter.set_standing_order(edit self, standing: StandingOrder) {
 }
 
 pub fn Counter.end_standing_order(edit self) { @standing_order = none }
+
+// Throws out all of these packs, or else none of them.
+pub fn Counter.throw_out(edit self, packs: Map<Good, Packs>) {
+  claim succeeds == every good: Good { (packs.get(good) else 0) <= (old @stock).on_hand(good) }
+  claim if fails { identical(self, old self) }
+  claim if succeeds {
+    every good: Good {
+      @stock.on_hand(good) == (old @stock).on_hand(good) - (packs.get(good) else 0)
+    }
+  }
+
+  // Its orders and its past fortnights stay as they were, and so does its profit.
+  claim identical(self, Counter { ..old self, stock: @stock })
+  claim @profit() == (old self).profit()
+
+  for good in Good.all {
+    on_hand = @stock.on_hand(good)
+    if (packs.get(good) else 0) > on_hand { fail NotOnHand { good, on_hand } }
+  }
+
+  for good in Good.all {
+    if packs.get(good) is some(unwanted) { @stock.throw_out(good, unwanted) }
+  }
+}
 
 // Whether the next truck may go without waiting for its player.
 pub fn Counter.has_ordered(self) -> Bool {

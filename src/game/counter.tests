@@ -1,5 +1,3 @@
-import ./stock { Packs }
-
 fn carton(good: Good, packs: Int) -> Carton { Carton { good, packs } }
 
 test "an order has to fit beside what's on hand, and one that doesn't leaves the last in place" {
@@ -58,6 +56,25 @@ test "levels have to fit an empty counter, whatever is on hand" {
   }
 
   expect counter.standing_order == standing([(:tea, 298), (:milk, 1)])
+}
+
+test "all of the packs that are named are thrown out, or else none" {
+  var counter = Counter("Dingo Flat", "ann"), diary = Diary {}
+  counter.place_order([carton(:tea, 10), carton(:pasta, 5), carton(:chips, 2)])
+  counter.trade_fortnight(District(1, 6), edit diary)  // These make no meal.
+
+  before = copy counter
+  expect counter.throw_out(Map.of_pairs([
+    (Good.chips, 3),
+    (:pasta, 5),
+    (:tea, 11),
+  ])) fails NotOnHand { good: :tea, on_hand: 10 }
+
+  expect counter == before
+
+  counter.throw_out(Map.of_pairs([(Good.tea, 4), (:pasta, 5), (:milk, 0)]))
+  expect [Good.tea, :pasta, :chips].map(good => counter.stock.on_hand(good)) == [6, 0, 2]
+  expect counter.profit() == before.profit() and counter.reports == before.reports
 }
 
 type Modest = Int where 0 <= it <= 25

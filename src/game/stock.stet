@@ -109,6 +109,35 @@ pub fn Stock.sell(edit self, good: Good) {
   @sold.add(good, 1)
 }
 
+// Takes a good's oldest packs to the tip. The books count them as spoiled.
+pub fn Stock.throw_out(edit self, good: Good, packs: Packs) {
+  proved require packs <= @on_hand(good)
+  claim every other: Good {
+    @on_hand(other) == (old self).on_hand(other) - if other == good { packs } else { 0 }
+  }
+
+  claim identical(self, Stock { ..old self, lots: @lots, spoiled: @spoiled })
+  claim every storage: Storage {
+    @free_slots(storage) == (old self).free_slots(storage) + packs * good.slots_in(storage)
+  }
+
+  // No lot's date changes, and a lot only loses packs once none of this good is ahead of it.
+  claim @lots.size == old @lots.size and every at, lot in @lots {
+    lot.good == (old @lots)[at].good
+      and lot.arrived == (old @lots)[at].arrived
+      and (lot.packs == (old @lots)[at].packs or @lots[..at].all(it => it.packs_of(good) == 0))
+  }
+
+  var left = packs
+  for edit lot in @lots {
+    taken = min(left, lot.packs_of(good))
+    lot.packs -= taken
+    left -= taken
+  }
+
+  @spoiled.add(good, packs)
+}
+
 // Moves on to tomorrow, and throws out what won't keep until then.
 pub fn Stock.end_day(edit self) {
   // All that still keeps stays, with its date.

@@ -25,10 +25,27 @@ test "the shelves and the freezer fill separately, to the last slot" {
   expect not stock.has_room([Carton { good: :rice, packs: 301 }], :shelf)
 }
 
-type Few = Int where 0 <= it <= 7
-type Step = deliver(Bool, Few) | sell(Bool) | wait(Few)
+test "what's thrown out comes from the oldest lots, and counts as spoiled" {
+  var stock = Stock()
+  for _ in 0..3 {
+    stock.deliver(:milk, 1)
+    stock.deliver(:bread, 3)
+    stock.wait(1)
+  }
 
-test "stock agrees with a plain list of dated packs, sold oldest first" (steps: List<Step>) {
+  stock.throw_out(:bread, 4)
+  expect stock.on_hand(:bread) == 5 and stock.spoiled.of(:bread) == 4
+  expect stock.on_hand(:milk) == 3 and stock.free_slots(:shelf) == 284
+  stock.wait(3)
+  expect stock.on_hand(:bread) == 5  // None of the first day's was left to go off.
+  stock.wait(1)
+  expect stock.on_hand(:bread) == 3
+}
+
+type Few = Int where 0 <= it <= 7
+type Step = deliver(Bool, Few) | sell(Bool) | throw_out(Bool, Few) | wait(Few)
+
+test "stock agrees with a plain list of dated packs, which go oldest first" (steps: List<Step>) {
   var stock = Stock(), days_left = List<(Good, Int)>(), binned = List<Good>()
   for step in steps {
     match step {
@@ -42,6 +59,15 @@ test "stock agrees with a plain list of dated packs, sold oldest first" (steps: 
         if days_left.find_where(pack => pack.0 == good) is some(oldest) {
           stock.sell(good)
           _ = days_left.remove(oldest)
+        }
+      }
+      :throw_out(is_bread, most) => {
+        good = if is_bread { Good.bread } else { Good.milk }
+        packs = min(most, stock.on_hand(good))
+        stock.throw_out(good, packs)
+        for _ in 0..packs {
+          oldest = days_left.find_where(pack => pack.0 == good) else panic("it was on hand")
+          binned.push(days_left.remove(oldest).0)
         }
       }
       :wait(days) => {
