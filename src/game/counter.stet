@@ -151,7 +151,7 @@ pub fn Counter.trade_fortnight(edit self, district: District, edit diary: Diary)
   claim @reports
     == old @reports + [
       Fortnight {
-        totals: register.totals_between(old @stock, @stock),
+        totals: register.fortnight_totals((old self).last_totals(), old @stock, @stock),
         from_standing_order: old @order is none and old @standing_order is not none,
       },
     ]
@@ -176,7 +176,14 @@ pub fn Counter.trade_fortnight(edit self, district: District, edit diary: Diary)
     @stock.end_day()
   }
 
-  @reports.push(Fortnight { totals: register.totals_between(opening, @stock), from_standing_order })
+  totals = register.fortnight_totals(@last_totals(), opening, @stock)
+  @reports.push(Fortnight { totals, from_standing_order })
+}
+
+fn Counter.last_totals(self) -> List<Totals> {
+  claim if @reports.size > 0 { result == @reports[@reports.size - 1].totals } else { result == [] }
+
+  @reports.last()?.totals else []
 }
 
 spec fn sales_not_in(diary: Diary, stock: Stock, good: Good) -> Int {

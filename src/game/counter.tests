@@ -79,6 +79,42 @@ test "all of the packs that are named are thrown out, or else none" {
 
 type Modest = Int where 0 <= it <= 25
 
+test "what's thrown out is spoiled in the next fortnight, beside what goes off" {
+  var counter = Counter("Dingo Flat", "ann"), diary = Diary {}
+  counter.place_order([carton(:eggs, 10)])
+  counter.trade_fortnight(District(1, 6), edit diary)  // Eggs alone make no meal.
+  for packs in [3, 1] { counter.throw_out(Map.of_pairs([(Good.eggs, packs)])) }
+  counter.place_order([carton(:eggs, 2)])
+  for _ in 0..2 { counter.trade_fortnight(District(1, 6), edit diary) }
+
+  eggs = counter.reports.flat_map(it => it.totals).filter(line => line.good == :eggs)
+  expect eggs.map(it => (it.carried_in, it.delivered, it.spoiled, it.on_hand))
+    == [(0, 10, 0, 10), (10, 2, 10, 2), (2, 0, 2, 0)]
+}
+
+test "a season's fortnights account for every pack, whatever is thrown out" (
+  seed: i128,
+  tips: [List<(Good, Modest)>; 3],
+) {
+  district = District(seed, 3)
+  var counter = Counter("Dingo Flat", "ann"), diary = Diary {}
+  counter.set_standing_order(standing(Good.all.map(good => (good, 11))))
+  for tip in tips {
+    for (good, most) in tip {
+      counter.throw_out(Map.of_pairs([(good, min(most, counter.stock.on_hand(good)))]))
+    }
+
+    counter.trade_fortnight(district, edit diary)
+  }
+
+  for good in Good.all {
+    lines = counter.reports.flat_map(it => it.totals).filter(line => line.good == good)
+    expect lines.map(it => it.carried_in) == [0, lines[0].on_hand, lines[1].on_hand]
+    expect lines.sum(it => it.delivered) == lines.sum(it => it.sold + it.spoiled) + lines[2].on_hand
+    expect lines.sum(it => it.spoiled) == counter.stock.spoiled.of(good)
+  }
+}
+
 test "the register agrees with the diary in each fortnight" (
   seed: i128,
   extras: [List<(Good, Modest)>; 2],

@@ -38,3 +38,35 @@ pub fn totals_between(opening: Stock, closing: Stock) -> List<Totals> {
     on_hand: closing.on_hand(good),
   })
 }
+
+// A fortnight's totals, which carry on from the `last` one's. `opening` is the stock as the truck
+// arrives, so whatever it lacks of the last one's was thrown out in between.
+pub fn fortnight_totals(last: [Totals], opening: Stock, closing: Stock) -> List<Totals> {
+  // No pack goes missing, within a fortnight or between two.
+  claim result.map(line => line.good) == Good.all
+  claim every line in result {
+    line.carried_in == left_on_hand(last, line.good)
+      and line.carried_in + line.delivered == line.sold + line.spoiled + line.on_hand
+  }
+
+  // Throwing out is never taken for a sale or a delivery.
+  claim every line in result {
+    line.delivered == closing.delivered.of(line.good) - opening.delivered.of(line.good)
+      and line.sold == closing.sold.of(line.good) - opening.sold.of(line.good)
+      and line.on_hand == closing.on_hand(line.good)
+  }
+
+  totals_between(opening, closing).map(line => {
+    carried_in = left_on_hand(last, line.good)
+    thrown_out = carried_in - line.carried_in
+    Totals { ..line, carried_in, spoiled: line.spoiled + thrown_out }
+  })
+}
+
+fn left_on_hand(totals: [Totals], good: Good) -> Int {
+  claim every line in totals {
+    if line.good == good and totals.count(it => it.good == good) == 1 { result == line.on_hand }
+  }
+
+  totals.first_where(line => line.good == good)?.on_hand else 0
+}
