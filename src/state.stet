@@ -163,6 +163,10 @@ fn State.has_started(self, id: Str) -> Bool {
   inside(@seasons.get(id) else return false).trucks_sent > 0
 }
 
+fn State.has_truck_to_come(self, id: Str) -> Bool {
+  inside(@seasons.get(id) else return false).next_truck() is not none
+}
+
 pub fn got_its_order(was: Counter, now: Counter) -> Bool {
   due = was.next_delivery()
   now.order is none and Good.all.all(good => {
@@ -281,15 +285,19 @@ fn guard_invariants(before: State, after: State, edit tx: Tx) {
   kept_has_place = tx.keeps_rule("nobody joins a full season", has_place)
   proved require kept_has_place
 
-  as_ordered = counters.all_changes(before.counters, (_, old_row, new_row) => {
+  as_ordered = counters.all_changes(before.counters, ((id, player), old_row, new_row) => {
     now = inside(new_row else return true)
     was = inside(old_row else return now.stock == Stock())
     if now.reports.size > was.reports.size { return got_its_order(was, now) }
-    now.stock == was.stock and now.reports == was.reports
+    may_throw_out = player == tx.user_id and not was.has_left and before.has_truck_to_come(id)
+    now.reports == was.reports
+      and (now.stock == was.stock or (may_throw_out and now.stock.is_left_of(was.stock)))
   })
 
-  kept_as_ordered =
-    tx.keeps_rule("stock only changes with a truck, which brings its order", as_ordered)
+  kept_as_ordered = tx.keeps_rule(
+    "stock only changes by a truck's order, or as its player throws it out",
+    as_ordered,
+  )
   proved require kept_as_ordered
 
   only_added_to = diaries.all_changes(before.diaries, (key, old_row, new_row) => {

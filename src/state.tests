@@ -153,11 +153,15 @@ test "a truck can't pass over a standing order" {
   add_season(edit after, "dry", "ann")
   saved_state.run_rules(before, after, edit tx)
   expect "{tx.broken_rule?.text() else ""}"
-    == if is_passed_over { "stock only changes with a truck, which brings its order" } else { "" }
+    == if is_passed_over {
+      "stock only changes by a truck's order, or as its player throws it out"
+    } else {
+      ""
+    }
 }
 
-test "stock only changes with a truck, which brings its order" {
-  rule = "stock only changes with a truck, which brings its order"
+test "stock only changes by a truck's order, or as its player throws it out" {
+  rule = "stock only changes by a truck's order, or as its player throws it out"
 
   // The host slips something onto Bo's truck.
   expect broken_rule("ann", state => {
@@ -178,6 +182,48 @@ test "stock only changes with a truck, which brings its order" {
     add_counter(edit state, "dry", "cy")
     trade(edit state, ("dry", "cy"))
   }) == rule
+}
+
+test "only its player throws out stock, while they play and a truck is still to come" {
+  (user, fortnights, has_left, rule) = each(
+    ("bo", 2, false, ""),
+    ("ann", 2, false, "only its player opens a counter, or orders for it"),
+    ("cy", 2, false, "only its player or its host can change a counter"),
+    ("bo", 1, false, "stock only changes by a truck's order, or as its player throws it out"),
+    ("bo", 2, true, "stock only changes by a truck's order, or as its player throws it out"),
+  )
+
+  var before = with_rice(fortnights)
+  if has_left { before.leave_counter(bo_in_dry) }
+  var after = copy before, tx = saved_state.fake_tx(user, Moment.epoch())
+  throw_out_rice(edit after)
+  saved_state.run_rules(before, after, edit tx)
+  expect "{tx.broken_rule?.text() else ""}" == rule
+}
+
+test "what's thrown out can't be put back" {
+  stocked = with_rice(2)
+  var emptied = copy stocked, tx = saved_state.fake_tx("bo", Moment.epoch())
+  throw_out_rice(edit emptied)
+  saved_state.run_rules(emptied, stocked, edit tx)
+  expect "{tx.broken_rule?.text() else ""}"
+    == "stock only changes by a truck's order, or as its player throws it out"
+}
+
+// Ann hosts "dry", whose first truck has brought Bo a pack of rice.
+fn with_rice(fortnights: Int) -> State {
+  var state = State {}
+  add_season(edit state, "dry", "ann", fortnights: fortnights)
+  add_counter(edit state, "dry", "bo")
+  order_rice(edit state)
+  trade(edit state, bo_in_dry)
+  state
+}
+
+fn throw_out_rice(edit state: State) {
+  change_counter(edit state, counter => {
+    counter.throw_out(Map.of_pairs([(Good.rice, 1)])) catch _ { panic("Bo has rice") }
+  })
 }
 
 test "a diary is only added to, as its counter trades" {

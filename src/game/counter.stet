@@ -91,7 +91,7 @@ pub fn Counter.throw_out(edit self, packs: Map<Good, Packs>) {
 
   // Its orders and its past fortnights stay as they were, and so does its profit.
   claim identical(self, Counter { ..old self, stock: @stock })
-  claim @profit() == (old self).profit()
+  claim @stock.is_left_of(old @stock) and @profit() == (old self).profit()
 
   for good in Good.all {
     on_hand = @stock.on_hand(good)

@@ -116,16 +116,13 @@ pub fn Stock.throw_out(edit self, good: Good, packs: Packs) {
     @on_hand(other) == (old self).on_hand(other) - if other == good { packs } else { 0 }
   }
 
-  claim identical(self, Stock { ..old self, lots: @lots, spoiled: @spoiled })
   claim every storage: Storage {
     @free_slots(storage) == (old self).free_slots(storage) + packs * good.slots_in(storage)
   }
 
-  // No lot's date changes, and a lot only loses packs once none of this good is ahead of it.
-  claim @lots.size == old @lots.size and every at, lot in @lots {
-    lot.good == (old @lots)[at].good
-      and lot.arrived == (old @lots)[at].arrived
-      and (lot.packs == (old @lots)[at].packs or @lots[..at].all(it => it.packs_of(good) == 0))
+  // A lot only loses packs once none of this good is ahead of it.
+  claim @is_left_of(old self) and every at, lot in @lots {
+    lot.packs == (old @lots)[at].packs or @lots[..at].all(it => it.packs_of(good) == 0)
   }
 
   var left = packs
@@ -136,6 +133,18 @@ pub fn Stock.throw_out(edit self, good: Good, packs: Packs) {
   }
 
   @spoiled.add(good, packs)
+}
+
+// Whether this is just what's left of an earlier stock, with some of its packs thrown out.
+pub fn Stock.is_left_of(self, earlier: Stock) -> Bool {
+  @today == earlier.today
+    and @delivered == earlier.delivered
+    and @sold == earlier.sold
+    and @lots.size == earlier.lots.size
+    and every at, lot in @lots {
+      was = earlier.lots[at]
+      lot.good == was.good and lot.arrived == was.arrived and lot.packs <= was.packs
+    }
 }
 
 // Moves on to tomorrow, and throws out what won't keep until then.

@@ -42,6 +42,22 @@ test "what's thrown out comes from the oldest lots, and counts as spoiled" {
   expect stock.on_hand(:bread) == 3
 }
 
+test "stock that has sold, aged or been replaced isn't just what's left of what it was" {
+  var earlier = Stock()
+  earlier.deliver(:rice, 2)
+  var later = copy earlier
+  later.throw_out(:rice, 1)
+  expect later.is_left_of(earlier)
+
+  match each(0..3) {
+    0 => later.sell(:rice)
+    1 => later.wait(1)
+    else => later.deliver(:rice, 1)
+  }
+
+  expect not later.is_left_of(earlier)
+}
+
 type Few = Int where 0 <= it <= 7
 type Step = deliver(Bool, Few) | sell(Bool) | throw_out(Bool, Few) | wait(Few)
 
