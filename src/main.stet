@@ -5,6 +5,10 @@
 // - A customer buys part of a meal, or a substitute that they refuse. Every sale goes through
 //   `Diary.serve`, whose claims rule that out.
 // - Goods go missing, overfill a counter or are sold spoiled. The claims on `Stock` rule those out.
+// - More or less is thrown out than a player named, or it drops out of their totals. The claims on
+//   `Counter.throw_out` and `register.fortnight_totals` rule those out.
+// - Someone else throws out a player's stock. `State.rules` refuses that between trucks, and the
+//   claim on `counters.take_to_tip` rules it out for the one function that may throw any out.
 // - Demand gets out before the record is open. It's kept by hidden.stet, and privacy.stet proves
 //   that no reply or refusal depends on it. The claim below keeps routes within that proof,
 //   and the claim on `State.rules` does as much for a refusal that comes as a change is saved.
@@ -33,6 +37,7 @@ import server/http
 import server/members
 import server/private_rows
 import server/saved_state
+import ./game/stock
 import ./privacy
 import ./routes/accounts
 import ./routes/catalog
@@ -55,6 +60,7 @@ claim never uses private_rows.read_as except [
   counters.drop_order,
   counters.take_standing_order,
   counters.drop_standing_order,
+  counters.take_to_tip,
   counters.leave_season,
   trucks.send_truck,
   records.record_reply,
@@ -69,6 +75,9 @@ claim never uses private_rows.Private.read_for_index except [
   state.SeasonIndexes.add_keys,
   state.CounterIndexes.add_keys,
 ]
+
+// The rules can't tell what a truck's fortnight spoiled from what was thrown out under cover of it.
+claim never uses stock.Stock.throw_out except [counters.take_to_tip]
 
 // A rule anywhere else would escape the claim on this one.
 claim never uses saved_state.Tx.guard_rule except [State.rules]

@@ -4,8 +4,9 @@ import error
 import server/private_rows { Private, read_as }
 import ./game/diary { Diary }
 import ./game/district { District }
+import ./game/goods { Good }
 import ./game/standing_order { StandingOrder }
-import ./game/stock { Carton }
+import ./game/stock { Carton, Packs }
 import ./routes/counters { CounterReply, NewCounter }
 import ./routes/records { DiaryReply, RecordReply }
 import ./routes/seasons { NewSeason, SeasonReply, SeasonsReply }
@@ -23,6 +24,7 @@ pub type Write =
   | withdraw(truck: Int)
   | set_standing_order(StandingOrder)
   | remove_standing_order
+  | throw_out(packs: Map<Good, Packs>)
   | leave
   | disown
   | turn_away(player: Text, invite: Text)
@@ -62,6 +64,7 @@ fn carry_out(edit state: State, user: Str, id: Str, write: Write) -> Answer {
     :set_standing_order(standing) =>
       return :counter(counters.take_standing_order(edit state, user, id, standing))
     :remove_standing_order => counters.drop_standing_order(edit state, user, id)
+    :throw_out(packs) => return :counter(counters.take_to_tip(edit state, user, id, packs))
     :leave => counters.leave_season(edit state, user, id)
     :disown => state.disown_counter((id, user))
     :turn_away(player, invite) => seasons.turn_away(edit state, user, id, player, invite)

@@ -20,6 +20,8 @@ fn probe(season: Hosted, callers: [TestClient], truck: Int) -> List<Reply> {
     season.set_levels(caller, `{"rice":301}`),
     season.set_levels(caller, `{"rice":9,"lettuce":145}`),
     season.remove_levels(caller),
+    season.throw_out(caller, `{"rice":0}`),
+    season.throw_out(caller, `{"rice":301}`),
     season.withdraw(caller, truck),
     season.withdraw(caller, truck + 1),
   ])

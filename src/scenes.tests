@@ -48,6 +48,10 @@ pub fn Hosted.remove_levels(self, player: TestClient) -> Reply {
   player.delete("{@path}/standing-order")
 }
 
+pub fn Hosted.throw_out(self, player: TestClient, packs: Str) -> Reply {
+  player.post("{@path}/throw-out", "\{\"packs\":{packs}}")
+}
+
 pub fn Hosted.counter(self, player: TestClient) -> Reply { player.get("{@path}/counter") }
 
 pub fn Hosted.force(self, host: TestClient, truck: Int) -> Reply {

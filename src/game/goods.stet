@@ -49,7 +49,7 @@ pub Good is FromText {
 }
 
 // The name as it's written in a sentence.
-pub fn Good.words(self) -> Text { @name.replace("_", " ") }
+pub fn Good.in_words(self) -> Text { @name.replace("_", " ") }
 
 pub fn Good.slots_in(self, storage: Storage) -> Int {
   if @storage == storage { @slots } else { 0 }

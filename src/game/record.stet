@@ -100,7 +100,7 @@ fn grievance(visits: [Visit]) -> Text {
 fn commonest(lines: [Line]) -> Text {
   var counts = Map<Good, Int>()
   for line in lines { counts.increment(line.wanted) }
-  listed(counts.entry_list().sorted_by(it => -it.value).map(it => it.key.words()), "and")
+  listed(counts.entry_list().sorted_by(it => -it.value).map(it => it.key.in_words()), "and")
 }
 
 // One errand in a sentence.
@@ -109,12 +109,12 @@ pub fn story(errand: Errand) -> Text {
   match errand.outcome() {
     :as_wanted => "Got everything for {meal}."
     :swapped => {
-      swaps =
-        swapped_lines(errand).filter_map(it => "{(try it.found).words()} for {it.wanted.words()}")
+      swaps = swapped_lines(errand)
+        .filter_map(it => "{(try it.found).in_words()} for {it.wanted.in_words()}")
       "Made do for {meal}, with {listed(swaps, "and")}."
     }
     :gave_up =>
-      "Gave up on {meal}: no {listed(missing_lines(errand).map(it => it.wanted.words()), "or")}."
+      "Gave up on {meal}: no {listed(missing_lines(errand).map(it => it.wanted.in_words()), "or")}."
   }
 }
 

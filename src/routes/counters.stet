@@ -11,7 +11,7 @@ import ../game/register { Totals }
 import ../game/season { NewName, Season, is_plain, max_players }
 import ../game/standing_order { StandingOrder, packs_in }
 import ../game/stock { Carton, Packs, Stock }
-import ../state { State, database }
+import ../state { State, database, is_untouched }
 
 pub fn add_routes(edit router: http.Router<Text>) {
   router.write("POST /counters", join)
@@ -21,6 +21,7 @@ pub fn add_routes(edit router: http.Router<Text>) {
   router.write("DELETE /seasons/:id/orders/:truck", withdraw_order)
   router.write("PUT /seasons/:id/standing-order", set_standing_order)
   router.write("DELETE /seasons/:id/standing-order", remove_standing_order)
+  router.write("POST /seasons/:id/throw-out", throw_out)
 }
 
 pub data CounterReply is Json {
@@ -280,5 +281,39 @@ fn remove_standing_order(caller: SignedIn<Text>, request: Request, id: Str) -> R
   database.write(request, caller, (state, tx) => {
     drop_standing_order(edit state, tx.user_id, id)
     http.empty(204)
+  })
+}
+
+pub fn take_to_tip(edit state: State, user: Str, id: Str, packs: Map<Good, Packs>) -> CounterReply {
+  // Nobody else's counter changes.
+  claim every key: (Text, Text) {
+    (key.0 == id and key.1 == user) or is_untouched(old state, state, key)
+  }
+
+  // What's saved is less just the packs that were named.
+  claim if succeeds {
+    (old state).counters.row((id, user)) is some(old_row)
+      and old_row.read(read_as(user)) is some(was)
+      and state.counters.row((id, user)) is some(new_row)
+      and new_row.read(read_as(user)) is some(now)
+      and every good: Good {
+        now.stock.on_hand(good) == was.stock.on_hand(good) - (packs.get(good) else 0)
+      }
+  }
+
+  viewer = access.viewer_for(state, user, id)
+  var own = access.own_counter(state, viewer)
+  _ = viewer.season.check_has_next()
+  own.throw_out(packs) catch e {
+    fail error.conflict("you have {e.on_hand} {e.good} on hand", code: "not_on_hand")
+  }
+
+  state.counters.put(viewer.counter_key(), Private(user, own))
+  counter_reply(state, user, id)
+}
+
+fn throw_out(caller: SignedIn<Text>, request: Request, id: Str, unwanted: Order) -> Response {
+  database.write(request, caller, (state, tx) => {
+    http.json_of(200, take_to_tip(edit state, tx.user_id, id, unwanted.packs))
   })
 }
