@@ -76,6 +76,9 @@ data Order { packs: Map<Text, Int>, status: Int }
 // shown.
 type Turn = by_hand(Order) | standing(StandingOrder)
 
+// What a player asked to throw out before a truck, and the status of the reply.
+data Tip { truck: Int, packs: Map<Text, Int>, status: Int }
+
 data Pack { good: Good, last_day: Int }
 
 type Model {
@@ -103,6 +106,21 @@ fn Model.deliver(edit self, order: Map<Text, Int>, day: Int) -> Bool {
   fits = @slots_used("shelf") <= 300 and @slots_used("freezer") <= 150
   if not fits { @packs.truncate(earlier) }
   fits
+}
+
+// Returns the goods of the packs that went, which is none if there's too little of any.
+fn Model.throw_out(edit self, tip: Tip) -> List<Text> {
+  has_enough = tip.packs.all((good, packs) => packs <= @on_hand(good))
+  expect tip.status == if has_enough { 200 } else { 409 }
+  if not has_enough { return [] }
+
+  unwanted = tip.packs.entry_list().flat_map(it => List.filled(it.value, it.key))
+  for good in unwanted { @remove_oldest(good) }
+  unwanted
+}
+
+fn Model.remove_oldest(edit self, good: Str) {
+  _ = @packs.remove(@packs.find_where(pack => pack.good.good == good) else panic("it's on hand"))
 }
 
 // What a standing order with these levels should show.
@@ -136,7 +154,7 @@ fn Model.shop(edit self, meal: Str, refuses: [Text]) -> Errand {
   basket = ingredients.filter_map(line => line.found)
   if basket.size < ingredients.size { return Errand { meal, outcome: "gave_up", ingredients } }
   for good in basket {
-    _ = @packs.remove(@packs.find_where(pack => pack.good.good == good) else panic("it was found"))
+    @remove_oldest(good)
     @sold.push(good)
   }
 
@@ -175,7 +193,11 @@ fn Model.serve(edit self, visit: Visit) -> Visit {
 
 fn tally(errands: [Errand], outcome: Str) -> Int { errands.count(it => it.outcome == outcome) }
 
-fn Model.fortnight(edit self, truck: Int, turn: Turn, visits: [Visit]) -> Report {
+fn Model.fortnight(edit self, truck: Int, tips: [Tip], turn: Turn, visits: [Visit]) -> Report {
+  carried_in = @packs.map(pack => pack.good.good)
+  var binned = List<Text>()
+  for tip in tips.filter(it => it.truck == truck) { binned += @throw_out(tip) }
+
   order = match turn {
     :by_hand(placed) => placed
     :standing(shown) => {
@@ -185,12 +207,10 @@ fn Model.fortnight(edit self, truck: Int, turn: Turn, visits: [Visit]) -> Report
     }
   }
 
-  carried_in = @packs.map(pack => pack.good.good)
   first_day = truck * 14 - 13
   fits = @deliver(order.packs, first_day)
   expect order.status == if fits { 200 } else { 409 }
 
-  var binned = List<Text>()
   @sold.clear()
   for day in first_day..first_day + 14 {
     for visit in visits.filter(it => it.day == day) { expect @serve(visit) == visit }
@@ -226,13 +246,14 @@ fn Model.fortnight(edit self, truck: Int, turn: Turn, visits: [Visit]) -> Report
 
 fn check_counter(
   edit model: Model,
+  tips: [Tip],
   turns: [Turn],
   visits: [Visit],
   counter: Counter?,  // A player who has left can't read theirs.
   standing: Standing,
 ) {
   var reports = List<Report>()
-  for at, turn in turns { reports.push(model.fortnight(at + 1, turn, visits)) }
+  for at, turn in turns { reports.push(model.fortnight(at + 1, tips, turn, visits)) }
   profit = reports.sum(it => it.takings - it.cost)
   if counter is some(seen) {
     expect seen.fortnights == reports and seen.profit == profit
@@ -267,6 +288,25 @@ fn order_at_random(
   Order { packs, status: season.order(player, truck, json.encode(packs)).status() }
 }
 
+// Asks three times to throw out up to four packs each of two goods.
+fn tip_at_random(
+  edit rng: Rng,
+  season: Hosted,
+  player: TestClient,
+  truck: Int,
+  catalog: Catalog,
+) -> List<Tip> {
+  List.filled_by(3, _ => {
+    var packs = Map<Text, Int>()
+    for _ in 0..2 {
+      good = rng.choice(catalog.goods) else panic("the catalog has goods")
+      packs[good.good] = rng.between(0, 4)
+    }
+
+    Tip { truck, packs, status: season.throw_out(player, json.encode(packs)).status() }
+  })
+}
+
 // Sets uneven levels that all but fill an empty counter.
 fn set_levels_at_random(edit rng: Rng, season: Hosted, player: TestClient, catalog: Catalog) {
   var levels = Map.of(catalog.goods, it => (it.good, 0))
@@ -293,10 +333,14 @@ test "every register, visit and standing agrees with a plain model" with scenari
 
     // Ann runs short of everything, and Cy runs out of room. Di leaves with her second order
     // waiting, so her counter gets nothing more. Ed has a standing order, whose levels change once,
-    // so that his old stock is in the way.
+    // so that his old stock is in the way. Bo and Ed throw some stock out before each truck.
     nothing = Order { packs: Map.of(catalog.goods, it => (it.good, 0)), status: 200 }
-    var turns = List.filled(5, List<Turn>())
+    var turns = List.filled(5, List<Turn>()), tips = List.filled(5, List<Tip>())
     for truck in 1..=fortnights {
+      for at in [1, 4] {
+        tips[at] += tip_at_random(edit rng, dry, players[at], truck, catalog)
+      }
+
       for at, most in [4, 12, 22] {
         turns[at].push(:by_hand(order_at_random(edit rng, dry, players[at], truck, catalog, most)))
       }
@@ -332,7 +376,7 @@ test "every register, visit and standing agrees with a plain model" with scenari
       counter = if standing.keeper == "di" { none } else { some(json.decode<Counter>(own.body)) }
       visits = json.decode<Diary>(players[1].get("{dry.path}/record/{standing.player}").body).visits
       var model = Model { catalog, families: record.families }
-      check_counter(edit model, turns[at], visits, counter, standing)
+      check_counter(edit model, tips[at], turns[at], visits, counter, standing)
       check_crowds(record, visits)
       all_visits += visits
     }
@@ -343,6 +387,8 @@ test "every register, visit and standing agrees with a plain model" with scenari
     expect all_visits.any(visit => visit.stayed_away)
     expect turns[2].any(turn => turn is :by_hand(order) and order.status == 409)
     expect turns[4].any(turn => turn is :standing(shown) and not shown.short.is_empty())
+    later_tips = (tips[1] + tips[4]).filter(tip => tip.truck > 1 and tip.packs.values().sum() > 0)
+    expect [200, 409].all(status => later_tips.any(tip => tip.status == status))
   })
 }
 

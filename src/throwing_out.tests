@@ -1,5 +1,6 @@
 // Throwing out stock, on the real server. The goods that a counter stocks here make no meal, so
 // nothing sells.
+import tasks
 import server/scenarios { Reply, TestClient, kill, start }
 import ./scenes { Hosted, host_season, refusal, sign_up, with_server }
 
@@ -141,5 +142,34 @@ test "nothing is thrown out after the last truck" {
 
     expect dry.throw_out(hal, `{"tea":1}`).status() == 404
     expect dry.counter(ann).int_at("free_shelf_slots") == 290
+  })
+}
+
+test "a retry under the same key throws nothing more out, even after a power failure" {
+  with_server(() => {
+    (_, ann, dry) = stocked(`{"tea":10}`)
+    careful = ann.with_header("idempotency-key", "k")
+    first = dry.throw_out(careful, `{"tea":4}`)
+    scenarios.power_loss()
+    start([])
+    expect dry.throw_out(careful, `{"tea":4}`).body == first.body
+    expect dry.counter(ann).int_at("free_shelf_slots") == 294
+  })
+}
+
+test "requests that race each other and a truck throw no pack out twice" {
+  with_server(() => {
+    (hal, ann, dry) = stocked(`{"tea":10,"pasta":10}`)
+    replies = simulate(only: [], () => tasks.map_index(4, i => {
+      if i == 0 { dry.force(hal, 2) } else { dry.throw_out(ann, `{"pasta":1,"tea":4}`) }
+    }))
+
+    expect replies.map(it => it.status()).sorted() == [200, 200, 200, 409]
+    in_time = replies[1..].count(it => it.status() == 200 and it.int_at("fortnights.size") == 1)
+    _ = dry.force(hal, 3)
+    seen = dry.counter(ann)
+    expect seen.int_at("free_shelf_slots") == 290
+    expect [1, 2].map(at => seen.int_at("fortnights.{at}.goods.tea.spoiled"))
+      == [4 * in_time, 8 - 4 * in_time]
   })
 }

@@ -1,5 +1,6 @@
 // Plays the largest season on the built server, with a crash halfway through. Half of the players
-// top up their stock by hand, and the rest by a standing order, so they all have to tie.
+// top up their stock by hand, and the rest by a standing order, so they all have to tie. Before
+// the last truck, each throws out all that they have.
 import exec
 import json { Json }
 import tasks
@@ -11,7 +12,7 @@ const players = 30
 const fortnights = 13
 const level = 11  // This many packs of every good all but fill the freezer.
 
-data Counter is Json { fortnights: List<Report> }
+data Counter is Json { free_shelf_slots: Int, free_freezer_slots: Int, fortnights: List<Report> }
 data Report { goods: Map<Text, Totals> }
 data Totals { delivered: Int, sold: Int, spoiled: Int, on_hand: Int }
 data StandingOrder is Json { levels: Map<Text, Int>, wait: Bool }
@@ -41,6 +42,21 @@ fn top_up(player: web.Client, season: Season, truck: Int, catalog: Catalog) {
   order = json.encode(Order { packs })
   request = web.Request { method: "PUT", body: :bytes("application/json", order) }
   _ = player.request("/seasons/{season.id}/orders/{truck}", request)
+}
+
+// Empties the counter, and fills it again by hand unless a standing order will.
+fn start_afresh(player: web.Client, season: Season, catalog: Catalog, is_by_hand: Bool) {
+  reports = player.get_json<Counter>("/seasons/{season.id}/counter").fortnights
+  latest = reports.last() else panic("no truck has come")
+  packs = Map.of(catalog.goods, entry => (entry.good, latest.goods[entry.good].on_hand))
+  emptied =
+    player.post_json<Counter>("/seasons/{season.id}/throw-out", json.encode(Order { packs }))
+  if emptied.free_shelf_slots + emptied.free_freezer_slots != 450 { panic("some stock is left") }
+  if not is_by_hand { return }
+
+  order = json.encode(Order { packs: Map.of(catalog.goods, entry => (entry.good, level)) })
+  request = web.Request { method: "PUT", body: :bytes("application/json", order) }
+  _ = player.request("/seasons/{season.id}/orders/{fortnights}", request)
 }
 
 fn set_levels(player: web.Client, season: Season, catalog: Catalog) {
@@ -87,6 +103,10 @@ fn main() {
   _ = tasks.map(away, i => set_levels(hopefuls[i], season, catalog))
   for truck in 1..=fortnights {
     _ = tasks.map(by_hand, i => top_up(hopefuls[i], season, truck, catalog))
+    if truck == fortnights {
+      _ = tasks.map(admitted, i => start_afresh(hopefuls[i], season, catalog, by_hand.has(i)))
+    }
+
     if truck == 7 {
       _ = exec.stop(server, :kill, 0s)
       server = start()
