@@ -267,6 +267,8 @@ test "others can't tell what a player's levels are, even by sending trucks" {
       for outsider in [hal, bob] {
         _ = dry.set_levels(outsider, `{"tea":9,"rice":1}`)
         _ = dry.order(outsider, 1, `{"tea":9}`)
+        _ = dry.throw_out(outsider, `{"tea":0}`)
+        _ = dry.throw_out(outsider, `{"tea":9}`)
       }
 
       _ = worlds.secretly_either(
