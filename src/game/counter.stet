@@ -90,17 +90,31 @@ pub fn Counter.throw_out(edit self, packs: Map<Good, Packs>) {
   }
 
   // Its orders and its past fortnights stay as they were, and so does its profit.
-  claim identical(self, Counter { ..old self, stock: @stock })
-  claim @stock.is_left_of(old @stock) and @profit() == (old self).profit()
+  claim @is_left_of(old self) and @profit() == (old self).profit()
 
   for good in Good.all {
     on_hand = @stock.on_hand(good)
     if (packs.get(good) else 0) > on_hand { fail NotOnHand { good, on_hand } }
   }
 
-  for good in Good.all {
+  for done, good in Good.all {
+    invariant @stock.is_left_of(old @stock)
+    invariant every other: Good {
+      @stock.on_hand(other)
+        == (old @stock).on_hand(other) - if Int(other) < done { packs.get(other) else 0 } else { 0 }
+    }
+
+    invariant every storage: Storage {
+      @stock.free_slots(storage) >= (old @stock).free_slots(storage)
+    }
+
     if packs.get(good) is some(unwanted) { @stock.throw_out(good, unwanted) }
   }
+}
+
+// Whether it's the earlier counter, but for packs that were thrown out.
+pub spec fn Counter.is_left_of(self, earlier: Counter) -> Bool {
+  identical(self, Counter { ..earlier, stock: @stock }) and @stock.is_left_of(earlier.stock)
 }
 
 // Whether the next truck may go without waiting for its player.

@@ -126,9 +126,30 @@ pub fn Stock.throw_out(edit self, good: Good, packs: Packs) {
   }
 
   var left = packs
-  for edit lot in @lots {
-    taken = min(left, lot.packs_of(good))
-    lot.packs -= taken
+  for at in 0..@lots.size {
+    invariant @lots.size == old @lots.size and @lots[at..] == (old @lots)[at..]
+    invariant 0 <= left <= (old @lots)[at..].sum(it => it.packs_of(good))
+    invariant left == 0 or @lots[..at].all(it => it.packs_of(good) == 0)
+    invariant every other: Good {
+      @lots.sum(it => it.packs_of(other))
+        == (old @lots).sum(it => it.packs_of(other)) - if other == good { packs - left } else { 0 }
+    }
+
+    invariant every storage: Storage {
+      @lots.sum(it => it.slots_in(storage))
+        == (old @lots).sum(it => it.slots_in(storage)) - (packs - left) * good.slots_in(storage)
+    }
+
+    invariant every i, lot in @lots {
+      was = (old @lots)[i]
+      lot.good == was.good
+        and lot.arrived == was.arrived
+        and lot.packs <= was.packs
+        and (lot.packs == was.packs or @lots[..i].all(it => it.packs_of(good) == 0))
+    }
+
+    taken = min(left, @lots[at].packs_of(good))
+    @lots[at].packs -= taken
     left -= taken
   }
 

@@ -296,6 +296,7 @@ pub fn take_to_tip(edit state: State, user: Str, id: Str, packs: Map<Good, Packs
       and old_row.read(read_as(user)) is some(was)
       and state.counters.row((id, user)) is some(new_row)
       and new_row.read(read_as(user)) is some(now)
+      and now.is_left_of(was)
       and every good: Good {
         now.stock.on_hand(good) == was.stock.on_hand(good) - (packs.get(good) else 0)
       }
