@@ -62,6 +62,7 @@ api GET /seasons/$ID/record/$PLAYER
 | `DELETE /seasons/:id/orders/:truck` | Player | Withdraws your order for the next truck |
 | `PUT /seasons/:id/standing-order` | Player | Sets the `levels` that each truck tops your stock up to, unless you order by hand. They have to fit an empty counter. With `wait` false, no truck waits for you |
 | `DELETE /seasons/:id/standing-order` | Player | Removes your standing order |
+| `POST /seasons/:id/throw-out` | Player | Throws `packs` out of your stock at once, the oldest first, with no fee or refund |
 | `POST /seasons/:id/trucks/:truck` | Host | Delivers the orders and plays the fortnight. With `?force=true`, it doesn't wait for missing orders |
 | `GET /seasons/:id/counter` | Player | Your free slots, order, standing order and profit, and each fortnight's register totals and spoiled goods |
 | `POST /seasons/:id/record` | Host | Opens the record, after the last fortnight |
@@ -83,6 +84,11 @@ haven't ordered for by hand. With `wait` true, that's only a truck that the host
 `standing_order` shows the `packs` that it would bring next, and what would still be `short` for want
 of room. Each fortnight says whether it was `from_standing_order`.
 
+To make room, throw stock out, as with `{"packs":{"tea":180}}`. If you name more of any good than you
+have, you get 409 `not_on_hand` and nothing goes. Past fortnights stay as they were, and the next one
+counts those packs in its `carried_in` and its `spoiled`. Each request throws out more, so retry one
+only with an `idempotency-key`.
+
 In the record, every pack that was `wanted` was either `bought`, `swapped` for a substitute,
 `missing` with no substitute, `put_back` because the meal lacked something else, or wanted by a
 family that `stayed_away`.
@@ -103,11 +109,19 @@ The proofs take the store and the rest of the library at their word, and are abo
   How much a grudge grows, and that it's carried from one visit to the next, are only tested.
 
 **Stock**
-- For every good, what was delivered equals what was sold, spoiled and is still on hand. Each
-  fortnight's totals come from those books, and balance too. Copying them into a reply is only tested.
+- For every good, what was delivered equals what was sold, spoiled and is still on hand. What's thrown
+  out counts as spoiled. Each fortnight's totals come from those books, carry in what the last one left
+  on hand, and balance too. Copying them into a reply is only tested.
 - Stock always fits its shelves and freezer, and none of it is past its shelf life. A pack is dated
   when it's delivered, and a day's end throws out only what won't keep. That the oldest pack sells
   first is only tested.
+
+**Throwing out**
+- A counter throws out just the packs that are named if it has them all, and otherwise nothing. Their
+  slots are freed, and its orders, its past fortnights and its profit stay as they were. No other
+  counter changes.
+- That the oldest packs go first, that the packs named are those in the request, and the order and words
+  of the refusals, are only tested.
 
 **Standing orders**
 - What a standing order brings always fits, and takes no good above its level. It leaves a good short
@@ -121,9 +135,10 @@ The proofs take the store and the rest of the library at their word, and are abo
 **Hidden demand**
 - Whatever the hidden customers and diaries are, everyone gets the same answers and refusals, even the
   host. That covers listing, reading, hosting, joining, ordering, withdrawing an order, setting or
-  removing a standing order, leaving, turning a player away, deleting a season, opening the record,
-  and whether a truck is refused. The one exception is reading a season's record, once its last truck
-  has come and it's open. Even that depends on no other season's customers or diaries.
+  removing a standing order, throwing out stock, leaving, turning a player away, deleting a season,
+  opening the record, and whether a truck is refused. The one exception is reading a season's record,
+  once its last truck has come and it's open. Even that depends on no other season's customers or
+  diaries.
 - No rule on the saved data lets demand decide a refusal. Whether those rules refuse a change, and in
   what words, depends only on how many seasons the member hosts and plays in. Nor can a rule that looks
   inside a row panic, unless the store's own checks fail.
@@ -158,9 +173,11 @@ The proofs take the store and the rest of the library at their word, and are abo
 - A new title or counter's name has passed the check for control characters, line separators and
   direction marks. That the check has the right list is tested, on every Unicode character.
 - Nobody joins a season that already has 30 players.
-- Stock only changes with a truck, which brings just the order by hand that was saved, and uses it up.
-  With none, it brings the standing order's top-up, or else nothing. That the saved orders are the ones
-  that the player sent, and that an order by hand is shown as it was saved, are only tested.
+- A truck brings just the order by hand that was saved, and uses it up. With none, it brings the
+  standing order's top-up, or else nothing. That the saved orders are the ones that the player sent,
+  and that an order by hand is shown as it was saved, are only tested.
+- Without a truck, stock only changes by having packs thrown out. Only its player can do that, and not
+  once they've left or the last truck has come.
 - A season's customers are never redrawn, and a diary is only added to.
 
 **Deleting an account.** Its clean-up marks each counter that stays as left, and replaces both names
@@ -174,7 +191,7 @@ the last truck. Names, and the numbers of fortnights and packs, are checked as t
 ### Only tested
 
 - That valid requests are accepted, and that strangers and rivals can't see your counter or your
-  standing order.
+  standing order, or tell that you threw stock out.
 - That a standing order's levels have to fit an empty counter, and what `wait` does to `has_ordered`.
 - That no truck waits for a player who has left, and that the season leaves their list and their 100.
 - That turning a player away replaces the invite, and the order of its refusals.
