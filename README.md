@@ -95,7 +95,9 @@ family that `stayed_away`.
 
 ## What's proved, and what's tested
 
-The proofs take the store and the rest of the library at their word, and are about calls that return.
+The proofs trust the store and the rest of Stet's library, and are about code that runs to its end.
+They stop short of HTTP. So for every rule below, it's only tested that a request is read as you sent
+it, and that its reply has the right figures and goes to the right caller.
 
 ### Proved
 
@@ -103,85 +105,89 @@ The proofs take the store and the rest of the library at their word, and are abo
 - A customer tries for each of their own meals, and buys for one exactly when every ingredient, or a
   substitute that they accept, is in stock. They buy a pack for each ingredient or nothing, and only
   settle if their first choice is out. No sale is ever tried on a good that's out.
-- In a fortnight, a counter sells just the whole meals that are written in its diary. That the diary's
-  visitors are the season's customers, each on their own day, is only tested.
-- A visit only loses a family if it had to swap or go without, and changes no other family's grudge.
-  How much a grudge grows, and that it's carried from one visit to the next, are only tested.
+- In a fortnight, a counter sells just the whole meals in its diary, which is the hidden list of its
+  visits. That the diary is then saved for the record, and that its visitors are the season's
+  customers, each on their own day, are only tested.
+- You only lose a family on a visit where it had to swap or go without. Nobody else's visit changes
+  its grudge against you. How much a grudge grows, and that it's carried from one visit to the next,
+  are only tested.
+
+**Customers**
+- Up to three travelers come each day, for one or two meals. One more comes each day in the season's
+  rush, which is one fortnight.
+- A family only comes on its own weekday, for three to five meals from among its favorites. Nobody
+  refuses more than three goods as substitutes.
+- A new draw of customers starts from 64 fresh random bits.
+- It's only tested that each season gets such a draw, that the customers and their order vary, that a
+  family comes every week, and that travelers keep to their kind's favorites.
 
 **Stock**
 - For every good, what was delivered equals what was sold, spoiled and is still on hand. What's thrown
-  out counts as spoiled. Each fortnight's totals come from those books, carry in what the last one left
-  on hand, and balance too. Copying them into a reply is only tested.
-- Stock always fits its shelves and freezer, and none of it is past its shelf life. A pack is dated
-  when it's delivered, and a day's end throws out only what won't keep. That the oldest pack sells
-  first is only tested.
+  out counts as spoiled.
+- Each fortnight's totals match the stock, carry in what the last one left on hand, and balance too.
+- Stock always fits its shelves and freezer, and none of it is past its shelf life, which counts from
+  the day that it's delivered. A day's end takes away only what won't keep.
+- That the oldest pack sells first is only tested. So is that a fortnight takes nothing from your stock
+  but what sells or goes off.
 
 **Throwing out**
-- A counter throws out just the packs that are named if it has them all, and otherwise nothing. Their
-  slots are freed, and its orders, its past fortnights and its profit stay as they were. No other
-  counter changes.
-- That the oldest packs go first, that the packs named are those in the request, and the order and words
-  of the refusals, are only tested.
+- If you have all the packs that you name, just those are thrown out, and otherwise none are. Their
+  slots are freed. Your orders, your past fortnights and your profit stay as they were, and so does
+  every other counter.
+- That the oldest packs go first, and the order and words of the refusals, are only tested.
 
 **Standing orders**
 - What a standing order brings always fits, and takes no good above its level. It leaves a good short
-  only when another pack of it won't fit.
-- With no order by hand, the next truck brings just the `packs` that the counter shows, or nothing if it
-  shows no standing order. A fortnight is saved as `from_standing_order` just when it had a standing
-  order and no order by hand. What's shown as `short` is only tested.
-- The function that picks who gets the next pack takes the smallest fraction that fits, and the first
-  of any that tie. That the whole sharing out follows from it is only tested, against plain models.
+  only when another pack of it won't fit. What's shown as `short` is only tested.
+- With no order by hand, the next truck brings just the `packs` that your counter shows, or nothing if
+  it shows no standing order. A fortnight is saved as `from_standing_order` just when it had a standing
+  order and no order by hand.
+- When room is short, each pack goes to the good with the smallest fraction of its level, among those
+  whose next pack fits. A tie goes to the first in the catalog. That's proved of the choice of one
+  pack, and the whole sharing out is only tested.
 
 **Hidden demand**
-- Whatever the hidden customers and diaries are, everyone gets the same answers and refusals, even the
-  host. That covers listing, reading, hosting, joining, ordering, withdrawing an order, setting or
-  removing a standing order, throwing out stock, leaving, turning a player away, deleting a season,
-  opening the record, and whether a truck is refused. The one exception is reading a season's record,
-  once its last truck has come and it's open. Even that depends on no other season's customers or
-  diaries.
-- No rule on the saved data lets demand decide a refusal. Whether those rules refuse a change, and in
-  what words, depends only on how many seasons the member hosts and plays in. Nor can a rule that looks
-  inside a row panic, unless the store's own checks fail.
-- A truck is the only one of those writes that lets demand change a season or a counter. A fortnight's
-  trade leaves a counter nothing of it but its stock and the register's totals, and shopping for a
-  meal that's given up leaves the stock as it was.
-- That doesn't limit what can be worked out from the totals. Someone who sees two counters' totals,
-  as with a second account, can tell what one of them failed to sell.
-- The proof stops at the handlers. The compiler checks that they look inside no row by another way,
-  but that they send just those answers, for the right caller, is only tested. Timing isn't covered.
-- Two other ways for demand to decide a refusal are only tested. One is the server's limits on a
-  request's time, memory and size. The other is code that fails or panics after comparing whole hidden
-  rows with `==`, which the compiler doesn't count as looking inside them. No code does that today.
-  src/privacy.tests compares the replies of seasons that have different customers.
-- The function that draws a season's customers uses 64 fresh random bits. That hosting a season calls
-  it is only tested.
-- Up to three travelers come each day, and one more in just the rush's fortnight, for one or two meals.
-  A family only comes on its own weekday, for three to five of its favorites. Nobody refuses more than
-  three goods. That a family comes every week, that a day's travelers keep to their kind's favorites,
-  and that the draws and the customers' order vary, are only tested.
+- Until a season's record is open, every answer and refusal about it comes from the seasons and
+  counters alone, and never from the hidden customers or diaries. That goes for the host too. An open
+  record shows nothing of any other season's customers or diaries.
+- Only a truck lets demand change a counter, and then only its stock and its register's totals.
+  Shopping for a meal that's given up leaves the stock as it was.
+- The checks that are made as a change is saved never refuse it because of demand. They only refuse
+  you for hosting or playing in too many seasons.
+
+That leaves these ways for demand to get out:
+- Someone who sees two counters' totals, as with a second account, can tell what one of them failed to
+  sell.
+- The stock could keep some other trace of demand, such as what a customer wanted before they settled
+  for a substitute. It keeps none today, but that isn't proved, and is only tested at a counter that
+  sells nothing.
+- A request could be refused by the server's limits on time, memory and size, or by code that compares
+  whole hidden rows with `==` and then fails. No code does that today. That neither gives demand away
+  is only tested, in src/privacy.tests.
+- How long a request takes is neither proved nor tested.
 
 **Saved data.** These hold for every route, including any that's added. Each save is checked too.
 - Only its host can change a season, and never by more than one truck at a time.
 - Every counter has traded one fortnight for each truck that its season has sent. So a truck reaches
   all of them, once, and nobody joins late. No counter or diary outlasts its season.
 - Only its player opens a counter, orders for it or changes its standing order. The host can only send
-  it a truck, or remove it.
+  it a truck, or remove it before the first one.
 - From the first truck on, a counter lasts as long as its season. Only its player can leave it, and
   then nothing more is delivered to it, and they can't come back.
-- Once a record is open, its season keeps the same counters, and the stock's books that their profits
-  come from. That the record lists and ranks them all, even those that were left, is only tested.
+- Once a record is open, its season keeps the same counters, and the deliveries and sales that their
+  profits come from. That the record lists and ranks them all, even those that were left, is only
+  tested.
 - A new title or counter's name has passed the check for control characters, line separators and
   direction marks. That the check has the right list is tested, on every Unicode character.
 - Nobody joins a season that already has 30 players.
 - A truck brings just the order by hand that was saved, and uses it up. With none, it brings the
-  standing order's top-up, or else nothing. That the saved orders are the ones that the player sent,
-  and that an order by hand is shown as it was saved, are only tested.
-- Without a truck, stock only changes by having packs thrown out. Only its player can do that, and not
-  once they've left or the last truck has come.
+  standing order's top-up, or else nothing.
+- Between trucks, your stock only changes if you throw some out. You can't once you've left, or the
+  last truck has come.
 - A season's customers are never redrawn, and a diary is only added to.
 
-**Deleting an account.** Its clean-up marks each counter that stays as left, and replaces both names
-with "A former keeper". That the clean-up is run is only tested.
+**Deleting an account.** Its clean-up marks each counter that stays as left, and replaces both the
+keeper's name and the counter's with "A former keeper". That the clean-up is run is only tested.
 
 ### Checked as it runs
 
