@@ -40,3 +40,41 @@ No bug found.
 The other named gaps did no harm that I could see. With 30 accounts deleted at once, the next truck found
 every counter left. A first truck's time said little about the meals wanted (correlations of 0.18 with one
 player and 0.05 with 30, over 150 seasons each).
+
+## 2027-01-08, at dc11fab
+No bug found. This review looked where the one above didn't.
+
+### What was tried
+On the built server:
+- The record's words and counts, in 300 seasons of three counters. All 484,164 stories, 7,097 reasons for
+  leaving and every count of meals agreed with the visits. Each season's counters met the same customers,
+  no two seasons had the same families, and no day's number of travelers foretold another's.
+- Accounts' names with each character that a counter's name refuses, and in another case or Unicode form.
+  Other content types, nulls, 11 spellings of `force`, odd methods and paths, and README.md's example.
+- 18 stops, by kill or SIGTERM, as the log began to be rewritten under 12 writers. No answered write was lost.
+- 40 kills while an account was being deleted, with a truck straight after the restart. Whenever the account
+  was gone, the truck brought its counter nothing.
+- 120 callers at once reading the longest list of seasons, record and diary. All got 200, within 1.2 s.
+- Deleting an account that hosts 20 full seasons and plays in 100 (0.2 s), and one that had left 10,000 (1.8 s).
+
+In scenes that aren't committed:
+- A full disk, where writes got 507 and play went on once it had room, and a slow disk with a power cut.
+- A throw-out retried after a power cut, a new build, a new login, 23 hours and a clock set back. It was done once.
+- A season that was left for 200 days, which still played. A deleted name was in no file two days later.
+
+### Gaps, for the owner to decide
+1. **An idempotency key does nothing on the account routes,** though README.md says that a repeat of a write
+   gets the first reply. Send `POST /join` with `{"name":"zed","password":"a long password"}` twice, under one
+   key. The second gets 409 `taken` and no token, as if a stranger had the name, though logging in works. A
+   repeated `POST /login` starts a second session, and a repeated `POST /logout` or `DELETE /me` gets 401.
+   Keeping no tokens is a fair choice, so it may only be README.md that should change.
+2. **An unwanted player can keep the invite alive by stepping out.** Hal sees Mal among his players, and she
+   leaves before he removes her. His removal gets 404 and the invite stays, so she joins again by it (201).
+   No route replaces just the invite. Hal would have to join, and then remove his own counter.
+3. **A deleted player's names can still be read from a kept reply.** Hal sends truck 1 with a key, and Bob then
+   deletes his account. Hal's repeat still shows the keeper "bob" and the counter "Bob Smith". Hal had already
+   seen them, and such replies are kept for a day.
+4. **A living player can be "A former keeper".** That's accepted as an account's name and as a counter's, and
+   then only `left` tells them from a deleted account. A counter's name can also look blank, as U+3164 does.
+5. **A host's seasons outlast the reply to `DELETE /me` by a moment,** if the host keeps no counter. In 50 of 50
+   tries, a player's next request still found the season. It was gone 50 ms later.
