@@ -29,6 +29,8 @@ pub fn Hosted.join(self, player: TestClient, name: Str = "Dingo Flat") -> Reply 
   player.post("/counters", json.object().put("invite", @invite).put("name", name).finish())
 }
 
+pub fn Hosted.replace_invite(self, host: TestClient) -> Reply { host.post("{@path}/invite", "") }
+
 // `packs` is a JSON object, such as {"bread":2}.
 pub fn Hosted.order(self, player: TestClient, truck: Int, packs: Str) -> Reply {
   player.put("{@path}/orders/{truck}", "\{\"packs\":{packs}}")
