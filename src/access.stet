@@ -42,6 +42,7 @@ pub fn invited_season(state: State, invite: Str) -> (Text, Season) {
     state.seasons.row(result.0) is some(row)
       and row.read(read_as(row.owner)) is some(season)
       and identical(season, result.1)
+      and season.invite == invite
   }
 
   (id, stored) = error.found(state.seasons.find(it => it.invite, invite))

@@ -1,5 +1,6 @@
 // Replacing a season's invite, on the real server. Hal hosts, and doesn't play.
-import server/scenarios { kill, start }
+import tasks
+import server/scenarios { TestClient, kill, start }
 import ./scenes { Hosted, host_season, refusal, sign_up, with_server }
 
 with scenarios
@@ -62,4 +63,88 @@ test "only the host replaces the invite, before the first truck, and a refusal l
       expect hal.get(dry.path).text_at("invite") == dry.invite
     }
   })
+}
+
+fn keepers(season: scenarios.Reply) -> List<Text> {
+  List
+    .filled_by(season.int_at("players.size"), at => season.text_at("players.{at}.keeper"))
+    .sorted()
+}
+
+test "a player who joins as the invite is replaced is either in the host's reply, or kept out" {
+  with_server(() => {
+    (hal, ann, bob) = (sign_up("hal"), sign_up("ann"), sign_up("bob"))
+    dry = host_season(hal, 4)
+    replies = simulate(only: [], () => tasks.map_index(3, i => match i {
+      0 => dry.join(ann)
+      1 => dry.replace_invite(hal)
+      else => dry.join(bob)
+    }))
+
+    checked = keepers(replies[1])
+    expect replies[0].status() == if checked.has("ann") { 201 } else { 404 }
+    expect replies[2].status() == if checked.has("bob") { 201 } else { 404 }
+    expect keepers(hal.get(dry.path)) == checked
+  })
+}
+
+type Guest = ann | bob
+type Move = join(Guest) | leave(Guest) | turn_away(Guest) | replace | restart
+
+test "whoever comes and goes, only the invite that the host was last given lets anyone in" (
+  moves: [Move; 8],
+) {
+  set_time_limit(120s)
+  with_server(() => {
+    (hal, guests) = (sign_up("hal"), Guest.all.map(guest => sign_up(guest.name)))
+    var dry = host_season(hal, 4), replaced = List<Hosted>()
+    var playing = Set<Text>(), ids = List.filled(guests.size, Text("unknown"))
+    for move in moves {
+      var is_replaced = false
+      match move {
+        :join(guest) => {
+          expect dry.join(guests[Int(guest)]).status()
+            == if playing.has(guest.name) { 409 } else { 201 }
+          playing.add(guest.name)
+          ids[Int(guest)] = id_of(hal, dry, guest)
+        }
+        :leave(guest) => {
+          _ = guests[Int(guest)].delete("{dry.path}/counter")
+          playing.retain(name => name != guest.name)
+        }
+        :turn_away(guest) => {
+          _ = hal.delete("{dry.path}/players/{ids[Int(guest)]}")
+          is_replaced = playing.has(guest.name)
+          playing.retain(name => name != guest.name)
+        }
+        :replace => {
+          _ = dry.replace_invite(hal)
+          is_replaced = true
+        }
+        :restart => {
+          kill()
+          start([])
+        }
+      }
+
+      if is_replaced {
+        replaced.push(dry)
+        dry.invite = hal.get(dry.path).text_at("invite")
+      }
+
+      for guest in guests {
+        for earlier in replaced { expect earlier.join(guest).status() == 404 }
+        expect not guest.get("/seasons").contains(dry.invite)
+      }
+
+      seen = hal.get(dry.path)
+      expect keepers(seen) == playing.keys().sorted() and seen.text_at("invite") == dry.invite
+    }
+  })
+}
+
+fn id_of(host: TestClient, season: Hosted, guest: Guest) -> Text {
+  seen = host.get(season.path)
+  at = if seen.text_at("players.0.keeper") == guest.name { 0 } else { 1 }
+  seen.text_at("players.{at}.id")
 }

@@ -37,6 +37,7 @@ import server/http
 import server/members
 import server/private_rows
 import server/saved_state
+import ./game/counter
 import ./game/stock
 import ./privacy
 import ./routes/accounts
@@ -78,6 +79,9 @@ claim never uses private_rows.Private.read_for_index except [
 
 // The rules can't tell what a truck's fortnight spoiled from what was thrown out under cover of it.
 claim never uses stock.Stock.throw_out except [counters.take_to_tip]
+
+// The rules can't see which invite a request gave.
+claim never uses counter.Counter.new except [counters.join_season]
 
 // A rule anywhere else would escape the claim on this one.
 claim never uses saved_state.Tx.guard_rule except [State.rules]

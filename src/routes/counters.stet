@@ -149,6 +149,15 @@ pub fn join_season(edit state: State, user: Str, keeper: Str, new: NewCounter) -
       and is_plain(opened.name)
   }
 
+  // Nobody gets a counter in any season but by the invite that it has now.
+  claim every key: (Text, Text) {
+    if state.counters.has(key) and not (old state).counters.has(key) {
+      (old state).seasons.row(key.0) is some(hosted)
+        and hosted.read(read_as(hosted.owner)) is some(season)
+        and season.invite == new.invite
+    }
+  }
+
   (id, invited) = access.invited_season(state, new.invite)
   invited.check_is_gathering()
 
