@@ -25,6 +25,7 @@
 12. Nobody but me can see or change my standing order, beyond `has_ordered`.
 13. Just the packs that I name are thrown out, all of them or none.
 14. Nobody but me can throw out my stock.
+15. Nobody joins by an invite that has been replaced.
 
 ## Other rules that a player would notice
 - The truck comes on a fortnight's first morning, which is the first day of a good's shelf life.
@@ -86,6 +87,9 @@
 - Until the first truck, the host may remove any counter, even their own, and its order goes with it.
   That replaces the invite, and the player may rejoin by the new one. The refusals, in order, are 404
   for a stranger, 403 `host_only`, 409 `season_started`, and 404 for an unknown player.
+- Until the first truck, the host may replace the invite as often as they like, even with no players.
+  The old one then gets 404, like any unknown one. The refusals, in order, are 404 for a stranger, 403
+  `host_only` and 409 `season_started`, and they leave the invite as it was.
 - A season has at most 30 players. A member hosts at most 20 seasons, and plays in at most 100.
   Titles and counters' names have at most 80 characters.
 - A new title or counter's name gets 400 `bad_request`, with its `field`, if it has a control character

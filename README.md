@@ -16,8 +16,9 @@ host may play, and sees nothing early. Even a perfect keeper may lose a family, 
 don't last until the next truck.
 
 Demand is only hidden from someone who has one counter. A second one, under another account, can
-reveal it, and nobody can tell whether two accounts are one person. So a host should check the players
-before the first truck, and remove any that they don't know.
+reveal it, and nobody can tell whether two accounts are one person. So before the first truck, a host
+should first replace the invite, so that nobody else can join, and then check the players and remove any
+that they don't know. Check with care, since two names can look alike, as "ann" does if its "a" is Cyrillic.
 
 ## Running it
 
@@ -69,6 +70,7 @@ api GET /seasons/$ID/record/$PLAYER
 | `GET /seasons/:id/record` | Host, player | The standings, who stopped coming and why, and each family's tastes |
 | `GET /seasons/:id/record/:player` | Host, player | Every visit to one counter, and the true demand for each good |
 | `DELETE /seasons/:id/counter` | Player | Leaves the season. Once the first truck has come, the counter trades on and stays in the record, marked `left` |
+| `POST /seasons/:id/invite` | Host | Before the first truck, replaces the invite, and returns the season with the new one. Its players and their orders stay |
 | `DELETE /seasons/:id/players/:player` | Host | Before the first truck, removes a counter by its `id` in `players`, and replaces the invite |
 | `DELETE /seasons/:id` | Host | Deletes the season |
 | `GET /healthz` | Anyone | Says whether the server is ready |
@@ -186,6 +188,10 @@ That leaves these ways for demand to get out:
   last truck has come.
 - A season's customers are never redrawn, and a diary is only added to.
 
+**Invites.** Nobody joins a season but by the invite that it has at that moment. Replacing the invite
+saves the new one in its place, and changes no counter. That a new invite is random, and so unlike any
+earlier one, is only tested.
+
 **Deleting an account.** Its clean-up marks each counter that stays as left, and replaces both the
 keeper's name and the counter's with "A former keeper". That the clean-up is run is only tested.
 
@@ -200,12 +206,13 @@ the last truck. Names, and the numbers of fortnights and packs, are checked as t
   standing order, or tell that you threw stock out.
 - That a standing order's levels have to fit an empty counter, and what `wait` does to `has_ordered`.
 - That no truck waits for a player who has left, and that the season leaves their list and their 100.
-- That turning a player away replaces the invite, and the order of its refusals.
+- That only the host is shown the invite, that turning a player away replaces it, and the refusals of
+  either way to replace it.
 - That seasons which were saved with names that are now refused, or before there were standing orders,
   still open and play.
 - That a truck is saved whole or not at all, through races, crashes and disk failures.
 - Takings, profit, ranks, grudges and the record's visits. src/replay.tests plays a season on the
   server, and works those out again on a plain model.
-- Which substitute is taken first, the record's demand and stories, and invites.
+- Which substitute is taken first, and the record's demand and stories.
 - That a member is held to 2,000 idempotency keys, and that those are enough to play 100 of
   the longest seasons and host 20 in a day.

@@ -14,6 +14,8 @@
 //   and the claim on `State.rules` does as much for a refusal that comes as a change is saved.
 // - One season's record gives away another's customers. `add_district` is proved to draw a new
 //   seed.
+// - Someone joins by an invite that has been replaced. The claims on `counters.join_season` and
+//   `seasons.change_invite` rule that out, and a claim below lets nothing else open a counter.
 // - A truck brings the wrong goods, misses a counter, comes twice, or isn't sent by the host. The
 //   claims on `Counter.trade_fortnight` and `State.rules` refuse those.
 // - A standing order overstocks a good, wastes room, or brings other than what its player was
@@ -54,6 +56,7 @@ claim never uses private_rows.read_as except [
   seasons.season_reply,
   seasons.add_season,
   seasons.delete_season,
+  seasons.change_invite,
   seasons.turn_away,
   counters.counter_reply,
   counters.join_season,

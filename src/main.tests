@@ -95,7 +95,7 @@ fn set_up_customer(name: Str) -> Customer {
   expect gathering.join(host, "{name}'s spare counter").status() == 201
   player = host.get(gathering.path).text_at("players.0.id")
   expect host.delete("{gathering.path}/players/{player}").status() == 204
-  gathering.invite = host.get(gathering.path).text_at("invite")
+  gathering.invite = gathering.replace_invite(host).text_at("invite")
   expect gathering.join(host, "{name}'s next counter").status() == 201
   Customer { people: [host], leavers: [(spare, spare.new_request("POST", "/logout", ""))] }
 }

@@ -27,6 +27,7 @@ pub type Write =
   | throw_out(packs: Map<Good, Packs>)
   | leave
   | disown
+  | change_invite(invite: Text)
   | turn_away(player: Text, invite: Text)
   | open_record
   | delete
@@ -67,6 +68,7 @@ fn carry_out(edit state: State, user: Str, id: Str, write: Write) -> Answer {
     :throw_out(packs) => return :counter(counters.take_to_tip(edit state, user, id, packs))
     :leave => counters.leave_season(edit state, user, id)
     :disown => state.disown_counter((id, user))
+    :change_invite(invite) => return :season(seasons.change_invite(edit state, user, id, invite))
     :turn_away(player, invite) => seasons.turn_away(edit state, user, id, player, invite)
     :open_record => return :season(records.open_to_players(edit state, user, id))
     :delete => seasons.delete_season(edit state, user, id)

@@ -3,7 +3,7 @@ import codec
 import error
 import json { Json }
 import server/http { Created, Reply, Request, Response, SignedIn }
-import server/private_rows { Private }
+import server/private_rows { Private, read_as }
 import server/verbs { Verbs }
 import ../access { Player }
 import ../game/season { Fortnights, NewName, Phase, Season }
@@ -15,6 +15,7 @@ pub fn add_routes(edit router: http.Router<Text>) {
   router.read("GET /seasons", list)
   router.read("GET /seasons/:id", show)
   router.write("DELETE /seasons/:id", delete)
+  router.write("POST /seasons/:id/invite", replace_invite)
   router.write("DELETE /seasons/:id/players/:player", remove_player)
 }
 
@@ -89,6 +90,28 @@ fn delete(caller: SignedIn<Text>, request: Request, id: Str) -> Response {
   database.write(request, caller, (state, tx) => {
     delete_season(edit state, tx.user_id, id)
     http.empty(204)
+  })
+}
+
+pub fn change_invite(edit state: State, user: Str, id: Str, invite: Str) -> SeasonReply {
+  // The invite is replaced, and the players and their orders stay.
+  claim identical(state.counters, old state.counters)
+  claim if succeeds {
+    state.seasons.row(id) is some(row)
+      and row.read(read_as(row.owner)) is some(season)
+      and season.invite == invite
+  }
+
+  viewer = access.viewer_for(state, user, id)
+  viewer.check_is_host()
+  viewer.season.check_is_gathering()
+  state.seasons.put(id, Private(user, Season { ..viewer.season, invite }))
+  season_reply(state, user, id)
+}
+
+fn replace_invite(caller: SignedIn<Text>, request: Request, id: Str) -> Response {
+  database.write(request, caller, (state, tx) => {
+    http.json_of(200, change_invite(edit state, tx.user_id, id, new_invite()))
   })
 }
 
