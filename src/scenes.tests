@@ -50,8 +50,10 @@ pub fn Hosted.remove_levels(self, player: TestClient) -> Reply {
   player.delete("{@path}/standing-order")
 }
 
-pub fn Hosted.throw_out(self, player: TestClient, packs: Str) -> Reply {
-  player.post("{@path}/throw-out", "\{\"packs\":{packs}}")
+// `next_truck` is any JSON, and is left out if it's none.
+pub fn Hosted.throw_out(self, player: TestClient, packs: Str, next_truck: Str? = none) -> Reply {
+  rest = if next_truck is some(given) { ",\"next_truck\":{given}" } else { "" }
+  player.post("{@path}/throw-out", "\{\"packs\":{packs}{rest}}")
 }
 
 pub fn Hosted.counter(self, player: TestClient) -> Reply { player.get("{@path}/counter") }

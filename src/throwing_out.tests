@@ -145,6 +145,42 @@ test "nothing is thrown out after the last truck" {
   })
 }
 
+test "a throw-out that comes too late for its truck leaves the goods that the truck brought" {
+  with_server(() => {
+    (hal, ann, dry) = stocked(`{"eggs":20}`)
+    _ = dry.order(ann, 2, `{"eggs":20}`)
+    _ = dry.send(hal, 2)
+    before = dry.counter(ann)
+    expect before.int_at("fortnights.1.goods.eggs.spoiled") == 20
+    for (packs, truck) in [(`{"eggs":20}`, "2"), (`{"eggs":21}`, "2"), (`{}`, "4")] {
+      refused = dry.throw_out(ann, packs, truck)
+      expect refusal(refused) == "409 wrong_truck"
+      expect refused.body == dry.order(ann, 2, `{}`).body
+    }
+
+    expect dry.counter(ann).body == before.body and before.int_at("free_shelf_slots") == 280
+    expect refusal(dry.throw_out(ann, `{"eggs":21}`, "3")) == "409 not_on_hand"
+    expect dry.throw_out(ann, `{"eggs":5}`, "3").status() == 200
+    expect dry.throw_out(ann, `{"eggs":5}`).int_at("free_shelf_slots") == 290
+    expect dry.throw_out(ann, `{"eggs":5}`, "null").int_at("free_shelf_slots") == 295
+  })
+}
+
+test "a throw-out's truck has to be a whole number, and comes after the other refusals" {
+  with_server(() => {
+    (hal, ann, dry) = stocked(`{"tea":10}`, fortnights: 1)
+    expect refusal(dry.throw_out(ann, `{"tea":1}`, "1")) == "409 season_ended"
+    expect refusal(dry.throw_out(hal, `{"tea":1}`, "1")) == "404 not_found"
+    for truck in ["1.5", `"1"`, "true", "[1]", `{}`] {
+      refused = dry.throw_out(ann, `{"tea":1}`, truck)
+      expect refused.status() == 400 and refused.text_at("field") == "next_truck"
+    }
+
+    expect dry.counter(ann).int_at("free_shelf_slots") == 290
+    expect ann.put("{dry.path}/orders/1", `{"packs":{},"next_truck":1}`).status() == 400
+  })
+}
+
 test "a retry under the same key throws nothing more out, even after a power failure" {
   with_server(() => {
     (_, ann, dry) = stocked(`{"tea":10}`)
