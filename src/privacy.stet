@@ -24,7 +24,7 @@ pub type Write =
   | withdraw(truck: Int)
   | set_standing_order(StandingOrder)
   | remove_standing_order
-  | throw_out(packs: Map<Good, Packs>)
+  | throw_out(packs: Map<Good, Packs>, next_truck: Int?)
   | leave
   | disown
   | change_invite(invite: Text)
@@ -65,7 +65,8 @@ fn carry_out(edit state: State, user: Str, id: Str, write: Write) -> Answer {
     :set_standing_order(standing) =>
       return :counter(counters.take_standing_order(edit state, user, id, standing))
     :remove_standing_order => counters.drop_standing_order(edit state, user, id)
-    :throw_out(packs) => return :counter(counters.take_to_tip(edit state, user, id, packs))
+    :throw_out(packs, next_truck) =>
+      return :counter(counters.take_to_tip(edit state, user, id, packs, next_truck))
     :leave => counters.leave_season(edit state, user, id)
     :disown => state.disown_counter((id, user))
     :change_invite(invite) => return :season(seasons.change_invite(edit state, user, id, invite))

@@ -209,3 +209,21 @@ test "requests that race each other and a truck throw no pack out twice" {
       == [4 * in_time, 8 - 4 * in_time]
   })
 }
+
+test "a throw-out that races the truck that it names never takes what that truck brought" {
+  with_server(() => {
+    (hal, ann, dry) = stocked(`{"eggs":20}`)
+    _ = dry.order(ann, 2, `{"eggs":20}`)
+    replies = simulate(only: [], () => tasks.map_index(2, i => {
+      if i == 0 { dry.send(hal, 2) } else { dry.throw_out(ann, `{"eggs":20}`, "2") }
+    }))
+
+    if replies[1].status() == 200 {
+      expect replies[1].int_at("fortnights.size") == 1
+    } else {
+      expect refusal(replies[1]) == "409 wrong_truck"
+    }
+
+    expect replies[0].status() == 200 and dry.counter(ann).int_at("free_shelf_slots") == 280
+  })
+}

@@ -293,7 +293,21 @@ fn remove_standing_order(caller: SignedIn<Text>, request: Request, id: Str) -> R
   })
 }
 
-pub fn take_to_tip(edit state: State, user: Str, id: Str, packs: Map<Good, Packs>) -> CounterReply {
+pub fn take_to_tip(
+  edit state: State,
+  user: Str,
+  id: Str,
+  packs: Map<Good, Packs>,
+  next_truck: Int?,
+) -> CounterReply {
+  // A request that names any truck but the next is refused, and throws nothing out.
+  claim if next_truck is some(named)
+      and (old state).seasons.row(id) is some(hosted)
+      and hosted.read(read_as(hosted.owner)) is some(season)
+      and named != season.trucks_sent + 1 {
+    fails and identical(state.counters, old state.counters)
+  }
+
   // Nobody else's counter changes.
   claim every key: (Text, Text) {
     (key.0 == id and key.1 == user) or is_untouched(old state, state, key)
@@ -324,6 +338,6 @@ pub fn take_to_tip(edit state: State, user: Str, id: Str, packs: Map<Good, Packs
 
 fn throw_out(caller: SignedIn<Text>, request: Request, id: Str, unwanted: Order) -> Response {
   database.write(request, caller, (state, tx) => {
-    http.json_of(200, take_to_tip(edit state, tx.user_id, id, unwanted.packs))
+    http.json_of(200, take_to_tip(edit state, tx.user_id, id, unwanted.packs, none))
   })
 }
