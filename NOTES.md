@@ -26,6 +26,7 @@
 13. Just the packs that I name are thrown out, all of them or none.
 14. Nobody but me can throw out my stock.
 15. Nobody joins by an invite that has been replaced.
+16. A throw-out that names any truck but the next throws nothing out.
 
 ## Other rules that a player would notice
 - The truck comes on a fortnight's first morning, which is the first day of a good's shelf life.
@@ -67,8 +68,10 @@
   and their slots are free at once, for an order by hand or a standing order. There's no fee and no
   refund, and nobody else is told. Zeros, or no goods at all, throw nothing out.
 - Throwing out is refused, in order, with 400 for its body (as for an order), 404 for anyone with no
-  counter there, 409 `season_ended` and 409 `not_on_hand`. That names the first good in the catalog that
-  there's too little of, and says how many are on hand.
+  counter there, 409 `season_ended`, 409 `wrong_truck` and 409 `not_on_hand`. That names the first good
+  in the catalog that there's too little of, and says how many are on hand.
+- A throw-out's `next_truck` may be left out or null, and then no truck is checked. Anything else but a
+  whole number gets 400 with that `field`, as does one that has an exponent or doesn't fit in 64 bits.
 - A fortnight's `carried_in` is always the last one's `on_hand`. Packs that were thrown out in between
   are in its `carried_in` and its `spoiled`, even if none of that good was left. Until that truck comes,
   they're in no fortnight's `spoiled`, and show only in the free slots and the standing order.

@@ -63,7 +63,7 @@ api GET /seasons/$ID/record/$PLAYER
 | `DELETE /seasons/:id/orders/:truck` | Player | Withdraws your order for the next truck |
 | `PUT /seasons/:id/standing-order` | Player | Sets the `levels` that each truck tops your stock up to, unless you order by hand. They have to fit an empty counter. With `wait` false, no truck waits for you |
 | `DELETE /seasons/:id/standing-order` | Player | Removes your standing order |
-| `POST /seasons/:id/throw-out` | Player | Throws `packs` out of your stock at once, the oldest first, with no fee or refund |
+| `POST /seasons/:id/throw-out` | Player | Throws `packs` out of your stock at once, the oldest first, with no fee or refund. It may name the `next_truck` |
 | `POST /seasons/:id/trucks/:truck` | Host | Delivers the orders and plays the fortnight. With `?force=true`, it doesn't wait for missing orders |
 | `GET /seasons/:id/counter` | Player | Your free slots, order, standing order and profit, and each fortnight's register totals and spoiled goods |
 | `POST /seasons/:id/record` | Host | Opens the record, after the last fortnight |
@@ -86,10 +86,12 @@ haven't ordered for by hand. With `wait` true, that's only a truck that the host
 `standing_order` shows the `packs` that it would bring next, and what would still be `short` for want
 of room. Each fortnight says whether it was `from_standing_order`.
 
-To make room, throw stock out, as with `{"packs":{"tea":180}}`. If you name more of any good than you
-have, you get 409 `not_on_hand` and nothing goes. Past fortnights stay as they were, and the next one
-counts those packs in its `carried_in` and its `spoiled`. Each request throws out more, so retry one
-only with an `idempotency-key`.
+To make room for truck 2, throw stock out, as with `{"packs":{"tea":180},"next_truck":2}`. If that isn't
+the next truck, you get 409 `wrong_truck` and nothing goes. You may leave `next_truck` out, but a late
+request can then take goods that have just come. If you name more of any good than you have, you get
+409 `not_on_hand` and nothing goes. Past fortnights stay as they were, and the next one counts those
+packs in its `carried_in` and its `spoiled`. Each request throws out more, so retry one only with an
+`idempotency-key`.
 
 In the record, every pack that was `wanted` was either `bought`, `swapped` for a substitute,
 `missing` with no substitute, `put_back` because the meal lacked something else, or wanted by a
@@ -136,6 +138,7 @@ it, and that its reply has the right figures and goes to the right caller.
 - If you have all the packs that you name, just those are thrown out, and otherwise none are. Their
   slots are freed. Your orders, your past fortnights and your profit stay as they were, and so does
   every other counter.
+- A throw-out that names any truck but the next is refused, and throws nothing out.
 - That the oldest packs go first, and the order and words of the refusals, are only tested.
 
 **Standing orders**

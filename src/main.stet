@@ -7,6 +7,8 @@
 // - Goods go missing, overfill a counter or are sold spoiled. The claims on `Stock` rule those out.
 // - More or less is thrown out than a player named, or it drops out of their totals. The claims on
 //   `Counter.throw_out` and `register.fortnight_totals` rule those out.
+// - A late throw-out takes what a truck has just brought. If it names its truck, the claim on
+//   `counters.take_to_tip` rules that out.
 // - Someone else throws out a player's stock. `State.rules` refuses that between trucks, and the
 //   claim on `counters.take_to_tip` rules it out for the one function that may throw any out.
 // - Demand gets out before the record is open. It's kept by hidden.stet, and privacy.stet proves

@@ -22,6 +22,8 @@ fn probe(season: Hosted, callers: [TestClient], truck: Int) -> List<Reply> {
     season.remove_levels(caller),
     season.throw_out(caller, `{"rice":0}`),
     season.throw_out(caller, `{"rice":301}`),
+    season.throw_out(caller, `{"rice":0}`, "{truck}"),
+    season.throw_out(caller, `{"rice":1}`, "{truck + 1}"),
     season.withdraw(caller, truck),
     season.withdraw(caller, truck + 1),
   ])

@@ -328,6 +328,7 @@ pub fn take_to_tip(
   viewer = access.viewer_for(state, user, id)
   var own = access.own_counter(state, viewer)
   _ = viewer.season.check_has_next()
+  if next_truck is some(truck) { viewer.season.check_is_next(truck) }
   own.throw_out(packs) catch e {
     fail error.conflict("you have {e.on_hand} {e.good} on hand", code: "not_on_hand")
   }
@@ -336,8 +337,10 @@ pub fn take_to_tip(
   counter_reply(state, user, id)
 }
 
-fn throw_out(caller: SignedIn<Text>, request: Request, id: Str, unwanted: Order) -> Response {
+data Unwanted is Json { packs: Map<Good, Packs>, next_truck: Int? }
+
+fn throw_out(caller: SignedIn<Text>, request: Request, id: Str, unwanted: Unwanted) -> Response {
   database.write(request, caller, (state, tx) => {
-    http.json_of(200, take_to_tip(edit state, tx.user_id, id, unwanted.packs, none))
+    http.json_of(200, take_to_tip(edit state, tx.user_id, id, unwanted.packs, unwanted.next_truck))
   })
 }
