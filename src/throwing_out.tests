@@ -40,6 +40,28 @@ test "throwing out makes room for the next order, and changes no profit or past 
   })
 }
 
+test "a counter shows what's on hand now, and its past fortnights keep their figures" {
+  with_server(() => {
+    (hal, ann) = (sign_up("hal"), sign_up("ann"))
+    dry = host_season(hal, 4)
+    expect dry.join(ann).json_at("on_hand") == `{}`
+    expect dry.order(ann, 1, `{"tea":200,"pasta":5}`).json_at("on_hand") == `{}`
+    _ = dry.send(hal, 1)
+    expect dry.counter(ann).json_at("on_hand") == `{"pasta":5,"tea":200}`
+
+    emptied = dry.throw_out(ann, `{"tea":180,"pasta":5}`)
+    expect emptied.json_at("on_hand") == `{"tea":20}`
+    expect emptied.int_at("fortnights.0.goods.tea.on_hand") == 200
+
+    _ = dry.force(hal, 2)
+    seen = dry.counter(ann)
+    expect seen.json_at("on_hand") == `{"tea":20}`
+    expect seen.json_at("fortnights.1.goods.tea")
+      == `{"carried_in":200,"delivered":0,"sold":0,"spoiled":180,"on_hand":20,"takings":0.00}`
+    expect dry.set_levels(ann, `{"tea":30}`).json_at("on_hand") == `{"tea":20}`
+  })
+}
+
 test "a standing order goes by the stock that's left, even if it brings the same good back" {
   with_server(() => {
     (hal, ann, dry) = stocked(`{"tea":296}`)
@@ -161,8 +183,8 @@ test "a throw-out that comes too late for its truck leaves the goods that the tr
     expect dry.counter(ann).body == before.body and before.int_at("free_shelf_slots") == 280
     expect refusal(dry.throw_out(ann, `{"eggs":21}`, "3")) == "409 not_on_hand"
     expect dry.throw_out(ann, `{"eggs":5}`, "3").status() == 200
-    expect dry.throw_out(ann, `{"eggs":5}`).int_at("free_shelf_slots") == 290
-    expect dry.throw_out(ann, `{"eggs":5}`, "null").int_at("free_shelf_slots") == 295
+    expect dry.throw_out(ann, `{"eggs":5}`).json_at("on_hand") == `{"eggs":10}`
+    expect dry.throw_out(ann, `{"eggs":5}`, "null").json_at("on_hand") == `{"eggs":5}`
   })
 }
 
@@ -176,7 +198,7 @@ test "a throw-out's truck has to be a whole number, and comes after the other re
       expect refused.status() == 400 and refused.text_at("field") == "next_truck"
     }
 
-    expect dry.counter(ann).int_at("free_shelf_slots") == 290
+    expect dry.counter(ann).json_at("on_hand") == `{"tea":10}`
     expect ann.put("{dry.path}/orders/1", `{"packs":{},"next_truck":1}`).status() == 400
   })
 }
