@@ -15,6 +15,7 @@ data Ingredient { wanted: Text, substitutes: List<Text> }
 data Counter is Json {
   free_shelf_slots: Int,
   free_freezer_slots: Int,
+  on_hand: Map<Text, Int>,
   profit: Money,
   fortnights: List<Report>,
 }
@@ -76,8 +77,9 @@ data Order { packs: Map<Text, Int>, status: Int }
 // shown.
 type Turn = by_hand(Order) | standing(StandingOrder)
 
-// What a player asked to throw out before a truck, and the status of the reply.
-data Tip { truck: Int, packs: Map<Text, Int>, status: Int }
+// What a player asked to throw out before a truck, the truck that they named if any, and the status
+// of the reply. If that's 200, `shown` is the counter in it.
+data Tip { truck: Int, named: Int?, packs: Map<Text, Int>, status: Int, shown: Counter? }
 
 data Pack { good: Good, last_day: Int }
 
@@ -96,6 +98,14 @@ fn Model.slots_used(self, storage: Str) -> Int {
   @packs.sum(pack => if pack.good.storage == storage { pack.good.slots } else { 0 })
 }
 
+// A counter shows the packs that it has now, in the catalog's order, and the room that they leave.
+fn Model.check_stock(self, shown: Counter) {
+  held = @catalog.goods.map(it => (it.good, @on_hand(it.good))).filter(it => it.1 > 0)
+  expect shown.on_hand.entry_list().map(it => (it.key, it.value)) == held
+  expect shown.free_shelf_slots == 300 - @slots_used("shelf")
+  expect shown.free_freezer_slots == 150 - @slots_used("freezer")
+}
+
 // Returns false, and delivers nothing, if the order doesn't fit.
 fn Model.deliver(edit self, order: Map<Text, Int>, day: Int) -> Bool {
   earlier = @packs.size
@@ -108,14 +118,17 @@ fn Model.deliver(edit self, order: Map<Text, Int>, day: Int) -> Bool {
   fits
 }
 
-// Returns the goods of the packs that went, which is none if there's too little of any.
+// Returns the goods of the packs that went, which is none if there's too little of any, or if
+// another truck is named.
 fn Model.throw_out(edit self, tip: Tip) -> List<Text> {
-  has_enough = tip.packs.all((good, packs) => packs <= @on_hand(good))
-  expect tip.status == if has_enough { 200 } else { 409 }
-  if not has_enough { return [] }
+  is_allowed = tip.packs.all((good, packs) => packs <= @on_hand(good))
+    and (tip.named is none or tip.named == tip.truck)
+  expect tip.status == if is_allowed { 200 } else { 409 }
+  if not is_allowed { return [] }
 
   unwanted = tip.packs.entry_list().flat_map(it => List.filled(it.value, it.key))
   for good in unwanted { @remove_oldest(good) }
+  @check_stock(tip.shown else panic("it was allowed"))
   unwanted
 }
 
@@ -257,8 +270,7 @@ fn check_counter(
   profit = reports.sum(it => it.takings - it.cost)
   if counter is some(seen) {
     expect seen.fortnights == reports and seen.profit == profit
-    expect seen.free_shelf_slots == 300 - model.slots_used("shelf")
-    expect seen.free_freezer_slots == 150 - model.slots_used("freezer")
+    model.check_stock(seen)
   }
 
   expect standing.left == (counter is none)
@@ -288,7 +300,7 @@ fn order_at_random(
   Order { packs, status: season.order(player, truck, json.encode(packs)).status() }
 }
 
-// Asks three times to throw out up to four packs each of two goods.
+// Asks four times to throw out up to four packs each of two goods. One request names a past truck.
 fn tip_at_random(
   edit rng: Rng,
   season: Hosted,
@@ -296,14 +308,17 @@ fn tip_at_random(
   truck: Int,
   catalog: Catalog,
 ) -> List<Tip> {
-  List.filled_by(3, _ => {
+  named_trucks: List<Int?> = [none, truck, truck - 1, none]
+  named_trucks.map(named => {
     var packs = Map<Text, Int>()
     for _ in 0..2 {
       good = rng.choice(catalog.goods) else panic("the catalog has goods")
       packs[good.good] = rng.between(0, 4)
     }
 
-    Tip { truck, packs, status: season.throw_out(player, json.encode(packs)).status() }
+    reply = season.throw_out(player, json.encode(packs), json.encode(named))
+    shown = if reply.status() == 200 { some(json.decode<Counter>(reply.body)) } else { none }
+    Tip { truck, named, packs, status: reply.status(), shown }
   })
 }
 
@@ -388,7 +403,8 @@ test "every register, visit and standing agrees with a plain model" with scenari
     expect turns[2].any(turn => turn is :by_hand(order) and order.status == 409)
     expect turns[4].any(turn => turn is :standing(shown) and not shown.short.is_empty())
     later_tips = (tips[1] + tips[4]).filter(tip => tip.truck > 1 and tip.packs.values().sum() > 0)
-    expect [200, 409].all(status => later_tips.any(tip => tip.status == status))
+    in_time = later_tips.filter(tip => tip.named != tip.truck - 1)
+    expect [200, 409].all(status => in_time.any(tip => tip.status == status))
   })
 }
 
