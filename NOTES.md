@@ -1,9 +1,7 @@
 # Notes
 
 ## Open questions about the spec
-- Should a player be able to tell what they threw out from what went off? Goods delivered have to equal
-  those sold, spoiled and on hand, and past fortnights can't change. So for now thrown-out packs are
-  part of the next fortnight's `spoiled`, and have no figure of their own.
+None.
 
 ## Rules that must always hold
 1. A customer buys for a meal only when every ingredient, or a substitute that they accept, is in
@@ -73,8 +71,10 @@
 - A throw-out's `next_truck` may be left out or null, and then no truck is checked. Anything else but a
   whole number gets 400 with that `field`, as does one that has an exponent or doesn't fit in 64 bits.
 - A fortnight's `carried_in` is always the last one's `on_hand`. Packs that were thrown out in between
-  are in its `carried_in` and its `spoiled`, even if none of that good was left. Until that truck comes,
-  they're in no fortnight's `spoiled`, and show only in the free slots and the standing order.
+  are in its `carried_in` and its `spoiled`, even if none of that good was left, and have no figure of
+  their own. Until that truck comes, they're in no fortnight's `spoiled`.
+- A counter's own `on_hand` is in the catalog's order, leaves out zeros, and is `{}` if it has nothing.
+  It stays after the last truck.
 - Totals are for each good, over the whole fortnight, and leave out the goods that the counter didn't
   stock. They never say who bought, or on which day.
 - Until the record opens, others see only a counter's name, its keeper, and whether it has ordered.

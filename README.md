@@ -65,7 +65,7 @@ api GET /seasons/$ID/record/$PLAYER
 | `DELETE /seasons/:id/standing-order` | Player | Removes your standing order |
 | `POST /seasons/:id/throw-out` | Player | Throws `packs` out of your stock at once, the oldest first, with no fee or refund. It may name the `next_truck` |
 | `POST /seasons/:id/trucks/:truck` | Host | Delivers the orders and plays the fortnight. With `?force=true`, it doesn't wait for missing orders |
-| `GET /seasons/:id/counter` | Player | Your free slots, order, standing order and profit, and each fortnight's register totals and spoiled goods |
+| `GET /seasons/:id/counter` | Player | Your stock `on_hand`, free slots, order, standing order and profit, and each fortnight's register totals and spoiled goods |
 | `POST /seasons/:id/record` | Host | Opens the record, after the last fortnight |
 | `GET /seasons/:id/record` | Host, player | The standings, who stopped coming and why, and each family's tastes |
 | `GET /seasons/:id/record/:player` | Host, player | Every visit to one counter, and the true demand for each good |
@@ -85,6 +85,9 @@ A standing order, such as `{"levels":{"tea":10,"milk":6},"wait":true}`, serves e
 haven't ordered for by hand. With `wait` true, that's only a truck that the host forces. Your counter's
 `standing_order` shows the `packs` that it would bring next, and what would still be `short` for want
 of room. Each fortnight says whether it was `from_standing_order`.
+
+Every reply that shows your counter has its `on_hand`, such as `{"pasta":5,"tea":20}`. That's the packs
+that you have now, and doesn't count what's on order. A fortnight's own `on_hand` is what it ended with.
 
 To make room for truck 2, throw stock out, as with `{"packs":{"tea":180},"next_truck":2}`. If that isn't
 the next truck, you get 409 `wrong_truck` and nothing goes. You may leave `next_truck` out, but a late
@@ -129,6 +132,8 @@ it, and that its reply has the right figures and goes to the right caller.
 - For every good, what was delivered equals what was sold, spoiled and is still on hand. What's thrown
   out counts as spoiled.
 - Each fortnight's totals match the stock, carry in what the last one left on hand, and balance too.
+- Your counter's `on_hand` gives the packs of each good that you have now. That it's in the catalog's
+  order, and leaves out zeros, is only tested.
 - Stock always fits its shelves and freezer, and none of it is past its shelf life, which counts from
   the day that it's delivered. A day's end takes away only what won't keep.
 - That the oldest pack sells first is only tested. So is that a fortnight takes nothing from your stock

@@ -12,7 +12,14 @@ const players = 30
 const fortnights = 13
 const level = 11  // This many packs of every good all but fill the freezer.
 
-data Counter is Json { free_shelf_slots: Int, free_freezer_slots: Int, fortnights: List<Report> }
+data Counter is Json {
+  free_shelf_slots: Int,
+  free_freezer_slots: Int,
+  on_hand: Map<Text, Int>,
+  fortnights: List<Report>,
+}
+
+data Unwanted is Json { packs: Map<Text, Int>, next_truck: Int }
 data Report { goods: Map<Text, Totals> }
 data Totals { delivered: Int, sold: Int, spoiled: Int, on_hand: Int }
 data StandingOrder is Json { levels: Map<Text, Int>, wait: Bool }
@@ -46,11 +53,9 @@ fn top_up(player: web.Client, season: Season, truck: Int, catalog: Catalog) {
 
 // Empties the counter, and fills it again by hand unless a standing order will.
 fn start_afresh(player: web.Client, season: Season, catalog: Catalog, is_by_hand: Bool) {
-  reports = player.get_json<Counter>("/seasons/{season.id}/counter").fortnights
-  latest = reports.last() else panic("no truck has come")
-  packs = Map.of(catalog.goods, entry => (entry.good, latest.goods[entry.good].on_hand))
-  emptied =
-    player.post_json<Counter>("/seasons/{season.id}/throw-out", json.encode(Order { packs }))
+  packs = player.get_json<Counter>("/seasons/{season.id}/counter").on_hand
+  unwanted = json.encode(Unwanted { packs, next_truck: fortnights })
+  emptied = player.post_json<Counter>("/seasons/{season.id}/throw-out", unwanted)
   if emptied.free_shelf_slots + emptied.free_freezer_slots != 450 { panic("some stock is left") }
   if not is_by_hand { return }
 
@@ -98,6 +103,10 @@ fn main() {
     .map_index(hopefuls.size, i => if join(hopefuls[i], season) { some(i) } else { none })
     .filter_map(place => place)
   if admitted.size != players { panic("the wrong number of players got in") }
+
+  _ = host.post("/seasons/{season.id}/invite", :empty)
+  replaced = host.get_json<Season>("/seasons/{season.id}")
+  if replaced.invite == season.invite { panic("the invite wasn't replaced") }
 
   (by_hand, away) = (admitted[..players / 2], admitted[players / 2..])
   _ = tasks.map(away, i => set_levels(hopefuls[i], season, catalog))

@@ -29,10 +29,27 @@ pub data CounterReply is Json {
   name: Text,
   free_shelf_slots: Int,
   free_freezer_slots: Int,
+  on_hand: Map<Good, Int>,
   order: Map<Good, Packs>?,
   standing_order: StandingOrderReply?,
   profit: Dollars,
   fortnights: List<Report>,
+}
+
+fn goods_on_hand(stock: Stock) -> Map<Good, Int> {
+  claim every good: Good { (result.get(good) else 0) == stock.on_hand(good) }
+
+  var on_hand = Map<Good, Int>()
+  for at, good in Good.all {
+    invariant every other: Good {
+      (on_hand.get(other) else 0) == if Int(other) < at { stock.on_hand(other) } else { 0 }
+    }
+
+    packs = stock.on_hand(good)
+    if packs > 0 { on_hand[good] = packs }
+  }
+
+  on_hand
 }
 
 data StandingOrderReply {
@@ -120,6 +137,15 @@ pub fn counter_reply(state: State, user: Str, id: Str) -> CounterReply {
       }
   }
 
+  // It shows the packs of each good that the saved counter has now.
+  claim if succeeds {
+    state.counters.row((id, user)) is some(row)
+      and row.read(read_as(user)) is some(kept)
+      and every good: Good {
+        (result.on_hand.get(good) else 0) == kept.stock.on_hand(good)
+      }
+  }
+
   viewer = access.viewer_for(state, user, id)
   own = access.own_counter(state, viewer)
   CounterReply {
@@ -127,6 +153,7 @@ pub fn counter_reply(state: State, user: Str, id: Str) -> CounterReply {
     name: own.name,
     free_shelf_slots: own.stock.free_slots(:shelf),
     free_freezer_slots: own.stock.free_slots(:freezer),
+    on_hand: goods_on_hand(own.stock),
     order: own.order.map(cartons => Map.of(cartons, carton => (carton.good, carton.packs))),
     standing_order: own.standing_order.map(
       it => standing_order_reply(it, own.stock, viewer.season)

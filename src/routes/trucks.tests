@@ -51,7 +51,7 @@ test "a player sees register totals and spoiled goods, and nothing of who went w
       == `{"season":"`
         + id
         + `","name":"Dingo Flat","free_shelf_slots":298,"free_freezer_slots":150,`
-        + `"profit":-12.00,"fortnights":[{"truck":1,"from_standing_order":false,`
+        + `"on_hand":{"rice":2},"profit":-12.00,"fortnights":[{"truck":1,"from_standing_order":false,`
         + `"takings":0.00,"cost":12.00,"goods":{`
         + `"lettuce":{"carried_in":0,"delivered":4,"sold":0,"spoiled":4,"on_hand":0,"takings":0.00},`
         + `"rice":{"carried_in":0,"delivered":2,"sold":0,"spoiled":0,"on_hand":2,"takings":0.00}}}]}`
