@@ -79,6 +79,10 @@ pub fn Counter.set_standing_order(edit self, standing: StandingOrder) {
 
 pub fn Counter.end_standing_order(edit self) { @standing_order = none }
 
+pub spec fn Counter.differs_only_in_orders(self, earlier: Counter) -> Bool {
+  identical(self, Counter { ..earlier, order: @order, standing_order: @standing_order })
+}
+
 // Throws out all of these packs, or else none of them.
 pub fn Counter.throw_out(edit self, packs: Map<Good, Packs>) {
   claim succeeds == every good: Good { (packs.get(good) else 0) <= (old @stock).on_hand(good) }

@@ -137,6 +137,8 @@ pub fn counter_reply(state: State, user: Str, id: Str) -> CounterReply {
       }
   }
 
+  claim if succeeds { result.season == id }
+
   // It shows the packs of each good that the saved counter has now.
   claim if succeeds {
     state.counters.row((id, user)) is some(row)
@@ -197,6 +199,9 @@ pub fn join_season(edit state: State, user: Str, keeper: Str, new: NewCounter) -
   }
 
   state.counters.insert((id, user), Private(user, Counter(new.name, keeper)))
+  prove state.counters.row((id, user)) is some(row)
+    and row.read(read_as(user)) is some(opened)
+    and is_plain(opened.name)
   counter_reply(state, user, id)
 }
 
@@ -220,6 +225,17 @@ fn leave(caller: SignedIn<Text>, request: Request, id: Str) -> Response {
   })
 }
 
+// Whether nothing has changed among the counters but this one's orders.
+spec fn has_only_ordered(before: State, after: State, key: (Text, Text)) -> Bool {
+  after.counters.differs_only_at(before.counters, key)
+    and before.counters.row(key) is some(old_row)
+    and after.counters.row(key) is some(new_row)
+    and new_row.owner == old_row.owner
+    and old_row.read(read_as(old_row.owner)) is some(was)
+    and new_row.read(read_as(new_row.owner)) is some(now)
+    and now.differs_only_in_orders(was)
+}
+
 pub fn take_order(
   edit state: State,
   user: Str,
@@ -227,6 +243,8 @@ pub fn take_order(
   truck: Int,
   cartons: [Carton],
 ) -> CounterReply {
+  claim if succeeds { has_only_ordered(old state, state, (id, user)) }
+
   viewer = access.viewer_for(state, user, id)
   var own = access.own_counter(state, viewer)
   viewer.season.check_is_next(truck)
@@ -277,6 +295,8 @@ pub fn take_standing_order(
   id: Str,
   standing: StandingOrder,
 ) -> CounterReply {
+  claim if succeeds { has_only_ordered(old state, state, (id, user)) }
+
   viewer = access.viewer_for(state, user, id)
   var own = access.own_counter(state, viewer)
   _ = viewer.season.check_has_next()
