@@ -69,6 +69,7 @@ spec fn has_traded(before: State, after: State, key: (Text, Text)) -> Bool {
     and unseal(now).has_left == unseal(was).has_left
     and identical(unseal(now).standing_order, unseal(was).standing_order)
     and was_supplied(unseal(was), unseal(now))
+    and unseal(now).is_fortnight_after(unseal(was))
     and after.diaries.row(key) is some(diary)
     and if before.diaries.row(key) is some(kept) {
       unseal(kept).visits.is_prefix_of(unseal(diary).visits)

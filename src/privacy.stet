@@ -2,6 +2,7 @@
 // code. The claim at the top of main.stet stops a route from reading rows in any other way.
 import error
 import server/private_rows { Private, read_as }
+import ./game/counter { Counter, registers_differ }
 import ./game/diary { Diary }
 import ./game/district { District }
 import ./game/goods { Good }
@@ -165,8 +166,7 @@ fn truck_refusal(edit state: State, user: Str, id: Str, truck: Int, force: Bool)
   none
 }
 
-// A truck does change the counters by what's sold, and `Counter.trade_fortnight` claims that's all.
-// Whether it's refused, and what becomes of its season, don't depend on the demand.
+// Whether a truck is refused, and what becomes of its season, don't depend on the demand.
 pub fn demand_stops_no_truck(
   edit state: State,
   edit twin: State,
@@ -181,6 +181,74 @@ pub fn demand_stops_no_truck(
   first = truck_refusal(edit state, user, id, truck, force)
   second = truck_refusal(edit twin, user, id, truck, force)
   proof_only(identical(first, second) and identical(state.seasons, twin.seasons))
+}
+
+// A truck does let demand change a counter, but only by its register's totals. If other customers
+// had bought as many of each good, and as many were left, it would be saved exactly as it is.
+pub fn counter_keeps_only_totals(
+  edit state: State,
+  edit twin: State,
+  user: Str,
+  id: Str,
+  truck: Int,
+  force: Bool,
+  key: (Text, Text),
+) -> ProofOnly<Bool> fails nothing {
+  claim result
+
+  make_twin(state, edit twin)
+  spec before = counter_at(state, key)
+  refusal = truck_refusal(edit state, user, id, truck, force)
+  twins_refusal = truck_refusal(edit twin, user, id, truck, force)
+  prove (refusal is none) == (twins_refusal is none)
+  spec has_traded = refusal is none and key.0 == id and before is not none
+  prove has_traded or identical(state.counters.row(key), twin.counters.row(key))
+  prove if has_traded {
+    before is some(was) and counter_at(state, key) is some(ours) and ours.is_fortnight_after(was)
+  }
+
+  prove if has_traded {
+    before is some(was) and counter_at(twin, key) is some(theirs) and theirs.is_fortnight_after(was)
+  }
+
+  prove every was: Counter, ours: Counter, theirs: Counter {
+    if ours.is_fortnight_after(was) and theirs.is_fortnight_after(was) {
+      registers_differ(ours, theirs) or identical(ours, theirs)
+    }
+  } by {
+    counter.fortnight_leaves_only_totals(ours, theirs, was)
+  }
+
+  proof_only(
+    identical(state.counters.row(key), twin.counters.row(key))
+      or (has_traded
+        and counter_at(state, key) is some(ours)
+        and counter_at(twin, key) is some(theirs)
+        and registers_differ(ours, theirs))
+  )
+}
+
+spec fn counter_at(state: State, key: (Text, Text)) -> Counter? {
+  row = try state.counters.row(key)
+  row.read(read_as(row.owner))
+}
+
+// What a player is shown of their counter doesn't come from any other, which may have sold more.
+pub fn reply_is_of_one_counter(
+  edit state: State,
+  user: Str,
+  id: Str,
+  other_key: (Text, Text),
+  other: Private<Counter>,
+) -> ProofOnly<Bool> fails nothing {
+  claim result
+
+  if other_key.0 == id and other_key.1 == user { return proof_only(true) }
+
+  before = answer(state, user, id, :counter)
+  state.counters.put(other_key, other)
+  after = answer(state, user, id, :counter)
+  proof_only(identical(before, after))
 }
 
 // An open record shows nothing of any other season's customers or diaries.

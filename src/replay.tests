@@ -12,10 +12,14 @@ data Good { good: Text, storage: Text, slots: Int, keeps_days: Int, cost: Money,
 data Meal { meal: Text, ingredients: List<Ingredient> }
 data Ingredient { wanted: Text, substitutes: List<Text> }
 
+// It's read strictly, so a counter can show nothing that the model doesn't know of.
 data Counter is Json {
+  season: Text,
+  name: Text,
   free_shelf_slots: Int,
   free_freezer_slots: Int,
   on_hand: Map<Text, Int>,
+  standing_order: StandingOrder?,
   profit: Money,
   fortnights: List<Report>,
 }
@@ -29,7 +33,13 @@ data Report {
 }
 
 data Shown is Json { standing_order: StandingOrder }
-data StandingOrder { levels: Map<Text, Int>, packs: Map<Text, Int>, short: Map<Text, Int> }
+
+data StandingOrder {
+  levels: Map<Text, Int>,
+  wait: Bool = true,
+  packs: Map<Text, Int>,
+  short: Map<Text, Int>,
+}
 
 data Totals {
   carried_in: Int,
@@ -317,7 +327,7 @@ fn tip_at_random(
     }
 
     reply = season.throw_out(player, json.encode(packs), json.encode(named))
-    shown = if reply.status() == 200 { some(json.decode<Counter>(reply.body)) } else { none }
+    shown = if reply.status() == 200 { some(json.decode_strict<Counter>(reply.body)) } else { none }
     Tip { truck, named, packs, status: reply.status(), shown }
   })
 }
@@ -388,7 +398,12 @@ test "every register, visit and standing agrees with a plain model" with scenari
       expect standing.rank == 1 + record.standings.count(it => it.profit > standing.profit)
       at = names.find(standing.keeper) else panic("they played")
       own = players[at].get("{dry.path}/counter")
-      counter = if standing.keeper == "di" { none } else { some(json.decode<Counter>(own.body)) }
+      counter = if standing.keeper == "di" {
+        none
+      } else {
+        some(json.decode_strict<Counter>(own.body))
+      }
+
       visits = json.decode<Diary>(players[1].get("{dry.path}/record/{standing.player}").body).visits
       var model = Model { catalog, families: record.families }
       check_counter(edit model, tips[at], turns[at], visits, counter, standing)

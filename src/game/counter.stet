@@ -1,4 +1,6 @@
 // One player's grocery counter. Its player may see all of it.
+part proofs/counter
+
 import server/store
 import ./diary { Diary }
 import ./district { District, days_per_fortnight }
@@ -164,15 +166,8 @@ pub fn Counter.trade_fortnight(edit self, district: District, edit diary: Diary)
   claim @order is none and @reports.size == old @reports.size + 1
   claim @stock.today == old @stock.today + 14
 
-  // Besides its stock, the counter keeps nothing of the fortnight but the register's totals.
-  claim identical(self, Counter { ..old self, stock: @stock, order: none, reports: @reports })
-  claim @reports
-    == old @reports + [
-      Fortnight {
-        totals: register.fortnight_totals((old self).last_totals(), old @stock, @stock),
-        from_standing_order: old @order is none and old @standing_order is not none,
-      },
-    ]
+  // The counter keeps nothing of its customers but the register's totals.
+  claim @is_fortnight_after(old self)
 
   // The diary is only added to, and the register rings up just the whole meals that are in it.
   claim (old diary).visits.is_prefix_of(diary.visits)
@@ -182,20 +177,65 @@ pub fn Counter.trade_fortnight(edit self, district: District, edit diary: Diary)
 
   opening = @stock
   from_standing_order = @order is none and @standing_order is not none
-  cartons = @next_delivery()
+  @stock = @stock_after_truck()
   @order = none
-  @stock.receive(cartons)
-  for _ in 0..days_per_fortnight {
+  spec unloaded = @stock
+  proof stock.no_trading(unloaded)
+  for day in 0..days_per_fortnight {
+    invariant @stock.is_after_trading(unloaded) and (day == 0 or @stock.has_no_empty_lot())
     invariant every good: Good {
       sales_not_in(diary, @stock, good) == sales_not_in(old diary, opening, good)
     }
 
-    for customer in district.customers(@stock.today) { diary.serve(edit @stock, customer) }
+    for customer in district.customers(@stock.today) {
+      invariant @stock.is_after_trading(unloaded)
+
+      diary.serve(edit @stock, customer)
+    }
+
     @stock.end_day()
   }
 
   totals = register.fortnight_totals(@last_totals(), opening, @stock)
   @reports.push(Fortnight { totals, from_standing_order })
+}
+
+fn Counter.stock_after_truck(self) -> Stock {
+  var unloaded = @stock
+  unloaded.receive(@next_delivery())
+  unloaded
+}
+
+// Whether it's the earlier counter, changed only by its truck, a fortnight's sales and their
+// report.
+pub spec fn Counter.is_fortnight_after(self, was: Counter) -> Bool {
+  opaque
+  report = Fortnight {
+    totals: register.fortnight_totals(was.last_totals(), was.stock, @stock),
+    from_standing_order: was.order is none and was.standing_order is not none,
+  }
+
+  identical(self, Counter { ..was, stock: @stock, order: none, reports: @reports })
+    and @reports == was.reports + [report]
+    and @stock.is_after_trading(was.stock_after_truck())
+    and @stock.is_tidy()
+    and @stock.today == was.stock.today + 14
+    and report.totals.size == Good.all.size
+    and every good: Good {
+      line = report.totals[Int(good)]
+      line.good == good
+        and line.sold == @stock.sold.of(good) - was.stock.sold.of(good)
+        and line.on_hand == @stock.on_hand(good)
+    }
+}
+
+// Whether their latest fortnights sold, or ended with, different numbers of some good.
+pub spec fn registers_differ(a: Counter, b: Counter) -> Bool {
+  a.reports.last() is some(ours) and b.reports.last() is some(theirs) and any first in ours.totals {
+    any second in theirs.totals {
+      first.good == second.good and (first.sold != second.sold or first.on_hand != second.on_hand)
+    }
+  }
 }
 
 fn Counter.last_totals(self) -> List<Totals> {

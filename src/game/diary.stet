@@ -2,7 +2,7 @@
 import ./district { Customer }
 import ./goods { Good }
 import ./shopping { Errand, Outcome }
-import ./stock { Stock }
+import ./stock { Stock, no_trading }
 
 pub data Visit {
   day: Int,
@@ -55,6 +55,9 @@ pub fn Diary.serve(edit self, edit stock: Stock, take customer: Customer) {
       and stock.sold.of(good) == (old stock).sold.of(good) + visit.packs_bought(good)
   }
 
+  // They leave no mark on the stock but those sales.
+  claim stock.is_after_trading(old stock)
+
   // A family is only lost on a visit that let it down, and never by someone else's.
   claim if @stays_away(old customer) and not (old self).stays_away(old customer) {
     @visits.last()?.errands is some(errands) and errands.any(it => it.outcome() != :as_wanted)
@@ -64,6 +67,7 @@ pub fn Diary.serve(edit self, edit stock: Stock, take customer: Customer) {
     other == old customer.name or @grudge(other) == (old self).grudge(other)
   }
 
+  proof no_trading(stock)
   if @stays_away(customer) {
     grudge = @grudge(customer.name)
     return @visits.push(Visit { day: stock.today, customer, errands: none, grudge })
@@ -74,6 +78,8 @@ pub fn Diary.serve(edit self, edit stock: Stock, take customer: Customer) {
     invariant errands.size == done and every at, errand in errands {
       errand.is_try_at(customer.meals[at], customer.refuses, stock)
     }
+
+    invariant stock.is_after_trading(old stock)
 
     errands.push(shopping.shop_for(edit stock, meal, customer.refuses))
   }

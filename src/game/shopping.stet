@@ -1,7 +1,7 @@
 // How a customer shops for one meal.
 import ./goods { Good }
 import ./meals { Ingredient, Meal }
-import ./stock { Stock }
+import ./stock { Stock, no_trading }
 import ./tally { Tally }
 
 // A line of a shopping list. `found` is the good that would do, if the counter had one.
@@ -35,6 +35,9 @@ pub fn shop_for(edit stock: Stock, meal: Meal, refuses: [Good]) -> Errand {
   // A meal that's given up leaves no mark on the stock, which its player may see.
   claim if result.outcome() == :gave_up { identical(stock, old stock) }
 
+  // One that's bought leaves no mark but its sales.
+  claim stock.is_after_trading(old stock)
+
   claim result.lines == meal.ingredients().map(it => look_for(old stock, it, refuses))
 
   claim result.is_try_at(meal, refuses, stock)
@@ -47,6 +50,7 @@ pub fn shop_for(edit stock: Stock, meal: Meal, refuses: [Good]) -> Errand {
   claim never panics except [Tally.add]
 
   errand = Errand { meal, lines: meal.ingredients().map(it => look_for(stock, it, refuses)) }
+  proof no_trading(stock)
   if errand.outcome() != :gave_up {
     // Each line found a different good, so selling one leaves the others on hand.
     prove every good: Good {
@@ -60,6 +64,8 @@ pub fn shop_for(edit stock: Stock, meal: Meal, refuses: [Good]) -> Errand {
         stock.on_hand(good)
           == (old stock).on_hand(good) - errand.lines[..at].count(it => it.found == good)
       }
+
+      invariant stock.is_after_trading(old stock)
 
       stock.sell(line.found else panic("every ingredient was found"))
     }

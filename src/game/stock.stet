@@ -1,4 +1,6 @@
 // A counter's goods, and the books that account for them. Only this module can change either.
+part proofs/stock
+
 import server/store
 import ./goods { Good, Storage }
 import ./tally { Tally }
@@ -103,10 +105,17 @@ pub fn Stock.sell(edit self, good: Good) {
         or (old @lots)[..at].all(it => it.packs_of(good) == 0))
   }
 
+  // The stock keeps no other trace of the sale.
+  claim @is_after_trading(old self)
+
   edit oldest = @lots.first_where(lot => lot.packs_of(good) > 0)
     else panic("only a good that's on hand is sold")
   oldest.packs -= 1
   @sold.add(good, 1)
+  spec sold_at = (old @lots).find_where(lot => lot.packs_of(good) > 0) else 0
+  prove every day: Int { are_newest_of(@lots, old @lots, day) } by {
+    one_sold(@lots, old @lots, sold_at, day)
+  }
 }
 
 // Takes a good's oldest packs to the tip. The books count them as spoiled.
@@ -174,6 +183,7 @@ pub fn Stock.end_day(edit self) {
   claim @today == old @today + 1
   claim @lots
     == (old @lots).filter(lot => lot.packs > 0 and @today < lot.arrived + lot.good.keeps_days)
+  claim @is_after_trading(old self)
 
   @today += 1
   var kept = List<Lot>()
@@ -195,4 +205,56 @@ pub fn Stock.end_day(edit self) {
   }
 
   @lots = kept
+  prove every day: Int {
+    if day >= @today { are_newest_of(@lots, old @lots, day) }
+  } by {
+    stale_dropped(old @lots, @today, day)
+  }
+}
+
+pub spec fn Stock.has_no_empty_lot(self) -> Bool {
+  every lot in @lots { lot.packs > 0 }
+}
+
+// Whether it has no empty lot, and its books hold nothing but their counts.
+pub spec fn Stock.is_tidy(self) -> Bool {
+  opaque
+  @has_no_empty_lot()
+    and identical(@sold, @sold.tidied())
+    and identical(@spoiled, @spoiled.tidied())
+}
+
+// Whether this came from an earlier stock by sales and the passing of days, which take each good's
+// oldest packs, count them in the books, and change nothing else.
+pub spec fn Stock.is_after_trading(self, earlier: Stock) -> Bool {
+  opaque
+  identical(self, Stock { ..earlier, today: @today, lots: @lots, sold: @sold, spoiled: @spoiled })
+    and @today >= earlier.today
+    and every day: Int {
+      if day >= @today { are_newest_of(@lots, earlier.lots, day) }
+    }
+}
+
+// Whether these are some of the earlier lots, which differ only in having fewer packs. Where a lot
+// still has any, no later one of its good has lost a pack that would have kept until `day`.
+spec fn are_newest_of(lots: [Lot], earlier: [Lot], day: Int) -> Bool {
+  claim if result {
+    every good: Good { 0 <= keeping(lots, good, day) <= keeping(earlier, good, day) }
+  }
+
+  decreases earlier.size
+
+  if earlier.size == 0 { return lots.size == 0 }
+  if are_newest_of(lots, earlier[1..], day) { return true }
+  good = earlier[0].good
+  lots.size > 0
+    and identical(lots[0], Lot { ..earlier[0], packs: lots[0].packs })
+    and lots[0].packs <= earlier[0].packs
+    and (lots[0].packs == 0 or keeping(lots[1..], good, day) == keeping(earlier[1..], good, day))
+    and are_newest_of(lots[1..], earlier[1..], day)
+}
+
+// How many packs of a good would keep until `day`.
+spec fn keeping(lots: [Lot], good: Good, day: Int) -> Int {
+  lots.sum(lot => if day < lot.arrived + lot.good.keeps_days { lot.packs_of(good) } else { 0 })
 }

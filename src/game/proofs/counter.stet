@@ -1,0 +1,28 @@
+part of counter
+
+// Whoever came to two copies of a counter, they end the fortnight alike if their registers do.
+pub proof fn fortnight_leaves_only_totals(a: Counter, b: Counter, was: Counter) {
+  require a.is_fortnight_after(was) and b.is_fortnight_after(was)
+
+  claim registers_differ(a, b) or identical(a, b)
+
+  if not registers_differ(a, b) {
+    (ours, theirs) = (a.reports[was.reports.size].totals, b.reports[was.reports.size].totals)
+    prove every good: Good {
+      ours[Int(good)].good == good
+        and theirs[Int(good)].good == good
+        and a.stock.sold.of(good) == b.stock.sold.of(good)
+        and a.stock.on_hand(good) == b.stock.on_hand(good)
+    }
+
+    prove every unloaded: Stock {
+      if a.stock.is_after_trading(unloaded) and b.stock.is_after_trading(unloaded) {
+        identical(a.stock, b.stock)
+      }
+    } by {
+      stock.trading_leaves_only_totals(a.stock, b.stock, unloaded)
+    }
+
+    prove identical(a.stock, b.stock)
+  }
+}
