@@ -25,6 +25,7 @@ None.
 14. Nobody but me can throw out my stock.
 15. Nobody joins by an invite that has been replaced.
 16. A throw-out that names any truck but the next throws nothing out.
+17. Until the record opens, my counter tells me nothing about customers beyond my register's totals.
 
 ## Other rules that a player would notice
 - The truck comes on a fortnight's first morning, which is the first day of a good's shelf life.

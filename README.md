@@ -160,17 +160,24 @@ it, and that its reply has the right figures and goes to the right caller.
 - Until a season's record is open, every answer and refusal about it comes from the seasons and
   counters alone, and never from the hidden customers or diaries. That goes for the host too. An open
   record shows nothing of any other season's customers or diaries.
-- Only a truck lets demand change a counter, and then only its stock and its register's totals.
-  Shopping for a meal that's given up leaves the stock as it was.
+- Only a truck lets demand change a counter, and then only by its register's totals. Had any other
+  customers come, who bought as many of each good and left as many on hand, the counter would be saved
+  exactly as it is. So beyond those totals, it keeps no trace of a swap, a meal that was given up, or who
+  bought what and when, and has none to show. That covers any field that's added to it or its stock.
+- What you're shown of your counter is worked out from no other counter.
 - The checks that are made as a change is saved never refuse it because of demand. They only refuse
   you for hosting or playing in too many seasons.
 
 That leaves these ways for demand to get out:
 - Someone who sees two counters' totals, as with a second account, can tell what one of them failed to
   sell.
-- The stock could keep some other trace of demand, such as what a customer wanted before they settled
-  for a substitute. It keeps none today, but that isn't proved, and is only tested at a counter that
-  sells nothing.
+- The totals themselves could say too much, if a pack went missing whenever someone swapped, say. What
+  sold is proved to be the whole meals that were bought, but that the rest only went off or was thrown
+  out is only tested.
+- Something could be copied to your counter from a rival's, or another reply could show theirs. That
+  neither happens is only tested.
+- A counter that an older build saved still has the order in which its goods first sold and spoiled,
+  until its next truck. No reply shows that, which is only tested.
 - A request could be refused by the server's limits on time, memory and size, or by code that compares
   whole hidden rows with `==` and then fails. No code does that today. That neither gives demand away
   is only tested, in src/privacy.tests.
@@ -210,6 +217,8 @@ the last truck. Names, and the numbers of fortnights and packs, are checked as t
 
 ### Only tested
 
+- That the reply which a counter with sales is sent has nothing but what follows from its orders, the
+  catalog and its totals.
 - That valid requests are accepted, and that strangers and rivals can't see your counter or your
   standing order, or tell that you threw stock out.
 - That a standing order's levels have to fit an empty counter, and what `wait` does to `has_ordered`.

@@ -14,6 +14,8 @@
 // - Demand gets out before the record is open. It's kept by hidden.stet, and privacy.stet proves
 //   that no reply or refusal depends on it. The claim below keeps routes within that proof,
 //   and the claim on `State.rules` does as much for a refusal that comes as a change is saved.
+// - A counter keeps or shows more of its customers than its register's totals.
+//   `privacy.counter_keeps_only_totals` proves that it doesn't.
 // - One season's record gives away another's customers. `add_district` is proved to draw a new
 //   seed.
 // - Someone joins by an invite that has been replaced. The claims on `counters.join_season` and

@@ -196,6 +196,7 @@ pub fn Counter.trade_fortnight(edit self, district: District, edit diary: Diary)
     @stock.end_day()
   }
 
+  @stock.close_books()
   totals = register.fortnight_totals(@last_totals(), opening, @stock)
   @reports.push(Fortnight { totals, from_standing_order })
 }

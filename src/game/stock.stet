@@ -212,6 +212,23 @@ pub fn Stock.end_day(edit self) {
   }
 }
 
+// Ends a fortnight's trading, so that the books don't tell which goods sold or spoiled first.
+pub fn Stock.close_books(edit self) {
+  claim identical(self, Stock { ..old self, sold: @sold, spoiled: @spoiled })
+  claim every good: Good {
+    @sold.of(good) == (old @sold).of(good) and @spoiled.of(good) == (old @spoiled).of(good)
+  }
+
+  claim if (old self).has_no_empty_lot() { @is_tidy() }
+  claim @is_after_trading(old self)
+
+  @sold = @sold.tidied()
+  @spoiled = @spoiled.tidied()
+  proof tally.tidied_alike(@sold, old @sold)
+  proof tally.tidied_alike(@spoiled, old @spoiled)
+  proof no_trading(old self)
+}
+
 pub spec fn Stock.has_no_empty_lot(self) -> Bool {
   every lot in @lots { lot.packs > 0 }
 }
