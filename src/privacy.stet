@@ -207,6 +207,7 @@ pub fn counter_keeps_only_totals(
     before is some(was) and counter_at(state, key) is some(ours) and ours.is_fortnight_after(was)
   }
 
+  // The twin's counter started as the same one.
   prove if has_traded {
     before is some(was) and counter_at(twin, key) is some(theirs) and theirs.is_fortnight_after(was)
   }

@@ -57,6 +57,7 @@ pub fn shop_for(edit stock: Stock, meal: Meal, refuses: [Good]) -> Errand {
       errand.lines.count(it => it.found == good) <= meal.ingredients().count(it => it.lists(good))
     }
 
+    // So no good is taken twice.
     prove every good: Good { errand.lines.count(it => it.found == good) <= 1 }
     prove every line in errand.lines { line.found is some(good) and stock.on_hand(good) > 0 }
     for at, line in errand.lines {
@@ -64,8 +65,6 @@ pub fn shop_for(edit stock: Stock, meal: Meal, refuses: [Good]) -> Errand {
         stock.on_hand(good)
           == (old stock).on_hand(good) - errand.lines[..at].count(it => it.found == good)
       }
-
-      invariant stock.is_after_trading(old stock)
 
       stock.sell(line.found else panic("every ingredient was found"))
     }

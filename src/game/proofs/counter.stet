@@ -7,14 +7,6 @@ pub proof fn fortnight_leaves_only_totals(a: Counter, b: Counter, was: Counter) 
   claim registers_differ(a, b) or identical(a, b)
 
   if not registers_differ(a, b) {
-    (ours, theirs) = (a.reports[was.reports.size].totals, b.reports[was.reports.size].totals)
-    prove every good: Good {
-      ours[Int(good)].good == good
-        and theirs[Int(good)].good == good
-        and a.stock.sold.of(good) == b.stock.sold.of(good)
-        and a.stock.on_hand(good) == b.stock.on_hand(good)
-    }
-
     prove every unloaded: Stock {
       if a.stock.is_after_trading(unloaded) and b.stock.is_after_trading(unloaded) {
         identical(a.stock, b.stock)
@@ -22,7 +14,5 @@ pub proof fn fortnight_leaves_only_totals(a: Counter, b: Counter, was: Counter) 
     } by {
       stock.trading_leaves_only_totals(a.stock, b.stock, unloaded)
     }
-
-    prove identical(a.stock, b.stock)
   }
 }

@@ -1,12 +1,6 @@
 // Lemmas about what trading leaves of a stock.
 part of stock
 
-proof fn same_lots(lots: [Lot], day: Int) {
-  claim are_newest_of(lots, lots, day)
-
-  if lots.size > 0 { same_lots(lots[1..], day) }
-}
-
 proof fn one_sold(lots: [Lot], earlier: [Lot], at: Int, day: Int) {
   require 0 <= at < earlier.size and earlier[at].packs > 0
   require earlier[..at].all(it => it.packs_of(earlier[at].good) == 0)
@@ -17,11 +11,7 @@ proof fn one_sold(lots: [Lot], earlier: [Lot], at: Int, day: Int) {
 
   claim are_newest_of(lots, earlier, day)
 
-  if at == 0 {
-    same_lots(earlier[1..], day)
-  } else {
-    one_sold(lots[1..], earlier[1..], at - 1, day)
-  }
+  if at > 0 { one_sold(lots[1..], earlier[1..], at - 1, day) }
 }
 
 proof fn stale_dropped(lots: [Lot], today: Int, day: Int) {
@@ -51,6 +41,7 @@ proof fn newest_of_newest(a: [Lot], b: [Lot], c: [Lot], day: Int) {
   }
 }
 
+// Since the oldest packs go first, how many are left of each good decides which they are.
 proof fn newest_go_by_counts(a: [Lot], b: [Lot], earlier: [Lot], day: Int) {
   require are_newest_of(a, earlier, day) and are_newest_of(b, earlier, day)
   require every lot in a { lot.packs > 0 and day < lot.arrived + lot.good.keeps_days }
@@ -74,9 +65,7 @@ proof fn newest_go_by_counts(a: [Lot], b: [Lot], earlier: [Lot], day: Int) {
 pub proof fn no_trading(stock: Stock) {
   claim stock.is_after_trading(stock)
 
-  prove every day: Int { are_newest_of(stock.lots, stock.lots, day) } by {
-    same_lots(stock.lots, day)
-  }
+  prove every day: Int { are_newest_of(stock.lots, stock.lots, day) }
 }
 
 pub proof fn more_trading(a: Stock, b: Stock, c: Stock) {
