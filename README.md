@@ -17,8 +17,8 @@ don't last until the next truck.
 
 Demand is only hidden from someone who has one counter. A second one, under another account, can
 reveal it, and nobody can tell whether two accounts are one person. So before the first truck, a host
-should first replace the invite, so that nobody else can join, and then check the players and remove any
-that they don't know. Check with care, since two names can look alike, as "ann" does if its "a" is Cyrillic.
+should replace the invite first, which shuts the door, and then check the players and remove any that
+they don't know. Look carefully, since two names can look alike: "ann" may have a Cyrillic "a".
 
 ## Running it
 
@@ -203,9 +203,9 @@ That leaves these ways for demand to get out:
   last truck has come.
 - A season's customers are never redrawn, and a diary is only added to.
 
-**Invites.** Nobody joins a season but by the invite that it has at that moment. Replacing the invite
-saves the new one in its place, and changes no counter. That a new invite is random, and so unlike any
-earlier one, is only tested.
+**Invites.** Only joining makes a new counter, and you can only join a season by the invite that it has
+at that moment. Replacing the invite saves the new one in its place, and changes no counter. That a new
+invite is random, and that an earlier one never comes back, are only tested.
 
 **Deleting an account.** Its clean-up marks each counter that stays as left, and replaces both the
 keeper's name and the counter's with "A former keeper". That the clean-up is run is only tested.
@@ -217,8 +217,8 @@ the last truck. Names, and the numbers of fortnights and packs, are checked as t
 
 ### Only tested
 
-- That the reply which a counter with sales is sent has nothing but what follows from its orders, the
-  catalog and its totals.
+- That the JSON of a counter that makes sales has nothing but what follows from its player's orders and
+  throw-outs, the catalog and its totals.
 - That valid requests are accepted, and that strangers and rivals can't see your counter or your
   standing order, or tell that you threw stock out.
 - That a standing order's levels have to fit an empty counter, and what `wait` does to `has_ordered`.

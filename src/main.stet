@@ -19,7 +19,7 @@
 // - One season's record gives away another's customers. `add_district` is proved to draw a new
 //   seed.
 // - Someone joins by an invite that has been replaced. The claims on `counters.join_season` and
-//   `seasons.change_invite` rule that out, and a claim below lets nothing else open a counter.
+//   `seasons.change_invite` rule that out, and a claim below lets nothing else make a counter.
 // - A truck brings the wrong goods, misses a counter, comes twice, or isn't sent by the host. The
 //   claims on `Counter.trade_fortnight` and `State.rules` refuse those.
 // - A standing order overstocks a good, wastes room, or brings other than what its player was
