@@ -11,9 +11,11 @@ it, or because the mince ran out? At the season's end the host opens the record,
 > In 3 visits they gave up on 7 meals for want of sausages and bacon, and made do without bread in
 > 3 meals.
 
-Every counter in a season meets its own copy of the same customers, and the highest profit wins. The
-host may play, and sees nothing early. Even a perfect keeper may lose a family, since fresh goods
-don't last until the next truck.
+Every counter in a season meets its own copy of the same customers, and the highest profit wins. Prices
+are fixed and goods come on account, so only space limits an order. Your profit is your takings less the
+cost of all that was delivered. It may be negative, and leftover stock is worth nothing. The host may
+play, and sees nothing early. Even a perfect keeper may lose a family, since fresh goods don't last
+until the next truck.
 
 Demand is only hidden from someone who has one counter. A second one, under another account, can
 reveal it, and nobody can tell whether two accounts are one person. So before the first truck, a host
@@ -57,7 +59,7 @@ api GET /seasons/$ID/record/$PLAYER
 | `POST /logout`, `DELETE /me` | Member | Ends the session, or the account. Ten minutes after logging in, that needs the `password` |
 | `POST /seasons` | Member | Hosts a season with a `title` and 1 to 13 `fortnights` (6 by default), and returns its `invite` |
 | `GET /seasons` | Member | The seasons that you host or play in |
-| `POST /counters` | Member | Joins by an `invite`, before the first truck, with a `name` for your counter. A host may join too |
+| `POST /counters` | Member | Joins by an `invite`, before the first truck, with a `name` for your counter. A season takes 30 players, and its host may be one |
 | `GET /seasons/:id` | Host, player | The phase, the `next_truck`, and who has ordered or `left` |
 | `PUT /seasons/:id/orders/:truck` | Player | Orders `packs` for the next truck, in place of any earlier order. They have to fit beside your stock |
 | `DELETE /seasons/:id/orders/:truck` | Player | Withdraws your order for the next truck |
@@ -77,14 +79,17 @@ api GET /seasons/$ID/record/$PLAYER
 
 A refusal looks like `{"error":"no_room","message":"that needs 151 freezer slots, and 150 are free"}`.
 
+Deleting your account deletes the seasons that you host, for all of their players. In any other that has
+started, your `keeper` and `counter` then read "A former keeper".
+
 To retry a write safely, send it with an `idempotency-key` header. For a day, a repeat then gets the
 first reply and isn't done again. A member may use 2,000 keys in that time, and a write with another
 gets 429 `too_many`. A write with no key isn't counted.
 
 A standing order, such as `{"levels":{"tea":10,"milk":6},"wait":true}`, serves each truck that you
-haven't ordered for by hand. With `wait` true, that's only a truck that the host forces. Your counter's
-`standing_order` shows the `packs` that it would bring next, and what would still be `short` for want
-of room. Each fortnight says whether it was `from_standing_order`.
+haven't ordered for by hand. With `wait` true, which is the default, that's only a truck that the host
+forces. Your counter's `standing_order` shows the `packs` that it would bring next, and what would still
+be `short` for want of room. Each fortnight says whether it was `from_standing_order`.
 
 Every reply that shows your counter has its `on_hand`, such as `{"pasta":5,"tea":20}`. That's the packs
 that you have now, and doesn't count what's on order. A fortnight's own `on_hand` is what it ended with.
