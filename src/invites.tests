@@ -36,8 +36,8 @@ test "a player who steps out before she's removed can be kept out, though nobody
     dry = host_season(hal, 4)
     _ = dry.join(mal)
     mals_id = hal.get(dry.path).text_at("players.0.id")
-    expect mal.delete("{dry.path}/counter").status() == 204
-    expect hal.delete("{dry.path}/players/{mals_id}").status() == 404
+    expect dry.leave(mal).status() == 204
+    expect dry.turn_away(hal, mals_id).status() == 404
 
     replies = List.filled_by(2, _ => dry.replace_invite(hal))
     expect dry.join(mal).status() == 404
@@ -109,11 +109,11 @@ test "whoever comes and goes, only the invite that the host was last given lets 
           ids[Int(guest)] = id_of(hal, dry, guest)
         }
         :leave(guest) => {
-          _ = guests[Int(guest)].delete("{dry.path}/counter")
+          _ = dry.leave(guests[Int(guest)])
           playing.retain(name => name != guest.name)
         }
         :turn_away(guest) => {
-          _ = hal.delete("{dry.path}/players/{ids[Int(guest)]}")
+          _ = dry.turn_away(hal, ids[Int(guest)])
           is_replaced = playing.has(guest.name)
           playing.retain(name => name != guest.name)
         }

@@ -11,7 +11,7 @@ data Record is Json { standings: List<Standing> }
 data Standing { rank: Int, keeper: Text, counter: Text, profit: Dollars, left: Bool }
 
 fn standings(reader: TestClient, season: Hosted) -> List<Text> {
-  record = reader.get("{season.path}/record")
+  record = season.record(reader)
   expect record.int_at("standings.size") == 2
   json.decode<Record>(record.body).standings.map(it => {
     "{it.rank} {it.keeper} ({it.counter}) {it.profit}{if it.left { " left" } else { "" }}"
@@ -26,27 +26,26 @@ test "an open record keeps its winner when she leaves, and when she deletes her 
     _ = dry.order(ann, 1, `{"tea":10}`)
     _ = dry.order(bob, 1, `{"tea":20}`)
     _ = dry.send(hal, 1)
-    record = "{dry.path}/record"
-    _ = hal.post(record, "")
-    anns_page = "{record}/{bob.get(record).text_at("standings.0.player")}"
-    visits = bob.get(anns_page)
+    _ = dry.open_record(hal)
+    anns_id = dry.record(bob).text_at("standings.0.player")
+    visits = dry.diary(bob, anns_id)
     expect visits.int_at("visits.size") > 0
     second = "2 bob (Dingo Flat) -60.00"
     expect standings(bob, dry) == ["1 ann (Dingo Flat) -30.00", second]
 
-    expect ann.delete("{dry.path}/counter").status() == 204
+    expect dry.leave(ann).status() == 204
     for _ in 0..2 {
-      expect ann.get(record).status() == 404 and ann.get(anns_page).status() == 404
+      expect dry.record(ann).status() == 404 and dry.diary(ann, anns_id).status() == 404
       expect standings(bob, dry) == ["1 ann (Dingo Flat) -30.00 left", second]
-      expect bob.get(anns_page).body == visits.body
+      expect dry.diary(bob, anns_id).body == visits.body
       kill()
       start([])
     }
 
     expect ann.delete("/me").status() == 204
-    expect becomes_true(1m, () => bob.get(record).text_at("standings.0.keeper") != "ann")
+    expect becomes_true(1m, () => dry.record(bob).text_at("standings.0.keeper") != "ann")
     expect standings(bob, dry) == ["1 A former keeper (A former keeper) -30.00 left", second]
-    expect bob.get(anns_page).body == visits.body
+    expect dry.diary(bob, anns_id).body == visits.body
   })
 }
 
@@ -61,13 +60,13 @@ test "a season ends though everyone leaves midway, and no truck waits for them" 
 
     _ = dry.send(hal, 1)
     expect dry.order(ann, 2, `{"tea":5}`).status() == 200
-    expect ann.delete("{dry.path}/counter").status() == 204
+    expect dry.leave(ann).status() == 204
     _ = dry.order(bob, 2, `{}`)
     expect dry.send(hal, 2).status() == 200
-    expect bob.delete("{dry.path}/counter").status() == 204
+    expect dry.leave(bob).status() == 204
     expect dry.send(hal, 3).status() == 200
 
-    _ = hal.post("{dry.path}/record", "")
+    _ = dry.open_record(hal)
     expect standings(hal, dry).sorted()
       == ["1 ann (Dingo Flat) -30.00 left", "1 bob (Dingo Flat) -30.00 left"]
   })
@@ -93,11 +92,12 @@ test "a player who goes loses their counter before the first truck, and their or
     (hal, ann, bob) = (sign_up("hal"), sign_up("ann"), sign_up("bob"))
     dry = host_season(hal, 3)
     for player in [ann, bob] { _ = dry.join(player) }
-    if trucks == 1 { _ = hal.post("{dry.path}/trucks/1?force=true", "") }
+    if trucks == 1 { _ = dry.force(hal, 1) }
     _ = dry.order(ann, trucks + 1, `{"tea":5}`)
     expect players(bob, dry) == ["ann (Dingo Flat) ordered", "bob (Dingo Flat)"]
 
-    expect ann.delete(if deletes_account { "/me" } else { "{dry.path}/counter" }).status() == 204
+    gone = if deletes_account { ann.delete("/me") } else { dry.leave(ann) }
+    expect gone.status() == 204
     wait(1m)
     anns = if deletes_account { "A former keeper (A former keeper)" } else { "ann (Dingo Flat)" }
     expect players(bob, dry)
@@ -118,16 +118,15 @@ test "a host who leaves their counter still hosts, but can't read it or order fo
   with_server(() => {
     hal = sign_up("hal")
     dry = host_season(hal, 2)
-    own = "{dry.path}/counter"
-    expect hal.delete(own).status() == 404
+    expect dry.leave(hal).status() == 404
     _ = dry.join(hal)
-    _ = hal.post("{dry.path}/trucks/1?force=true", "")
-    expect hal.delete(own).status() == 204
+    _ = dry.force(hal, 1)
+    expect dry.leave(hal).status() == 204
 
-    expect [hal.get(own), hal.delete(own), dry.order(hal, 2, `{}`)].all(it => it.status() == 404)
+    expect [dry.counter(hal), dry.leave(hal), dry.order(hal, 2, `{}`)].all(it => it.status() == 404)
     expect hal.get("/seasons").text_at("seasons.0.invite") == dry.invite
-    expect dry.send(hal, 2).status() == 200 and hal.post("{dry.path}/record", "").status() == 200
-    expect hal.get("{dry.path}/record").json_at("standings.0.left") == "true"
+    expect dry.send(hal, 2).status() == 200 and dry.open_record(hal).status() == 200
+    expect dry.record(hal).json_at("standings.0.left") == "true"
   })
 }
 
@@ -137,10 +136,10 @@ test "a season that a player has left doesn't count toward their 100" {
     hosts = List.filled_by(6, i => sign_up("host{i}"))
     seasons = List.filled_by(102, i => host_season(hosts[i / 20], 2))
     for season in seasons[..100] { expect season.join(ann).status() == 201 }
-    expect hosts[0].post("{seasons[0].path}/trucks/1?force=true", "").status() == 200
+    expect seasons[0].force(hosts[0], 1).status() == 200
     expect seasons[100].join(ann).status() == 409
 
-    expect ann.delete("{seasons[0].path}/counter").status() == 204
+    expect seasons[0].leave(ann).status() == 204
     expect seasons[100].join(ann).status() == 201 and seasons[101].join(ann).status() == 409
   })
 }
@@ -152,15 +151,15 @@ test "a player who leaves as the first truck comes is either gone, or kept with 
     _ = dry.join(ann)
     _ = dry.order(ann, 1, `{"tea":10}`)
     statuses = simulate(only: [], () => tasks.map_index(2, i => {
-      if i == 0 { ann.delete("{dry.path}/counter").status() } else { dry.send(hal, 1).status() }
+      if i == 0 { dry.leave(ann).status() } else { dry.send(hal, 1).status() }
     }))
 
     if statuses == [204, 409] {
       expect players(hal, dry).is_empty()
     } else {
       expect statuses == [204, 200] and players(hal, dry) == ["ann (Dingo Flat) left"]
-      _ = hal.post("{dry.path}/record", "")
-      expect hal.get("{dry.path}/record").json_at("standings.0.profit") == "-30.00"
+      _ = dry.open_record(hal)
+      expect dry.record(hal).json_at("standings.0.profit") == "-30.00"
     }
   })
 }

@@ -59,7 +59,7 @@ test "all of a season goes when its host deletes it, or their account" with scen
     (ann, bo) = (sign_up("ann"), sign_up("bo"))
     dry = host_season(ann, 2)
     _ = dry.join(bo)
-    expect ann.post("{dry.path}/trucks/1?force=true", "").status() == 200
+    expect dry.force(ann, 1).status() == 200
     expect bo.delete(dry.path).status() == 403
 
     expect ann.delete(if deletes_account { "/me" } else { dry.path }).status() == 204
@@ -89,12 +89,12 @@ fn set_up_customer(name: Str) -> Customer {
 
   ended = host_season(host, 1, "{name}'s last season")
   expect ended.join(host, "{name}'s last counter").status() == 201
-  expect host.post("{ended.path}/trucks/1?force=true", "").status() == 200
-  expect host.post("{ended.path}/record", "").status() == 200
+  expect ended.force(host, 1).status() == 200
+  expect ended.open_record(host).status() == 200
   var gathering = host_season(host, 1, "{name}'s next season")
   expect gathering.join(host, "{name}'s spare counter").status() == 201
   player = host.get(gathering.path).text_at("players.0.id")
-  expect host.delete("{gathering.path}/players/{player}").status() == 204
+  expect gathering.turn_away(host, player).status() == 204
   gathering.invite = gathering.replace_invite(host).text_at("invite")
   expect gathering.join(host, "{name}'s next counter").status() == 201
   Customer { people: [host], leavers: [(spare, spare.new_request("POST", "/logout", ""))] }

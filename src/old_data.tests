@@ -38,9 +38,9 @@ test "a season that was saved with a newline in its title still opens and plays"
 
     expect dry.order(ann, 2, `{"tea":5}`).status() == 200
     expect dry.send(hal, 2).text_at("title") == "The\nDry"
-    expect hal.post("{dry.path}/record", "").status() == 200
-    expect ann.delete("{dry.path}/counter").status() == 204
-    expect hal.get("{dry.path}/record").json_at("standings.0.profit") == "-45.00"
+    expect dry.open_record(hal).status() == 200
+    expect dry.leave(ann).status() == 204
+    expect dry.record(hal).json_at("standings.0.profit") == "-45.00"
   })
 }
 
@@ -48,8 +48,8 @@ test "a season that was saved with nobody left in it can end" {
   with_old_data(() => {
     (hal, wet) = (log_in("hal"), saved_season(1))
     expect wet.send(hal, 2).status() == 200
-    expect hal.post("{wet.path}/record", "").status() == 200
-    expect hal.get("{wet.path}/record").int_at("standings.size") == 0
+    expect wet.open_record(hal).status() == 200
+    expect wet.record(hal).int_at("standings.size") == 0
   })
 }
 

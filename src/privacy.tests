@@ -6,14 +6,13 @@ import ./scenes { Hosted, host_season, sign_up, with_server }
 
 // Each caller tries each route, in ways that are refused or that leave the counter as it was.
 fn probe(season: Hosted, callers: [TestClient], truck: Int) -> List<Reply> {
-  path = season.path
-  player = callers[0].get(path).text_at("players.0.id")
+  player = callers[0].get(season.path).text_at("players.0.id")
   callers.flat_map(caller => [
-    caller.get(path),
-    caller.get("{path}/counter"),
-    caller.get("{path}/record"),
-    caller.get("{path}/record/{player}"),
-    caller.delete("{path}/players/nobody"),
+    caller.get(season.path),
+    season.counter(caller),
+    season.record(caller),
+    season.diary(caller, player),
+    season.turn_away(caller, "nobody"),
     season.send(caller, truck),  // Bo hasn't ordered yet.
     season.send(caller, truck + 1),
     season.order(caller, truck, `{"rice":301}`),
@@ -39,15 +38,15 @@ fn transcript(host: TestClient, player: TestClient, stranger: TestClient) -> Lis
   var replies: List<Reply> = [dry.join(player), dry.join(player)]
   for truck in 1..=3 {
     replies += probe(dry, callers, truck)
-    replies += callers.map(caller => caller.post("{dry.path}/record", ""))
+    replies += callers.map(caller => dry.open_record(caller))
     replies.push(dry.order(player, truck, `{"lettuce":4,"rice":2}`))
     replies.push(dry.send(host, truck))
     replies += callers.map(caller => caller.get("/seasons"))
   }
 
   replies += probe(dry, callers, 4)
-  replies += [dry.join(stranger), player.delete(dry.path), host.post("{dry.path}/record", "")]
-  replies += [player.delete("{dry.path}/counter"), host.delete(dry.path)]
+  replies += [dry.join(stranger), player.delete(dry.path), dry.open_record(host)]
+  replies += [dry.leave(player), host.delete(dry.path)]
   id = dry.path.trim_prefix("/seasons/")
   replies.map(it => "{it.status()} {it.body.replace(id, "ID").replace(dry.invite, "INVITE")}")
 }

@@ -376,20 +376,18 @@ test "every register, visit and standing agrees with a plain model" with scenari
         if truck == 1 { turns[3].push(:by_hand(order)) }
       }
 
-      if truck == 2 {
-        expect players[3].delete("{dry.path}/counter").status() == 204
-      }
+      if truck == 2 { expect dry.leave(players[3]).status() == 204 }
 
       if truck >= 2 { turns[3].push(:by_hand(nothing)) }
 
       if truck is 1 | 3 { set_levels_at_random(edit rng, dry, players[4], catalog) }
       turns[4].push(:standing(json.decode<Shown>(dry.counter(players[4]).body).standing_order))
 
-      expect players[0].post("{dry.path}/trucks/{truck}?force=true", "").status() == 200
+      expect dry.force(players[0], truck).status() == 200
     }
 
-    _ = players[0].post("{dry.path}/record", "")
-    record = json.decode<Record>(players[1].get("{dry.path}/record").body)
+    _ = dry.open_record(players[0])
+    record = json.decode<Record>(dry.record(players[1]).body)
     expect record.standings.map(it => it.keeper).sorted() == names
     expect record.standings.map(it => -it.profit).is_sorted()
 
@@ -397,14 +395,14 @@ test "every register, visit and standing agrees with a plain model" with scenari
     for standing in record.standings {
       expect standing.rank == 1 + record.standings.count(it => it.profit > standing.profit)
       at = names.find(standing.keeper) else panic("they played")
-      own = players[at].get("{dry.path}/counter")
+      own = dry.counter(players[at])
       counter = if standing.keeper == "di" {
         none
       } else {
         some(json.decode_strict<Counter>(own.body))
       }
 
-      visits = json.decode<Diary>(players[1].get("{dry.path}/record/{standing.player}").body).visits
+      visits = json.decode<Diary>(dry.diary(players[1], standing.player).body).visits
       var model = Model { catalog, families: record.families }
       check_counter(edit model, tips[at], turns[at], visits, counter, standing)
       check_crowds(record, visits)

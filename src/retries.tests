@@ -19,10 +19,8 @@ type Habit = reorder | reopen | join_and_leave | host_and_delete
 fn Careful.indulge(edit self, habit: Habit, playing: Hosted, ended: Hosted, other: Hosted) {
   match habit {
     :reorder => _ = playing.order(@keyed(), 1, `{}`)
-    :reopen => _ = @keyed().post("{ended.path}/record", "")
-    :join_and_leave => if other.join(@keyed()).status() == 201 {
-      _ = @keyed().delete("{other.path}/counter")
-    }
+    :reopen => _ = ended.open_record(@keyed())
+    :join_and_leave => if other.join(@keyed()).status() == 201 { _ = other.leave(@keyed()) }
     :host_and_delete => {
       reply = @keyed().post("/seasons", `{"title":"Brief"}`)
       if reply.status() == 201 { _ = @keyed().delete("/seasons/{reply.text_at("id")}") }
@@ -36,7 +34,7 @@ test "whatever a member writes, 2,000 of their replies are kept, and nobody else
     (ann, bo) = (sign_up("ann"), sign_up("bo"))
     (playing, ended, other) = (host_season(bo, 1), host_season(bo, 1), host_season(ann, 1))
     for season in [playing, ended] { _ = season.join(bo) }
-    _ = bo.post("{ended.path}/trucks/1?force=true", "")
+    _ = ended.force(bo, 1)
 
     var busy = Careful { client: bo }
     while busy.keys < 2_050 {
@@ -51,7 +49,7 @@ test "whatever a member writes, 2,000 of their replies are kept, and nobody else
     // He can still play without a key, and an earlier write is still not done twice.
     expect playing.order(bo, 1, `{"rice":1}`).status() == 200
     expect playing.order(bo.with_header("idempotency-key", "key1"), 1, `{}`).status() == 200
-    expect bo.get("{playing.path}/counter").json_at("order") == `{"rice":1}`
+    expect playing.counter(bo).json_at("order") == `{"rice":1}`
 
     expect playing.join(ann.with_header("idempotency-key", "key1")).status() == 201
     wait(day + 1h)
@@ -72,18 +70,16 @@ test "in one day, a member can host 20 of the longest seasons and play in 100, a
         expect dry.send(bo, truck).status() == 200
       }
 
-      expect ann.keyed().delete("{dry.path}/counter").status() == 204
+      expect dry.leave(ann.keyed()).status() == 204
       expect bo.delete(dry.path).status() == 204
     }
 
     for _ in 0..20 {
       dry = host_season(ann.keyed(), 13)
       expect dry.join(cy).status() == 201
-      for truck in 1..=13 {
-        expect ann.keyed().post("{dry.path}/trucks/{truck}?force=true", "").status() == 200
-      }
+      for truck in 1..=13 { expect dry.force(ann.keyed(), truck).status() == 200 }
 
-      expect ann.keyed().post("{dry.path}/record", "").status() == 200
+      expect dry.open_record(ann.keyed()).status() == 200
       expect ann.keyed().delete(dry.path).status() == 204
     }
 

@@ -65,3 +65,17 @@ pub fn Hosted.force(self, host: TestClient, truck: Int) -> Reply {
 pub fn Hosted.send(self, host: TestClient, truck: Int) -> Reply {
   host.post("{@path}/trucks/{truck}", "")
 }
+
+pub fn Hosted.leave(self, player: TestClient) -> Reply { player.delete("{@path}/counter") }
+
+pub fn Hosted.turn_away(self, host: TestClient, player_id: Str) -> Reply {
+  host.delete("{@path}/players/{player_id}")
+}
+
+pub fn Hosted.open_record(self, host: TestClient) -> Reply { host.post("{@path}/record", "") }
+
+pub fn Hosted.record(self, reader: TestClient) -> Reply { reader.get("{@path}/record") }
+
+pub fn Hosted.diary(self, reader: TestClient, player_id: Str) -> Reply {
+  reader.get("{@path}/record/{player_id}")
+}

@@ -195,21 +195,21 @@ test "leaving, being removed and deleting an account each end a standing order" 
     for player in [ann, bob] { _ = dry.set_levels(player, `{"milk":6}`, wait: false) }
 
     expect hal.get(dry.path).text_at("players.1.keeper") == "bob"
-    expect hal.delete("{dry.path}/players/{hal.get(dry.path).text_at("players.1.id")}").status()
-      == 204
+    expect dry.turn_away(hal, hal.get(dry.path).text_at("players.1.id")).status() == 204
     rejoined = Hosted { ..dry, invite: hal.get(dry.path).text_at("invite") }.join(bob)
     expect rejoined.status() == 201 and not rejoined.contains(`"standing_order"`)
     _ = dry.set_levels(bob, `{"milk":6}`, wait: false)
     expect dry.send(hal, 1).status() == 200
 
-    expect ann.delete(if deletes_account { "/me" } else { "{dry.path}/counter" }).status() == 204
+    gone = if deletes_account { ann.delete("/me") } else { dry.leave(ann) }
+    expect gone.status() == 204
     if not deletes_account {
       expect dry.set_levels(ann, `{}`).status() == 404 and dry.remove_levels(ann).status() == 404
     }
 
     expect not has_ordered(hal, dry) and dry.send(hal, 2).status() == 200
-    _ = hal.post("{dry.path}/record", "")
-    record = hal.get("{dry.path}/record")
+    _ = dry.open_record(hal)
+    record = dry.record(hal)
     expect record.json_at("standings.0.left") == "true"
     expect record.text_at("standings.1.keeper") == "bob"
     expect [0, 1].map(at => record.int_at("standings.{at}.rank")) == [1, 2]
@@ -226,8 +226,8 @@ test "once an account's deletion is answered, the very next truck brings it noth
     statuses = simulate(only: [], () => [ann.delete("/me").status(), dry.send(hal, 2).status()])
     expect statuses == [204, 200]
 
-    _ = hal.post("{dry.path}/record", "")
-    expect hal.get("{dry.path}/record").json_at("standings.0.profit") == "-15.00"
+    _ = dry.open_record(hal)
+    expect dry.record(hal).json_at("standings.0.profit") == "-15.00"
   })
 }
 
@@ -263,7 +263,7 @@ test "others can't tell what a player's levels are, even by sending trucks" {
       _ = dry.join(bob)
       spare = host_season(hal, 2)
       _ = spare.join(ann)
-      _ = hal.delete("{spare.path}/players/{hal.get(spare.path).text_at("players.0.id")}")
+      _ = spare.turn_away(hal, hal.get(spare.path).text_at("players.0.id"))
       for outsider in [hal, bob] {
         _ = dry.set_levels(outsider, `{"tea":9,"rice":1}`)
         _ = dry.order(outsider, 1, `{"tea":9}`)

@@ -141,7 +141,7 @@ test "an order by hand stays, nobody else is told, and nobody else can throw sto
     expect ann.get(dry.path).json_at("players.0.has_ordered") == "true"
     expect [bob, hal].map(other => pages.map(page => other.get(page).body)) == others
 
-    expect bob.delete("{dry.path}/counter").status() == 204
+    expect dry.leave(bob).status() == 204
     for other in [hal, eve, bob] {
       expect dry.throw_out(other, `{"tea":1}`).status() == 404
       expect dry.throw_out(other, `{"beer":1}`).status() == 400
@@ -157,7 +157,7 @@ test "an order by hand stays, nobody else is told, and nobody else can throw sto
 test "nothing is thrown out after the last truck" {
   with_server(() => {
     (hal, ann, dry) = stocked(`{"tea":10}`, fortnights: 1)
-    if each(false, true) { expect hal.post("{dry.path}/record", "").status() == 200 }
+    if each(false, true) { expect dry.open_record(hal).status() == 200 }
     for packs in [`{"tea":1}`, `{"tea":11}`, `{}`] {
       expect refusal(dry.throw_out(ann, packs)) == "409 season_ended"
     }

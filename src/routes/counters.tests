@@ -13,7 +13,7 @@ test "a player joins once, with the invite that only the host is shown" {
 
     expect dry.join(bo).status() == 201
     expect refusal(dry.join(bo)) == "409 already_playing"
-    expect bo.get("{dry.path}/counter").int_at("free_freezer_slots") == 150
+    expect dry.counter(bo).int_at("free_freezer_slots") == 150
     expect bo.get("/seasons").text_at("seasons.0.title") == "The Dry"
     expect ann.get(dry.path).text_at("players.0.keeper") == "bo"
     expect ann.get(dry.path).text_at("players.0.counter") == "Dingo Flat"
@@ -29,7 +29,7 @@ test "a season takes 30 players, and another once one has left" {
     for player in players { expect dry.join(player).status() == 201 }
     expect refusal(dry.join(ann)) == "409 season_full"
 
-    expect players[0].delete("{dry.path}/counter").status() == 204
+    expect dry.leave(players[0]).status() == 204
     expect dry.join(ann).status() == 201
   })
 }
@@ -59,7 +59,7 @@ test "the host has no counter unless they join too" {
   with_server(() => {
     ann = sign_up("ann")
     dry = host_season(ann, 2)
-    expect ann.get("{dry.path}/counter").status() == 404
+    expect dry.counter(ann).status() == 404
     expect dry.join(ann).status() == 201
     expect ann.get("/seasons").int_at("seasons.size") == 1
   })
@@ -70,10 +70,10 @@ test "a player who leaves is shut out, though their counter and diary stay, and 
     (ann, bo) = (sign_up("ann"), sign_up("bo"))
     dry = host_season(ann, 2)
     for player in [ann, bo] { _ = dry.join(player) }
-    _ = ann.post("{dry.path}/trucks/1?force=true", "")
+    _ = dry.force(ann, 1)
 
-    expect bo.delete("{dry.path}/counter").status() == 204
-    expect bo.delete("{dry.path}/counter").status() == 404 and bo.get(dry.path).status() == 404
+    expect dry.leave(bo).status() == 204
+    expect dry.leave(bo).status() == 404 and bo.get(dry.path).status() == 404
     expect refusal(dry.join(bo)) == "409 season_started"
     expect stored_rows("counters").size == 2 and stored_rows("diaries").size == 2
     _ = dry.order(ann, 2, `{}`)
@@ -98,7 +98,7 @@ test "a new order replaces the last, unless it's refused" {
       expect dry.order(ann, 1, packs).status() == 400
     }
 
-    expect ann.get("{dry.path}/counter").json_at("order") == `{"rice":300,"steak":75}`
+    expect dry.counter(ann).json_at("order") == `{"rice":300,"steak":75}`
   })
 }
 
@@ -110,10 +110,10 @@ test "a withdrawn order isn't delivered, and the truck waits for its player agai
     _ = dry.order(ann, 1, `{"tea":50}`)
     for _ in 0..2 { expect dry.withdraw(ann, 1).status() == 204 }
 
-    expect ann.get("{dry.path}/counter").body == unordered.body
+    expect dry.counter(ann).body == unordered.body
     expect refusal(dry.send(hal, 1)) == "409 orders_missing"
-    _ = hal.post("{dry.path}/trucks/1?force=true", "")
-    expect ann.get("{dry.path}/counter").json_at("fortnights.0.cost") == "0.00"
+    _ = dry.force(hal, 1)
+    expect dry.counter(ann).json_at("fortnights.0.cost") == "0.00"
   })
 }
 
@@ -122,8 +122,8 @@ test "a withdrawal is refused just as an order is, and then leaves the order in 
     (hal, ann, bob, eve) = (sign_up("hal"), sign_up("ann"), sign_up("bob"), sign_up("eve"))
     dry = host_season(hal, 2)
     for player in [ann, bob] { _ = dry.join(player) }
-    _ = hal.post("{dry.path}/trucks/1?force=true", "")
-    _ = bob.delete("{dry.path}/counter")
+    _ = dry.force(hal, 1)
+    _ = dry.leave(bob)
     _ = dry.order(ann, 2, `{"tea":5}`)
 
     for truck in [0, 1, 3] {
@@ -135,7 +135,7 @@ test "a withdrawal is refused just as an order is, and then leaves the order in 
     }
 
     expect dry.send(hal, 2).status() == 200
-    expect ann.get("{dry.path}/counter").int_at("fortnights.1.goods.tea.delivered") == 5
+    expect dry.counter(ann).int_at("fortnights.1.goods.tea.delivered") == 5
     for truck in 2..=3 {
       expect refusal(dry.withdraw(ann, truck)) == "409 season_ended"
     }

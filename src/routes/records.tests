@@ -11,7 +11,7 @@ test "the record is closed, even to the host, until the season has ended and the
     summary = "{dry.path}/record"
     pages = [summary, "{summary}/{ann.get(dry.path).text_at("players.0.id")}"]
     for truck in 1..=2 {
-      expect refusal(ann.post(summary, "")) == "409 season_not_ended"
+      expect refusal(dry.open_record(ann)) == "409 season_not_ended"
       _ = dry.order(bo, truck, `{}`)
       expect dry.send(ann, truck).status() == 200
       for page in pages {
@@ -19,16 +19,16 @@ test "the record is closed, even to the host, until the season has ended and the
       }
     }
 
-    expect refusal(bo.post(summary, "")) == "403 host_only"
+    expect refusal(dry.open_record(bo)) == "403 host_only"
     for _ in 0..2 {
-      expect ann.post(summary, "").text_at("phase") == "record_open"
+      expect dry.open_record(ann).text_at("phase") == "record_open"
     }
 
     for page in pages {
       expect [ann, bo, stranger].map(member => member.get(page).status()) == [200, 200, 404]
     }
 
-    expect bo.get("{summary}/nobody").status() == 404
+    expect dry.diary(bo, "nobody").status() == 404
   })
 }
 
@@ -38,12 +38,12 @@ test "the record ranks the counters, tells what people wanted, and outlasts a po
     dry = host_season(ann, 2)
     for player in [ann, bo, cy] { _ = dry.join(player) }
     _ = dry.order(ann, 1, `{"lettuce":4}`)
-    for truck in 1..=2 { _ = ann.post("{dry.path}/trucks/{truck}?force=true", "") }
-    _ = ann.post("{dry.path}/record", "")
+    for truck in 1..=2 { _ = dry.force(ann, truck) }
+    _ = dry.open_record(ann)
     power_loss()
     start([])
 
-    standings = json.decode<RecordReply>(bo.get("{dry.path}/record").body).standings
+    standings = json.decode<RecordReply>(dry.record(bo).body).standings
     expect standings.map(it => "{it.rank} {it.keeper} {it.profit}")
       == ["1 bo 0.00", "1 cy 0.00", "3 ann -8.00"]
     for standing in standings {
@@ -51,7 +51,7 @@ test "the record ranks the counters, tells what people wanted, and outlasts a po
       expect standing.stopped_coming.size == 8
     }
 
-    page = json.decode<DiaryReply>(bo.get("{dry.path}/record/{standings[2].player}").body)
+    page = json.decode<DiaryReply>(dry.diary(bo, standings[2].player).body)
     expect page.visits.sum(visit => visit.wanted.size) == standings[2].meals.wanted
     expect page.visits[0].errands[0].story.starts_with("Gave up on ")
     expect page.visits.any(visit => visit.stayed_away and visit.errands.is_empty())
@@ -64,9 +64,9 @@ test "each season has customers of its own, even if it's hosted just like anothe
     records = List.filled_by(8, _ => {
       dry = host_season(ann, 4)
       _ = dry.join(ann)
-      for truck in 1..=4 { _ = ann.post("{dry.path}/trucks/{truck}?force=true", "") }
-      _ = ann.post("{dry.path}/record", "")
-      json.decode<RecordReply>(ann.get("{dry.path}/record").body)
+      for truck in 1..=4 { _ = dry.force(ann, truck) }
+      _ = dry.open_record(ann)
+      json.decode<RecordReply>(dry.record(ann).body)
     })
 
     expect records.all(it => records.count(other => other.families == it.families) == 1)

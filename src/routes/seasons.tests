@@ -16,10 +16,6 @@ fn Hosted.id_of(self, reader: TestClient, keeper: Str) -> Text {
   @seen_by(reader).players.first_where(it => it.keeper == keeper)?.id else panic("they play in it")
 }
 
-fn Hosted.turn_away(self, caller: TestClient, player: Str) -> scenarios.Reply {
-  caller.delete("{@path}/players/{player}")
-}
-
 test "a player who is turned away loses their order, and can only rejoin by the new invite" {
   with_server(() => {
     (hal, ann, bob) = (sign_up("hal"), sign_up("ann"), sign_up("bob"))
@@ -36,7 +32,7 @@ test "a player who is turned away loses their order, and can only rejoin by the 
 
     rejoined = Hosted { ..dry, invite }.join(bob)
     expect rejoined.status() == 201 and not rejoined.contains(`"order"`)
-    expect ann.delete("{dry.path}/counter").status() == 204
+    expect dry.leave(ann).status() == 204
     expect dry.keepers(hal) == ["bob"] and not dry.seen_by(hal).players[0].has_ordered
   })
 }
@@ -64,9 +60,7 @@ test "only the host turns a player away, before the first truck, and a refusal c
     for player in [ann, bob] { _ = dry.join(player) }
     bobs_id = dry.id_of(hal, "bob")
     for has_started in [false, true] {
-      if has_started {
-        expect hal.post("{dry.path}/trucks/1?force=true", "").status() == 200
-      }
+      if has_started { expect dry.force(hal, 1).status() == 200 }
 
       before = hal.get(dry.path).body
       for player in [bobs_id, "nobody", "x".repeat(4000)] {
@@ -87,7 +81,7 @@ test "only the host turns a player away, before the first truck, and a refusal c
     }
 
     // A player who has left is a stranger.
-    _ = ann.delete("{dry.path}/counter")
+    _ = dry.leave(ann)
     expect refusal(dry.turn_away(ann, bobs_id)) == "404 not_found"
   })
 }
@@ -112,7 +106,7 @@ test "a player who is turned away as the first truck comes is either gone, or ge
       expect dry.keepers(hal) == ["ann"] and stored_rows("diaries").size == 1
     } else {
       expect statuses == [409, 200, 409] and hal.get(dry.path).text_at("invite") == dry.invite
-      expect bob.get("{dry.path}/counter").int_at("fortnights.0.goods.tea.delivered") == 10
+      expect dry.counter(bob).int_at("fortnights.0.goods.tea.delivered") == 10
     }
   })
 }

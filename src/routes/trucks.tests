@@ -19,8 +19,8 @@ test "the host sends each truck in turn, once everyone has ordered" {
     expect refusal(dry.join(cy)) == "409 season_started"
     expect refusal(dry.order(bo, 1, `{}`)) == "409 wrong_truck"
     expect refusal(dry.send(ann, 2)) == "409 orders_missing"
-    expect ann.post("{dry.path}/trucks/2?force=true", "").text_at("phase") == "ended"
-    expect bo.get("{dry.path}/counter").int_at("fortnights.1.goods.rice.delivered") == 0
+    expect dry.force(ann, 2).text_at("phase") == "ended"
+    expect dry.counter(bo).int_at("fortnights.1.goods.rice.delivered") == 0
 
     expect refusal(dry.order(bo, 3, `{}`)) == "409 season_ended"
     expect refusal(dry.send(ann, 3)) == "409 season_ended"
@@ -34,9 +34,8 @@ test "one missing order holds up the truck, and a forced truck brings that playe
     for player in [ann, bo] { _ = dry.join(player) }
     _ = dry.order(ann, 1, `{"rice":7}`)
     expect refusal(dry.send(ann, 1)) == "409 orders_missing"
-    expect ann.post("{dry.path}/trucks/1?force=true", "").status() == 200
-    expect [ann, bo].map(it => it.get("{dry.path}/counter").int_at("free_shelf_slots"))
-      == [293, 300]
+    expect dry.force(ann, 1).status() == 200
+    expect [ann, bo].map(it => dry.counter(it).int_at("free_shelf_slots")) == [293, 300]
   })
 }
 
@@ -47,7 +46,7 @@ test "a player sees register totals and spoiled goods, and nothing of who went w
     id = dry.join(ann).text_at("season")
     _ = dry.order(ann, 1, `{"lettuce":4,"rice":2}`)  // These make no meal.
     _ = dry.send(ann, 1)
-    expect ann.get("{dry.path}/counter").body
+    expect dry.counter(ann).body
       == `{"season":"`
         + id
         + `","name":"Dingo Flat","free_shelf_slots":298,"free_freezer_slots":150,`
@@ -68,9 +67,9 @@ test "players who order alike meet the same customers, and do alike" {
     }
 
     _ = dry.send(ann, 1)
-    seen = ann.get("{dry.path}/counter")
+    seen = dry.counter(ann)
     expect seen.int_at("fortnights.0.goods.flour.sold") > 0
-    expect bo.get("{dry.path}/counter").body == seen.body
+    expect dry.counter(bo).body == seen.body
   })
 }
 
@@ -84,7 +83,7 @@ test "an order that races two sendings of the truck is delivered once, or refuse
       if i == 0 { dry.order(bo, 1, `{"rice":9}`).status() } else { dry.send(ann, 1).status() }
     }))
 
-    seen = bo.get("{dry.path}/counter")
+    seen = dry.counter(bo)
     expect statuses[1..].sorted() == [200, 409] and seen.int_at("fortnights.size") == 1
     expect (statuses[0], seen.int_at("fortnights.0.goods.rice.delivered")) is (200, 9) | (409, 1)
     expect not seen.contains(`"order"`)
@@ -103,11 +102,9 @@ test "whatever fails, a truck reaches every counter or none, and a retry doesn't
     reply = simulate(() => dry.send(ann, 1))
     sent = ann.get(dry.path).int_at("next_truck") - 1
     if reply.end is :status(200) { expect sent == 1 }
-    for player in [ann, bo] {
-      expect player.get("{dry.path}/counter").int_at("fortnights.size") == sent
-    }
+    for player in [ann, bo] { expect dry.counter(player).int_at("fortnights.size") == sent }
 
     expect dry.send(ann, 1).status() == if sent == 1 { 409 } else { 200 }
-    expect bo.get("{dry.path}/counter").int_at("free_shelf_slots") == 295
+    expect dry.counter(bo).int_at("free_shelf_slots") == 295
   })
 }
