@@ -1,7 +1,7 @@
 // Replacing a season's invite, on the real server. Hal hosts, and doesn't play.
 import tasks
 import server/scenarios { TestClient, kill, start }
-import ./scenes { Hosted, host_season, refusal, sign_up, with_server }
+import ./scenes { Hosted, host_season, keepers_in, players_in, refusal, sign_up, with_server }
 
 with scenarios
 
@@ -11,15 +11,14 @@ test "a replaced invite lets nobody in, even after a crash, and players and thei
     dry = host_season(hal, 4)
     _ = dry.join(ann)
     _ = dry.order(ann, 1, `{"tea":10}`)
-    anns_view = ann.get(dry.path).body
+    anns_view = dry.show(ann).body
 
     replaced = dry.replace_invite(hal)
     expect dry.join(bob).status() == 404
-    expect replaced.status() == 200 and replaced.body == hal.get(dry.path).body
+    expect replaced.status() == 200 and replaced.body == dry.show(hal).body
     expect replaced.text_at("invite") != dry.invite
-    expect replaced.int_at("players.size") == 1
-    expect replaced.json_at("players.0.has_ordered") == "true"
-    expect ann.get(dry.path).body == anns_view
+    expect players_in(replaced).map(it => it.has_ordered) == [true]
+    expect dry.show(ann).body == anns_view
 
     kill()
     start([])
@@ -35,7 +34,7 @@ test "a player who steps out before she's removed can be kept out, though nobody
     (hal, mal, bob) = (sign_up("hal"), sign_up("mal"), sign_up("bob"))
     dry = host_season(hal, 4)
     _ = dry.join(mal)
-    mals_id = hal.get(dry.path).text_at("players.0.id")
+    mals_id = dry.player(hal, "mal").id
     expect dry.leave(mal).status() == 204
     expect dry.turn_away(hal, mals_id).status() == 404
 
@@ -60,15 +59,9 @@ test "only the host replaces the invite, before the first truck, and a refusal l
 
       expect refusal(dry.replace_invite(stranger)) == "404 not_found"
       expect refusal(dry.replace_invite(ann)) == "403 host_only"
-      expect hal.get(dry.path).text_at("invite") == dry.invite
+      expect dry.show(hal).text_at("invite") == dry.invite
     }
   })
-}
-
-fn keepers(season: scenarios.Reply) -> List<Text> {
-  List
-    .filled_by(season.int_at("players.size"), at => season.text_at("players.{at}.keeper"))
-    .sorted()
 }
 
 test "a player who joins as the invite is replaced is either in the host's reply, or kept out" {
@@ -81,10 +74,10 @@ test "a player who joins as the invite is replaced is either in the host's reply
       else => dry.join(bob)
     }))
 
-    checked = keepers(replies[1])
+    checked = keepers_in(replies[1])
     expect replies[0].status() == if checked.has("ann") { 201 } else { 404 }
     expect replies[2].status() == if checked.has("bob") { 201 } else { 404 }
-    expect keepers(hal.get(dry.path)) == checked
+    expect keepers_in(dry.show(hal)) == checked
   })
 }
 
@@ -106,7 +99,7 @@ test "whoever comes and goes, only the invite that the host was last given lets 
           expect dry.join(guests[Int(guest)]).status()
             == if playing.has(guest.name) { 409 } else { 201 }
           playing.add(guest.name)
-          ids[Int(guest)] = id_of(hal, dry, guest)
+          ids[Int(guest)] = dry.player(hal, guest.name).id
         }
         :leave(guest) => {
           _ = dry.leave(guests[Int(guest)])
@@ -129,7 +122,7 @@ test "whoever comes and goes, only the invite that the host was last given lets 
 
       if is_replaced {
         replaced.push(dry)
-        dry.invite = hal.get(dry.path).text_at("invite")
+        dry.invite = dry.show(hal).text_at("invite")
       }
 
       for guest in guests {
@@ -137,14 +130,8 @@ test "whoever comes and goes, only the invite that the host was last given lets 
         expect not guest.get("/seasons").contains(dry.invite)
       }
 
-      seen = hal.get(dry.path)
-      expect keepers(seen) == playing.keys().sorted() and seen.text_at("invite") == dry.invite
+      seen = dry.show(hal)
+      expect keepers_in(seen) == playing.keys().sorted() and seen.text_at("invite") == dry.invite
     }
   })
-}
-
-fn id_of(host: TestClient, season: Hosted, guest: Guest) -> Text {
-  seen = host.get(season.path)
-  at = if seen.text_at("players.0.keeper") == guest.name { 0 } else { 1 }
-  seen.text_at("players.{at}.id")
 }

@@ -3,7 +3,7 @@ import json { Json }
 import tasks
 import server/scenarios { TestClient, becomes_true, kill, start, wait }
 import ./game/goods { Dollars }
-import ./scenes { Hosted, host_season, refusal, sign_up, with_server }
+import ./scenes { Hosted, hal_and_ann, host_season, players_in, refusal, sign_up, with_server }
 
 with scenarios
 
@@ -73,18 +73,14 @@ test "a season ends though everyone leaves midway, and no truck waits for them" 
 }
 
 // Each counter in `players`, as "keeper (counter)", and then whether it has ordered or left.
-fn players(reader: TestClient, season: Hosted) -> List<Text> {
-  seen = json.decode<Roll>(reader.get(season.path).body)
-  seen.players
+fn roll_call(reader: TestClient, season: Hosted) -> List<Text> {
+  players_in(season.show(reader))
     .map(it => {
       marks = (if it.has_ordered { " ordered" } else { "" }) + if it.left { " left" } else { "" }
       "{it.keeper} ({it.counter}){marks}"
     })
     .sorted()
 }
-
-data Roll is Json { players: List<Player> }
-data Player { keeper: Text, counter: Text, has_ordered: Bool, left: Bool }
 
 test "a player who goes loses their counter before the first truck, and their order after it" {
   (trucks, deletes_account) = (each(0, 1), each(false, true))
@@ -94,13 +90,13 @@ test "a player who goes loses their counter before the first truck, and their or
     for player in [ann, bob] { _ = dry.join(player) }
     if trucks == 1 { _ = dry.force(hal, 1) }
     _ = dry.order(ann, trucks + 1, `{"tea":5}`)
-    expect players(bob, dry) == ["ann (Dingo Flat) ordered", "bob (Dingo Flat)"]
+    expect roll_call(bob, dry) == ["ann (Dingo Flat) ordered", "bob (Dingo Flat)"]
 
     gone = if deletes_account { ann.delete("/me") } else { dry.leave(ann) }
     expect gone.status() == 204
     wait(1m)
     anns = if deletes_account { "A former keeper (A former keeper)" } else { "ann (Dingo Flat)" }
-    expect players(bob, dry)
+    expect roll_call(bob, dry)
       == if trucks == 0 { ["bob (Dingo Flat)"] } else { ["{anns} left", "bob (Dingo Flat)"] }
     expect refusal(dry.send(hal, trucks + 1)) == "409 orders_missing"  // It still waits for Bob.
 
@@ -146,18 +142,16 @@ test "a season that a player has left doesn't count toward their 100" {
 
 test "a player who leaves as the first truck comes is either gone, or kept with their delivery" {
   with_server(() => {
-    (hal, ann) = (sign_up("hal"), sign_up("ann"))
-    dry = host_season(hal, 1)
-    _ = dry.join(ann)
+    (hal, ann, dry) = hal_and_ann(1)
     _ = dry.order(ann, 1, `{"tea":10}`)
     statuses = simulate(only: [], () => tasks.map_index(2, i => {
       if i == 0 { dry.leave(ann).status() } else { dry.send(hal, 1).status() }
     }))
 
     if statuses == [204, 409] {
-      expect players(hal, dry).is_empty()
+      expect roll_call(hal, dry).is_empty()
     } else {
-      expect statuses == [204, 200] and players(hal, dry) == ["ann (Dingo Flat) left"]
+      expect statuses == [204, 200] and roll_call(hal, dry) == ["ann (Dingo Flat) left"]
       _ = dry.open_record(hal)
       expect dry.record(hal).json_at("standings.0.profit") == "-30.00"
     }

@@ -93,8 +93,7 @@ fn set_up_customer(name: Str) -> Customer {
   expect ended.open_record(host).status() == 200
   var gathering = host_season(host, 1, "{name}'s next season")
   expect gathering.join(host, "{name}'s spare counter").status() == 201
-  player = host.get(gathering.path).text_at("players.0.id")
-  expect gathering.turn_away(host, player).status() == 204
+  expect gathering.turn_away(host, gathering.player(host, name).id).status() == 204
   gathering.invite = gathering.replace_invite(host).text_at("invite")
   expect gathering.join(host, "{name}'s next counter").status() == 201
   Customer { people: [host], leavers: [(spare, spare.new_request("POST", "/logout", ""))] }

@@ -1,7 +1,7 @@
 // A title or a counter's name is sent to other players, so it mustn't be able to control a screen.
 import json
 import server/scenarios { Reply, anonymous }
-import ./scenes { host_season, refusal, sign_up, with_server }
+import ./scenes { host_season, players_in, refusal, sign_up, with_server }
 
 with scenarios
 
@@ -34,7 +34,7 @@ test "a title or a counter's name may have accents, or a joined emoji" {
     (hal, ann) = (sign_up("hal"), sign_up("ann"))
     dry = host_season(hal, 2, name)
     expect dry.join(ann, name).status() == 201
-    seen = ann.get(dry.path)
-    expect seen.text_at("title") == name and seen.text_at("players.0.counter") == name
+    seen = dry.show(ann)
+    expect seen.text_at("title") == name and players_in(seen)[0].counter == name
   })
 }

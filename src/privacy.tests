@@ -2,13 +2,13 @@
 import json
 import server/scenarios { Reply, TestClient, stored_rows }
 import ./game/goods { Dollars }
-import ./scenes { Hosted, host_season, sign_up, with_server }
+import ./scenes { Hosted, hal_and_ann, host_season, players_in, sign_up, with_server }
 
 // Each caller tries each route, in ways that are refused or that leave the counter as it was.
 fn probe(season: Hosted, callers: [TestClient], truck: Int) -> List<Reply> {
-  player = callers[0].get(season.path).text_at("players.0.id")
+  player = players_in(season.show(callers[0]))[0].id
   callers.flat_map(caller => [
-    caller.get(season.path),
+    season.show(caller),
     season.counter(caller),
     season.record(caller),
     season.diary(caller, player),
@@ -148,9 +148,7 @@ test "counters that sell alike to different customers are shown alike, and saved
 
 test "an order is taken though every family has a grudge against the counter" with scenarios {
   with_server(() => {
-    (hal, ann) = (sign_up("hal"), sign_up("ann"))
-    dry = host_season(hal, 2)
-    _ = dry.join(ann)
+    (hal, ann, dry) = hal_and_ann(2)
     _ = dry.order(ann, 1, `{}`)
     expect dry.send(hal, 1).status() == 200
     expect dry.order(ann, 2, `{"tea":77}`).status() == 200

@@ -1,5 +1,5 @@
 // Helpers for the tests that run the real server on a simulated network, disk and clock.
-import json
+import json { Json }
 import server/scenarios { Reply, TestClient, anonymous, as_user }
 import ./main
 
@@ -23,6 +23,28 @@ pub fn host_season(host: TestClient, fortnights: Int, title: Str = "The Dry") ->
   reply =
     host.post("/seasons", json.object().put("title", title).put("fortnights", fortnights).finish())
   Hosted { path: "/seasons/{reply.text_at("id")}", invite: reply.text_at("invite") }
+}
+
+// Hal hosts a season, and doesn't play. Ann has joined it.
+pub fn hal_and_ann(fortnights: Int) -> (TestClient, TestClient, Hosted) {
+  (hal, ann) = (sign_up("hal"), sign_up("ann"))
+  dry = host_season(hal, fortnights)
+  expect dry.join(ann).status() == 201
+  (hal, ann, dry)
+}
+
+pub data Player { id: Text, keeper: Text, counter: Text, has_ordered: Bool, left: Bool }
+data Roll is Json { players: List<Player> }
+
+// The players in any reply that shows a season.
+pub fn players_in(season: Reply) -> List<Player> { json.decode<Roll>(season.body).players }
+
+pub fn keepers_in(season: Reply) -> List<Text> { players_in(season).map(it => it.keeper).sorted() }
+
+pub fn Hosted.show(self, reader: TestClient) -> Reply { reader.get(@path) }
+
+pub fn Hosted.player(self, reader: TestClient, keeper: Str) -> Player {
+  players_in(@show(reader)).first_where(it => it.keeper == keeper) else panic("they play in it")
 }
 
 pub fn Hosted.join(self, player: TestClient, name: Str = "Dingo Flat") -> Reply {

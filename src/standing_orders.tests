@@ -3,17 +3,9 @@
 import tasks
 import server/scenarios { Reply, TestClient, kill, start }
 import server/two_worlds
-import ./scenes { Hosted, host_season, refusal, sign_up, with_server }
+import ./scenes { Hosted, hal_and_ann, host_season, players_in, refusal, sign_up, with_server }
 
 with scenarios
-
-// Hal hosts a season, and doesn't play. Ann has joined it.
-fn hal_and_ann(fortnights: Int) -> (TestClient, TestClient, Hosted) {
-  (hal, ann) = (sign_up("hal"), sign_up("ann"))
-  dry = host_season(hal, fortnights)
-  expect dry.join(ann).status() == 201
-  (hal, ann, dry)
-}
 
 fn packs_and_short(counter: Reply) -> Text {
   "{counter.json_at("standing_order.packs")} short {counter.json_at("standing_order.short")}"
@@ -25,10 +17,6 @@ fn bill(counter: Reply, truck: Int) -> Text {
   "{counter.json_at("{at}.cost")} {counter.json_at("{at}.from_standing_order")}"
 }
 
-fn has_ordered(reader: TestClient, season: Hosted) -> Bool {
-  reader.get(season.path).json_at("players.0.has_ordered") == "true"
-}
-
 test "a standing order tops up each forced truck, until an order by hand takes its place" {
   with_server(() => {
     (hal, ann, dry) = hal_and_ann(3)
@@ -37,7 +25,8 @@ test "a standing order tops up each forced truck, until an order by hand takes i
     expect not set.contains(`"order"`)
     expect set.json_at("standing_order")
       == `{"levels":{"tea":10,"milk":6},"wait":true,"packs":{"milk":6,"tea":10},"short":{}}`
-    expect not has_ordered(ann, dry) and refusal(dry.send(hal, 1)) == "409 orders_missing"
+    expect not dry.player(ann, "ann").has_ordered
+      and refusal(dry.send(hal, 1)) == "409 orders_missing"
 
     expect dry.force(hal, 1).status() == 200
     expect bill(dry.counter(ann), 1) == "45.00 true"
@@ -155,13 +144,13 @@ test "with `wait` false no truck waits, and an order by hand still comes first" 
   with_server(() => {
     (hal, ann, dry) = hal_and_ann(3)
     _ = dry.set_levels(ann, `{"tea":10,"milk":6}`, wait: false)
-    expect has_ordered(ann, dry)
+    expect dry.player(ann, "ann").has_ordered
     expect dry.order(ann, 1, `{"tea":50}`).status() == 200
     expect refusal(dry.withdraw(ann, 2)) == "409 wrong_truck"
     for _ in 0..2 { expect dry.withdraw(ann, 1).status() == 204 }
 
     expect dry.send(hal, 1).status() == 200
-    expect bill(dry.counter(ann), 1) == "45.00 true" and has_ordered(ann, dry)
+    expect bill(dry.counter(ann), 1) == "45.00 true" and dry.player(ann, "ann").has_ordered
 
     _ = dry.order(ann, 2, `{}`)
     expect dry.send(hal, 2).status() == 200 and bill(dry.counter(ann), 2) == "0.00 false"
@@ -194,9 +183,9 @@ test "leaving, being removed and deleting an account each end a standing order" 
     _ = dry.join(bob)
     for player in [ann, bob] { _ = dry.set_levels(player, `{"milk":6}`, wait: false) }
 
-    expect hal.get(dry.path).text_at("players.1.keeper") == "bob"
-    expect dry.turn_away(hal, hal.get(dry.path).text_at("players.1.id")).status() == 204
-    rejoined = Hosted { ..dry, invite: hal.get(dry.path).text_at("invite") }.join(bob)
+    expect players_in(dry.show(hal))[1].keeper == "bob"
+    expect dry.turn_away(hal, dry.player(hal, "bob").id).status() == 204
+    rejoined = Hosted { ..dry, invite: dry.show(hal).text_at("invite") }.join(bob)
     expect rejoined.status() == 201 and not rejoined.contains(`"standing_order"`)
     _ = dry.set_levels(bob, `{"milk":6}`, wait: false)
     expect dry.send(hal, 1).status() == 200
@@ -207,7 +196,7 @@ test "leaving, being removed and deleting an account each end a standing order" 
       expect dry.set_levels(ann, `{}`).status() == 404 and dry.remove_levels(ann).status() == 404
     }
 
-    expect not has_ordered(hal, dry) and dry.send(hal, 2).status() == 200
+    expect not players_in(dry.show(hal))[0].has_ordered and dry.send(hal, 2).status() == 200
     _ = dry.open_record(hal)
     record = dry.record(hal)
     expect record.json_at("standings.0.left") == "true"
@@ -263,7 +252,7 @@ test "others can't tell what a player's levels are, even by sending trucks" {
       _ = dry.join(bob)
       spare = host_season(hal, 2)
       _ = spare.join(ann)
-      _ = spare.turn_away(hal, hal.get(spare.path).text_at("players.0.id"))
+      _ = spare.turn_away(hal, spare.player(hal, "ann").id)
       for outsider in [hal, bob] {
         _ = dry.set_levels(outsider, `{"tea":9,"rice":1}`)
         _ = dry.order(outsider, 1, `{"tea":9}`)

@@ -2,15 +2,13 @@
 // nothing sells.
 import tasks
 import server/scenarios { Reply, TestClient, kill, start }
-import ./scenes { Hosted, host_season, refusal, sign_up, with_server }
+import ./scenes { Hosted, hal_and_ann, host_season, refusal, sign_up, with_server }
 
 with scenarios
 
-// Hal hosts a season, and doesn't play. Its first truck has brought Ann these packs.
+// As `hal_and_ann`, once the first truck has brought her these packs.
 fn stocked(packs: Str, fortnights: Int = 4) -> (TestClient, TestClient, Hosted) {
-  (hal, ann) = (sign_up("hal"), sign_up("ann"))
-  dry = host_season(hal, fortnights)
-  _ = dry.join(ann)
+  (hal, ann, dry) = hal_and_ann(fortnights)
   expect dry.order(ann, 1, packs).status() == 200 and dry.send(hal, 1).status() == 200
   (hal, ann, dry)
 }
@@ -70,7 +68,7 @@ test "a standing order goes by the stock that's left, even if it brings the same
       == kept + `"packs":{"milk":2},"short":{"milk":4}}`
     expect dry.throw_out(ann, `{"tea":286}`).json_at("standing_order")
       == kept + `"packs":{"milk":6,"tea":10},"short":{}}`
-    expect ann.get(dry.path).json_at("players.0.has_ordered") == "false"
+    expect not dry.player(ann, "ann").has_ordered
 
     expect dry.force(hal, 2).status() == 200
     expect dry.counter(ann).json_at("fortnights.1.cost") == "45.00"
@@ -94,9 +92,7 @@ test "the oldest packs go first" {
 
 test "a refusal throws nothing out, and nor do zeros" {
   with_server(() => {
-    (hal, ann) = (sign_up("hal"), sign_up("ann"))
-    dry = host_season(hal, 4)
-    _ = dry.join(ann)
+    (hal, ann, dry) = hal_and_ann(4)
     early = dry.throw_out(ann, `{"tea":1}`)
     expect refusal(early) == "409 not_on_hand"
     expect early.text_at("message") == "you have 0 tea on hand"
@@ -138,7 +134,7 @@ test "an order by hand stays, nobody else is told, and nobody else can throw sto
     others = [bob, hal].map(other => pages.map(page => other.get(page).body))
     emptied = dry.throw_out(ann, `{"tea":10}`)
     expect emptied.int_at("free_shelf_slots") == 300 and emptied.json_at("order") == `{"pasta":4}`
-    expect ann.get(dry.path).json_at("players.0.has_ordered") == "true"
+    expect dry.player(ann, "ann").has_ordered
     expect [bob, hal].map(other => pages.map(page => other.get(page).body)) == others
 
     expect dry.leave(bob).status() == 204

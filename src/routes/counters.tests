@@ -9,15 +9,14 @@ test "a player joins once, with the invite that only the host is shown" {
     (ann, bo) = (sign_up("ann"), sign_up("bo"))
     dry = host_season(ann, 2)
     expect Hosted { ..dry, invite: "" }.join(bo).status() == 404
-    expect bo.get(dry.path).status() == 404 and bo.get("/seasons").int_at("seasons.size") == 0
+    expect dry.show(bo).status() == 404 and bo.get("/seasons").int_at("seasons.size") == 0
 
     expect dry.join(bo).status() == 201
     expect refusal(dry.join(bo)) == "409 already_playing"
     expect dry.counter(bo).int_at("free_freezer_slots") == 150
     expect bo.get("/seasons").text_at("seasons.0.title") == "The Dry"
-    expect ann.get(dry.path).text_at("players.0.keeper") == "bo"
-    expect ann.get(dry.path).text_at("players.0.counter") == "Dingo Flat"
-    expect ann.get(dry.path).contains(dry.invite) and not bo.get(dry.path).contains(dry.invite)
+    expect dry.player(ann, "bo").counter == "Dingo Flat"
+    expect dry.show(ann).contains(dry.invite) and not dry.show(bo).contains(dry.invite)
   })
 }
 
@@ -73,7 +72,7 @@ test "a player who leaves is shut out, though their counter and diary stay, and 
     _ = dry.force(ann, 1)
 
     expect dry.leave(bo).status() == 204
-    expect dry.leave(bo).status() == 404 and bo.get(dry.path).status() == 404
+    expect dry.leave(bo).status() == 404 and dry.show(bo).status() == 404
     expect refusal(dry.join(bo)) == "409 season_started"
     expect stored_rows("counters").size == 2 and stored_rows("diaries").size == 2
     _ = dry.order(ann, 2, `{}`)

@@ -9,7 +9,7 @@ test "the record is closed, even to the host, until the season has ended and the
     dry = host_season(ann, 2)
     _ = dry.join(bo)
     summary = "{dry.path}/record"
-    pages = [summary, "{summary}/{ann.get(dry.path).text_at("players.0.id")}"]
+    pages = [summary, "{summary}/{dry.player(ann, "bo").id}"]
     for truck in 1..=2 {
       expect refusal(dry.open_record(ann)) == "409 season_not_ended"
       _ = dry.order(bo, truck, `{}`)

@@ -1,20 +1,8 @@
 import tasks
 import server/scenarios { TestClient, stored_rows }
-import ../scenes { Hosted, host_season, refusal, sign_up, with_server }
+import ../scenes { Hosted, host_season, keepers_in, refusal, sign_up, with_server }
 
 with scenarios
-
-fn Hosted.seen_by(self, reader: TestClient) -> SeasonReply {
-  json.decode<SeasonReply>(reader.get(@path).body)
-}
-
-fn Hosted.keepers(self, reader: TestClient) -> List<Text> {
-  @seen_by(reader).players.map(it => it.keeper)
-}
-
-fn Hosted.id_of(self, reader: TestClient, keeper: Str) -> Text {
-  @seen_by(reader).players.first_where(it => it.keeper == keeper)?.id else panic("they play in it")
-}
 
 test "a player who is turned away loses their order, and can only rejoin by the new invite" {
   with_server(() => {
@@ -24,16 +12,16 @@ test "a player who is turned away loses their order, and can only rejoin by the 
     _ = wet.join(bob)
     _ = dry.order(bob, 1, `{"tea":10}`)
 
-    expect dry.turn_away(hal, dry.id_of(hal, "bob")).status() == 204
-    expect dry.keepers(hal) == ["ann"] and wet.keepers(hal) == ["bob"]
-    invite = hal.get(dry.path).text_at("invite")
-    expect invite != dry.invite and invite.size == 32 and not ann.get(dry.path).contains(invite)
-    expect bob.get(dry.path).status() == 404 and dry.join(bob).status() == 404
+    expect dry.turn_away(hal, dry.player(hal, "bob").id).status() == 204
+    expect keepers_in(dry.show(hal)) == ["ann"] and keepers_in(wet.show(hal)) == ["bob"]
+    invite = dry.show(hal).text_at("invite")
+    expect invite != dry.invite and invite.size == 32 and not dry.show(ann).contains(invite)
+    expect dry.show(bob).status() == 404 and dry.join(bob).status() == 404
 
     rejoined = Hosted { ..dry, invite }.join(bob)
     expect rejoined.status() == 201 and not rejoined.contains(`"order"`)
     expect dry.leave(ann).status() == 204
-    expect dry.keepers(hal) == ["bob"] and not dry.seen_by(hal).players[0].has_ordered
+    expect keepers_in(dry.show(hal)) == ["bob"] and not dry.player(hal, "bob").has_ordered
   })
 }
 
@@ -43,9 +31,9 @@ test "the host may remove their own counter, and gets another invite each time" 
     var dry = host_season(hal, 2), invites = Set.of([dry.invite])
     for _ in 0..2 {
       expect dry.join(hal).status() == 201
-      expect dry.turn_away(hal, dry.id_of(hal, "hal")).status() == 204
-      expect dry.keepers(hal).is_empty()
-      dry.invite = hal.get(dry.path).text_at("invite")
+      expect dry.turn_away(hal, dry.player(hal, "hal").id).status() == 204
+      expect keepers_in(dry.show(hal)).is_empty()
+      dry.invite = dry.show(hal).text_at("invite")
       invites.add(dry.invite)
     }
 
@@ -58,11 +46,11 @@ test "only the host turns a player away, before the first truck, and a refusal c
     (hal, ann, bob, stranger) = (sign_up("hal"), sign_up("ann"), sign_up("bob"), sign_up("cy"))
     dry = host_season(hal, 2)
     for player in [ann, bob] { _ = dry.join(player) }
-    bobs_id = dry.id_of(hal, "bob")
+    bobs_id = dry.player(hal, "bob").id
     for has_started in [false, true] {
       if has_started { expect dry.force(hal, 1).status() == 200 }
 
-      before = hal.get(dry.path).body
+      before = dry.show(hal).body
       for player in [bobs_id, "nobody", "x".repeat(4000)] {
         expect refusal(dry.turn_away(stranger, player)) == "404 not_found"
         for caller in [ann, bob] {
@@ -76,8 +64,8 @@ test "only the host turns a player away, before the first truck, and a refusal c
         }
       }
 
-      expect hal.get(dry.path).body == before
-      expect dry.keepers(hal).sorted() == ["ann", "bob"] and before.contains(dry.invite)
+      expect dry.show(hal).body == before
+      expect keepers_in(dry.show(hal)) == ["ann", "bob"] and before.contains(dry.invite)
     }
 
     // A player who has left is a stranger.
@@ -95,7 +83,7 @@ test "a player who is turned away as the first truck comes is either gone, or ge
       _ = dry.order(player, 1, `{"tea":10}`)
     }
 
-    bobs_id = dry.id_of(hal, "bob")
+    bobs_id = dry.player(hal, "bob").id
     statuses = simulate(only: [], () => tasks.map_index(3, i => match i {
       0 => dry.turn_away(hal, bobs_id).status()
       1 => dry.send(hal, 1).status()
@@ -103,9 +91,9 @@ test "a player who is turned away as the first truck comes is either gone, or ge
     }))
 
     if statuses[0] == 204 {
-      expect dry.keepers(hal) == ["ann"] and stored_rows("diaries").size == 1
+      expect keepers_in(dry.show(hal)) == ["ann"] and stored_rows("diaries").size == 1
     } else {
-      expect statuses == [409, 200, 409] and hal.get(dry.path).text_at("invite") == dry.invite
+      expect statuses == [409, 200, 409] and dry.show(hal).text_at("invite") == dry.invite
       expect dry.counter(bob).int_at("fortnights.0.goods.tea.delivered") == 10
     }
   })

@@ -100,7 +100,7 @@ test "whatever fails, a truck reaches every counter or none, and a retry doesn't
     }
 
     reply = simulate(() => dry.send(ann, 1))
-    sent = ann.get(dry.path).int_at("next_truck") - 1
+    sent = dry.show(ann).int_at("next_truck") - 1
     if reply.end is :status(200) { expect sent == 1 }
     for player in [ann, bo] { expect dry.counter(player).int_at("fortnights.size") == sent }
 
