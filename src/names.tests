@@ -38,3 +38,13 @@ test "a title or a counter's name may have accents, or a joined emoji" {
     expect seen.text_at("title") == name and players_in(seen)[0].counter == name
   })
 }
+
+test "a title or a counter's name has at most 80 characters" {
+  with_server(() => {
+    ann = sign_up("ann")
+    (longest, too_long) = ("é".repeat(80), "e".repeat(81))
+    expect ann.post("/seasons", json.object().put("title", too_long).finish()).status() == 400
+    dry = host_season(ann, 2, longest)
+    expect dry.join(ann, too_long).status() == 400 and dry.join(ann, longest).status() == 201
+  })
+}

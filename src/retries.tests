@@ -1,9 +1,23 @@
 // The server keeps a write's reply for a day if it has an idempotency key, so that it can be
-// retried. These test that a member can keep enough of those, and no more.
+// retried. These test which writes that covers, and that a member can keep enough replies and no
+// more.
 import server/scenarios { TestClient, day, kill, start, stored_rows, wait }
 import ./scenes { Hosted, host_season, refusal, sign_up, with_server }
 
 with scenarios
+
+test "a season is saved once for each idempotency key, and survives a crash" {
+  with_server(() => {
+    ann = sign_up("ann").with_header("idempotency-key", "k")
+    for _ in 0..2 {
+      expect ann.post("/seasons", `{"title":"The Dry"}`).status() == 201
+    }
+
+    kill()
+    start([])
+    expect stored_rows("seasons").size == 1
+  })
+}
 
 // Gives each of a member's writes a key of its own.
 type Careful { client: TestClient, keys: Int = 0 }

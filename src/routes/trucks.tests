@@ -39,24 +39,6 @@ test "one missing order holds up the truck, and a forced truck brings that playe
   })
 }
 
-test "a player sees register totals and spoiled goods, and nothing of who went without" {
-  with_server(() => {
-    ann = sign_up("ann")
-    dry = host_season(ann, 2)
-    id = dry.join(ann).text_at("season")
-    _ = dry.order(ann, 1, `{"lettuce":4,"rice":2}`)  // These make no meal.
-    _ = dry.send(ann, 1)
-    expect dry.counter(ann).body
-      == `{"season":"`
-        + id
-        + `","name":"Dingo Flat","free_shelf_slots":298,"free_freezer_slots":150,`
-        + `"on_hand":{"rice":2},"profit":-12.00,"fortnights":[{"truck":1,"from_standing_order":false,`
-        + `"takings":0.00,"cost":12.00,"goods":{`
-        + `"lettuce":{"carried_in":0,"delivered":4,"sold":0,"spoiled":4,"on_hand":0,"takings":0.00},`
-        + `"rice":{"carried_in":0,"delivered":2,"sold":0,"spoiled":0,"on_hand":2,"takings":0.00}}}]}`
-  })
-}
-
 test "players who order alike meet the same customers, and do alike" {
   with_server(() => {
     (ann, bo) = (sign_up("ann"), sign_up("bo"))

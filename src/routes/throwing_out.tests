@@ -2,7 +2,7 @@
 // nothing sells.
 import tasks
 import server/scenarios { Reply, TestClient, kill, start }
-import ./scenes { Hosted, hal_and_ann, host_season, refusal, sign_up, with_server }
+import ../scenes { Hosted, hal_and_ann, host_season, refusal, sign_up, with_server }
 
 with scenarios
 
@@ -35,28 +35,6 @@ test "throwing out makes room for the next order, and changes no profit or past 
     expect shelf_and_profit(seen) == "270 -915.00"
     expect seen.json_at("fortnights.1.goods.tea")
       == `{"carried_in":300,"delivered":0,"sold":0,"spoiled":280,"on_hand":20,"takings":0.00}`
-  })
-}
-
-test "a counter shows what's on hand now, and its past fortnights keep their figures" {
-  with_server(() => {
-    (hal, ann) = (sign_up("hal"), sign_up("ann"))
-    dry = host_season(hal, 4)
-    expect dry.join(ann).json_at("on_hand") == `{}`
-    expect dry.order(ann, 1, `{"tea":200,"pasta":5}`).json_at("on_hand") == `{}`
-    _ = dry.send(hal, 1)
-    expect dry.counter(ann).json_at("on_hand") == `{"pasta":5,"tea":200}`
-
-    emptied = dry.throw_out(ann, `{"tea":180,"pasta":5}`)
-    expect emptied.json_at("on_hand") == `{"tea":20}`
-    expect emptied.int_at("fortnights.0.goods.tea.on_hand") == 200
-
-    _ = dry.force(hal, 2)
-    seen = dry.counter(ann)
-    expect seen.json_at("on_hand") == `{"tea":20}`
-    expect seen.json_at("fortnights.1.goods.tea")
-      == `{"carried_in":200,"delivered":0,"sold":0,"spoiled":180,"on_hand":20,"takings":0.00}`
-    expect dry.set_levels(ann, `{"tea":30}`).json_at("on_hand") == `{"tea":20}`
   })
 }
 

@@ -1,9 +1,9 @@
 // What becomes of a counter whose player leaves its season, or deletes their account.
 import json { Json }
 import tasks
-import server/scenarios { TestClient, becomes_true, kill, start, wait }
-import ./game/goods { Dollars }
-import ./scenes { Hosted, hal_and_ann, host_season, players_in, refusal, sign_up, with_server }
+import server/scenarios { TestClient, becomes_true, kill, start, stored_rows, wait }
+import ../game/goods { Dollars }
+import ../scenes { Hosted, hal_and_ann, host_season, players_in, refusal, sign_up, with_server }
 
 with scenarios
 
@@ -107,6 +107,22 @@ test "a player who goes loses their counter before the first truck, and their or
 
     expect dry.order(outsider, trucks + 1, `{}`).status() == 404
     expect dry.join(outsider).status() == if trucks == 0 { 201 } else { 409 }
+  })
+}
+
+test "a player who leaves is shut out, though their counter and diary stay, and no longer holds up the truck" {
+  with_server(() => {
+    (ann, bo) = (sign_up("ann"), sign_up("bo"))
+    dry = host_season(ann, 2)
+    for player in [ann, bo] { _ = dry.join(player) }
+    _ = dry.force(ann, 1)
+
+    expect dry.leave(bo).status() == 204
+    expect dry.leave(bo).status() == 404 and dry.show(bo).status() == 404
+    expect refusal(dry.join(bo)) == "409 season_started"
+    expect stored_rows("counters").size == 2 and stored_rows("diaries").size == 2
+    _ = dry.order(ann, 2, `{}`)
+    expect dry.send(ann, 2).status() == 200
   })
 }
 

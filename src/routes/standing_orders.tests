@@ -3,7 +3,7 @@
 import tasks
 import server/scenarios { Reply, TestClient, kill, start }
 import server/two_worlds
-import ./scenes { Hosted, hal_and_ann, host_season, players_in, refusal, sign_up, with_server }
+import ../scenes { Hosted, hal_and_ann, host_season, players_in, refusal, sign_up, with_server }
 
 with scenarios
 
