@@ -34,6 +34,22 @@ test "a season takes 30 players, and another once one has left" {
   })
 }
 
+test "a full season tells a player that they already play, and a started one that it has started" {
+  with_server(() => {
+    (hal, latecomer) = (sign_up("hal"), sign_up("bob"))
+    dry = host_season(hal, 4)
+    players = List.filled_by(30, i => sign_up("player{i}"))
+    for player in players { expect dry.join(player).status() == 201 }
+    expect refusal(dry.join(players[0])) == "409 already_playing"
+    expect refusal(dry.join(latecomer)) == "409 season_full"
+
+    expect dry.force(hal, 1).status() == 200
+    for member in [players[0], latecomer] {
+      expect refusal(dry.join(member)) == "409 season_started"
+    }
+  })
+}
+
 test "an invite has 128 bits, and is like no other" {
   with_server(() => {
     ann = sign_up("ann")
@@ -66,6 +82,18 @@ test "a replaced invite lets nobody in, even after a crash, and players and thei
     expect dry.join(bob).body == Hosted { ..dry, invite: "unknown" }.join(bob).body
     expect dry.send(hal, 1).status() == 200
     expect dry.counter(ann).int_at("fortnights.0.goods.tea.delivered") == 10
+  })
+}
+
+test "an invite is replaced once for each idempotency key" {
+  with_server(() => {
+    (hal, bob) = (sign_up("hal"), sign_up("bob"))
+    dry = host_season(hal, 4)
+    careful = hal.with_header("idempotency-key", "k")
+    (first, repeat) = (dry.replace_invite(careful), dry.replace_invite(careful))
+    expect first.status() == 200 and repeat.status() == 200 and repeat.body == first.body
+    expect dry.join(bob).status() == 404
+    expect Hosted { ..dry, invite: first.text_at("invite") }.join(bob).status() == 201
   })
 }
 

@@ -1,7 +1,9 @@
 // What becomes of a counter whose player leaves its season, or deletes their account.
 import json { Json }
 import tasks
-import server/scenarios { TestClient, becomes_true, kill, start, stored_rows, wait }
+import server/scenarios {
+  TestClient, anonymous, as_user, becomes_true, kill, start, stored_rows, wait,
+}
 import ../game/goods { Dollars }
 import ../scenes { Hosted, hal_and_ann, host_season, players_in, refusal, sign_up, with_server }
 
@@ -107,6 +109,26 @@ test "a player who goes loses their counter before the first truck, and their or
 
     expect dry.order(outsider, trucks + 1, `{}`).status() == 404
     expect dry.join(outsider).status() == if trucks == 0 { 201 } else { 409 }
+  })
+}
+
+test "only `left` marks a deleted account's counter, and a kept reply still has its name" {
+  with_server(() => {
+    (hal, bob, former) = (sign_up("hal"), sign_up("bob"), "A former keeper")
+    account = json.object().put("name", former).put("password", "a long password").finish()
+    namesake = as_user("namesake").with_login(anonymous().post("/join", account))
+    dry = host_season(hal, 4)
+    expect dry.join(bob, "Bob Smith").status() == 201 and dry.join(namesake, former).status() == 201
+    bobs_id = dry.player(hal, "bob").id
+    careful = hal.with_header("idempotency-key", "k")
+    first = dry.force(careful, 1)
+    expect first.status() == 200 and bob.delete("/me").status() == 204
+
+    players = players_in(dry.show(hal))
+    expect players.size == 2 and players.all(it => it.keeper == former and it.counter == former)
+    expect players.filter(it => it.left).map(it => it.id) == [bobs_id]
+    repeat = dry.force(careful, 1)
+    expect repeat.status() == 200 and repeat.body == first.body and repeat.contains("Bob Smith")
   })
 }
 

@@ -1,6 +1,6 @@
 import server/scenarios
 import server/two_worlds
-import ../scenes { host_season, refusal, sign_up, with_server }
+import ../scenes { hal_and_ann, host_season, refusal, sign_up, with_server }
 
 with scenarios
 
@@ -22,6 +22,38 @@ test "a new order replaces the last, unless it's refused" {
     }
 
     expect dry.counter(ann).json_at("order") == `{"rice":300,"steak":75}`
+  })
+}
+
+test "the wrong truck is refused before a lack of room, and the shelves before the freezer" {
+  with_server(() => {
+    (_, ann, dry) = hal_and_ann(4)
+    too_much = `{"ice_cream":51,"tea":301}`
+    expect refusal(dry.order(ann, 2, too_much)) == "409 wrong_truck"
+
+    (by_hand, standing) = (dry.order(ann, 1, too_much), dry.set_levels(ann, too_much))
+    expect refusal(by_hand) == "409 no_room" and refusal(standing) == "409 no_room"
+    expect by_hand.text_at("message") == "that needs 301 shelf slots, and 300 are free"
+    expect standing.text_at("message")
+      == "those levels need 301 shelf slots, and an empty counter has 300"
+
+    seen = dry.counter(ann)
+    expect seen.status() == 200
+    expect not seen.contains(`"order"`) and not seen.contains(`"standing_order"`)
+  })
+}
+
+test "an order is shown just as it was sent, and a zero in it brings nothing" {
+  with_server(() => {
+    (hal, ann, dry) = hal_and_ann(4)
+    packs = `{"tea":3,"milk":0,"pasta":2}`
+    expect dry.order(ann, 1, packs).json_at("order") == packs
+    expect dry.counter(ann).json_at("order") == packs
+
+    expect dry.send(hal, 1).status() == 200
+    seen = dry.counter(ann)
+    expect seen.json_at("on_hand") == `{"pasta":2,"tea":3}`
+    expect seen.json_at("fortnights.0.cost") == "12.00" and not seen.contains("milk")
   })
 }
 

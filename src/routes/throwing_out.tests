@@ -177,6 +177,23 @@ test "a throw-out's truck has to be a whole number, and comes after the other re
   })
 }
 
+test "a throw-out's truck may be written as 2.0, but has no exponent and fits in 64 bits" {
+  with_server(() => {
+    (_, ann, dry) = stocked(`{"tea":3}`)
+    for truck in ["0", "-1"] {
+      expect refusal(dry.throw_out(ann, `{"tea":1}`, truck)) == "409 wrong_truck"
+    }
+
+    for truck in ["2e0", "9223372036854775808"] {
+      refused = dry.throw_out(ann, `{"tea":1}`, truck)
+      expect refused.status() == 400 and refused.text_at("field") == "next_truck"
+    }
+
+    accepted = dry.throw_out(ann, `{"tea":1}`, "2.0")
+    expect accepted.status() == 200 and accepted.json_at("on_hand") == `{"tea":2}`
+  })
+}
+
 test "a retry under the same key throws nothing more out, even after a power failure" {
   with_server(() => {
     (_, ann, dry) = stocked(`{"tea":10}`)
