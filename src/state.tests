@@ -23,8 +23,14 @@ fn broken_rule(user_id: Str, make_edit: fn(edit State)) -> Text {
   add_counter(edit before, "open", "bo")
   trade(edit before, bo_in_open)
   for i in 0..101 { add_season(edit before, "new{i}", "dee", trucks_sent: 0) }
-  var after = copy before, tx = saved_state.fake_tx(user_id, Moment.epoch())
+  var after = copy before
   make_edit(edit after)
+  rule_broken_between(before, after, user_id)
+}
+
+// The same, for a change from any State to another.
+fn rule_broken_between(before: State, after: State, user_id: Str) -> Text {
+  var tx = saved_state.fake_tx(user_id, Moment.epoch())
   saved_state.run_rules(before, after, edit tx)
   if tx.broken_rule is some(rule) { "{rule.text()}" } else { "" }
 }
@@ -139,7 +145,7 @@ test "only its player changes a standing order" {
 
 test "a truck can't pass over a standing order" {
   is_passed_over = each(false, true)
-  var before = State {}, tx = saved_state.fake_tx("ann", Moment.epoch())
+  var before = State {}
   add_season(edit before, "dry", "ann", trucks_sent: 0)
   add_counter(edit before, "dry", "bo")
   keep_rice_stocked(edit before)
@@ -151,8 +157,7 @@ test "a truck can't pass over a standing order" {
 
   trade(edit after, bo_in_dry)
   add_season(edit after, "dry", "ann")
-  saved_state.run_rules(before, after, edit tx)
-  expect "{tx.broken_rule?.text() else ""}"
+  expect rule_broken_between(before, after, "ann")
     == if is_passed_over {
       "stock only changes by a truck's order, or as its player throws it out"
     } else {
@@ -195,18 +200,16 @@ test "only its player throws out stock, while they play and a truck is still to 
 
   var before = with_rice(fortnights)
   if has_left { before.leave_counter(bo_in_dry) }
-  var after = copy before, tx = saved_state.fake_tx(user, Moment.epoch())
+  var after = copy before
   throw_out_rice(edit after)
-  saved_state.run_rules(before, after, edit tx)
-  expect "{tx.broken_rule?.text() else ""}" == rule
+  expect rule_broken_between(before, after, user) == rule
 }
 
 test "what's thrown out can't be put back" {
   stocked = with_rice(2)
-  var emptied = copy stocked, tx = saved_state.fake_tx("bo", Moment.epoch())
+  var emptied = copy stocked
   throw_out_rice(edit emptied)
-  saved_state.run_rules(emptied, stocked, edit tx)
-  expect "{tx.broken_rule?.text() else ""}"
+  expect rule_broken_between(emptied, stocked, "bo")
     == "stock only changes by a truck's order, or as its player throws it out"
 }
 
@@ -289,14 +292,13 @@ test "only its player leaves a counter, and for good" {
   }) == rule
 
   // Bo leaves, and then comes back.
-  var playing = State {}, tx = saved_state.fake_tx("bo", Moment.epoch())
+  var playing = State {}
   add_season(edit playing, "dry", "ann")
   add_counter(edit playing, "dry", "bo")
   trade(edit playing, bo_in_dry)
   var gone = copy playing
   gone.leave_counter(bo_in_dry)
-  saved_state.run_rules(gone, playing, edit tx)
-  expect "{tx.broken_rule?.text() else ""}" == rule
+  expect rule_broken_between(gone, playing, "bo") == rule
 }
 
 test "no new title or name can control a screen" {
@@ -311,15 +313,14 @@ test "no new title or name can control a screen" {
 
 test "nobody joins a full season" {
   players = each(29, 30)
-  var before = State {}, tx = saved_state.fake_tx("cy", Moment.epoch())
+  var before = State {}
   add_season(edit before, "dry", "ann", trucks_sent: 0)
   for i in 0..players { add_counter(edit before, "dry", "player{i}") }
 
   var after = copy before
   add_counter(edit after, "dry", "cy")
-  saved_state.run_rules(before, after, edit tx)
-  broken = if tx.broken_rule is some(rule) { "{rule.text()}" } else { "" }
-  expect broken == if players == 29 { "" } else { "nobody joins a full season" }
+  expect rule_broken_between(before, after, "cy")
+    == if players == 29 { "" } else { "nobody joins a full season" }
 }
 
 test "a member hosts at most 20 seasons" {
