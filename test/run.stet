@@ -40,10 +40,9 @@ fn join(player: web.Client, season: Season) -> Bool {
 }
 
 fn top_up(player: web.Client, season: Season, truck: Int, catalog: Catalog) {
-  reports = player.get_json<Counter>("/seasons/{season.id}/counter").fortnights
   var packs = Map.of(catalog.goods, entry => (entry.good, level))
-  if reports.last() is some(latest) {
-    for good, totals in latest.goods { packs[good] -= totals.on_hand }
+  for good, held in player.get_json<Counter>("/seasons/{season.id}/counter").on_hand {
+    packs[good] -= held
   }
 
   order = json.encode(Order { packs })
@@ -57,11 +56,7 @@ fn start_afresh(player: web.Client, season: Season, catalog: Catalog, is_by_hand
   unwanted = json.encode(Unwanted { packs, next_truck: fortnights })
   emptied = player.post_json<Counter>("/seasons/{season.id}/throw-out", unwanted)
   if emptied.free_shelf_slots + emptied.free_freezer_slots != 450 { panic("some stock is left") }
-  if not is_by_hand { return }
-
-  order = json.encode(Order { packs: Map.of(catalog.goods, entry => (entry.good, level)) })
-  request = web.Request { method: "PUT", body: :bytes("application/json", order) }
-  _ = player.request("/seasons/{season.id}/orders/{fortnights}", request)
+  if is_by_hand { top_up(player, season, fortnights, catalog) }
 }
 
 fn set_levels(player: web.Client, season: Season, catalog: Catalog) {
