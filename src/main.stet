@@ -8,9 +8,9 @@
 // - More or less is thrown out than a player named, or it drops out of their totals. The claims on
 //   `Counter.throw_out` and `register.fortnight_totals` rule those out.
 // - A late throw-out takes what a truck has just brought. If it names its truck, the claim on
-//   `counters.take_to_tip` rules that out.
+//   `throwing_out.take_to_tip` rules that out.
 // - Someone else throws out a player's stock. `State.rules` refuses that between trucks, and the
-//   claim on `counters.take_to_tip` rules it out for the one function that may throw any out.
+//   claim on `throwing_out.take_to_tip` rules it out for the one function that may throw any out.
 // - Demand gets out before the record is open. It's kept by hidden.stet, and privacy.stet proves
 //   that no reply or refusal depends on it. The claim below keeps routes within that proof,
 //   and the claim on `State.rules` does as much for a refusal that comes as a change is saved.
@@ -18,8 +18,8 @@
 //   `privacy.counter_keeps_only_totals` proves that it doesn't.
 // - One season's record gives away another's customers. `add_district` is proved to draw a new
 //   seed.
-// - Someone joins by an invite that has been replaced. The claims on `counters.join_season` and
-//   `seasons.change_invite` rule that out, and a claim below lets nothing else make a counter.
+// - Someone joins by an invite that has been replaced. The claims on `invites.join_season` and
+//   `invites.change_invite` rule that out, and a claim below lets nothing else make a counter.
 // - A truck brings the wrong goods, misses a counter, comes twice, or isn't sent by the host. The
 //   claims on `Counter.trade_fortnight` and `State.rules` refuse those.
 // - A standing order overstocks a good, wastes room, or brings other than what its player was
@@ -49,8 +49,13 @@ import ./privacy
 import ./routes/accounts
 import ./routes/catalog
 import ./routes/counters
+import ./routes/invites
+import ./routes/leaving
+import ./routes/orders
 import ./routes/records
 import ./routes/seasons
+import ./routes/standing_orders
+import ./routes/throwing_out
 import ./routes/trucks
 import ./state { State, database }
 
@@ -60,16 +65,16 @@ claim never uses private_rows.read_as except [
   seasons.season_reply,
   seasons.add_season,
   seasons.delete_season,
-  seasons.change_invite,
-  seasons.turn_away,
+  invites.join_season,
+  invites.change_invite,
+  invites.turn_away,
   counters.counter_reply,
-  counters.join_season,
-  counters.take_order,
-  counters.drop_order,
-  counters.take_standing_order,
-  counters.drop_standing_order,
-  counters.take_to_tip,
-  counters.leave_season,
+  leaving.leave_season,
+  orders.take_order,
+  orders.drop_order,
+  standing_orders.take_standing_order,
+  standing_orders.drop_standing_order,
+  throwing_out.take_to_tip,
   trucks.send_truck,
   records.record_reply,
   records.diary_reply,
@@ -85,10 +90,10 @@ claim never uses private_rows.Private.read_for_index except [
 ]
 
 // The rules can't tell what a truck's fortnight spoiled from what was thrown out under cover of it.
-claim never uses stock.Stock.throw_out except [counters.take_to_tip]
+claim never uses stock.Stock.throw_out except [throwing_out.take_to_tip]
 
 // The rules can't see which invite a request gave.
-claim never uses counter.Counter.new except [counters.join_season]
+claim never uses counter.Counter.new except [invites.join_season]
 
 // A rule anywhere else would escape the claim on this one.
 claim never uses saved_state.Tx.guard_rule except [State.rules]
@@ -97,7 +102,12 @@ fn add_routes(edit router: http.Router<Text>) {
   accounts.add_routes(edit router)
   catalog.add_routes(edit router)
   seasons.add_routes(edit router)
+  invites.add_routes(edit router)
   counters.add_routes(edit router)
+  leaving.add_routes(edit router)
+  orders.add_routes(edit router)
+  standing_orders.add_routes(edit router)
+  throwing_out.add_routes(edit router)
   trucks.add_routes(edit router)
   records.add_routes(edit router)
   router.health("/healthz", () => true)

@@ -8,9 +8,14 @@ import ./game/district { District }
 import ./game/goods { Good }
 import ./game/standing_order { StandingOrder }
 import ./game/stock { Carton, Packs }
-import ./routes/counters { CounterReply, NewCounter }
+import ./routes/counters { CounterReply }
+import ./routes/invites { NewCounter }
+import ./routes/leaving
+import ./routes/orders
 import ./routes/records { DiaryReply, RecordReply }
 import ./routes/seasons { NewSeason, SeasonReply, SeasonsReply }
+import ./routes/standing_orders
+import ./routes/throwing_out
 import ./routes/trucks
 import ./state { State }
 
@@ -59,19 +64,19 @@ fn answer(state: State, user: Str, id: Str, question: Question) -> Answer {
 fn carry_out(edit state: State, user: Str, id: Str, write: Write) -> Answer {
   match write {
     :host(invite, new) => return :season(seasons.add_season(edit state, user, id, invite, new))
-    :join(keeper, new) => return :counter(counters.join_season(edit state, user, keeper, new))
+    :join(keeper, new) => return :counter(invites.join_season(edit state, user, keeper, new))
     :order(truck, cartons) =>
-      return :counter(counters.take_order(edit state, user, id, truck, cartons))
-    :withdraw(truck) => counters.drop_order(edit state, user, id, truck)
+      return :counter(orders.take_order(edit state, user, id, truck, cartons))
+    :withdraw(truck) => orders.drop_order(edit state, user, id, truck)
     :set_standing_order(standing) =>
-      return :counter(counters.take_standing_order(edit state, user, id, standing))
-    :remove_standing_order => counters.drop_standing_order(edit state, user, id)
+      return :counter(standing_orders.take_standing_order(edit state, user, id, standing))
+    :remove_standing_order => standing_orders.drop_standing_order(edit state, user, id)
     :throw_out(packs, next_truck) =>
-      return :counter(counters.take_to_tip(edit state, user, id, packs, next_truck))
-    :leave => counters.leave_season(edit state, user, id)
+      return :counter(throwing_out.take_to_tip(edit state, user, id, packs, next_truck))
+    :leave => leaving.leave_season(edit state, user, id)
     :disown => state.disown_counter((id, user))
-    :change_invite(invite) => return :season(seasons.change_invite(edit state, user, id, invite))
-    :turn_away(player, invite) => seasons.turn_away(edit state, user, id, player, invite)
+    :change_invite(invite) => return :season(invites.change_invite(edit state, user, id, invite))
+    :turn_away(player, invite) => invites.turn_away(edit state, user, id, player, invite)
     :open_record => return :season(records.open_to_players(edit state, user, id))
     :delete => seasons.delete_season(edit state, user, id)
   }

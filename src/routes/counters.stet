@@ -1,28 +1,18 @@
-// A player's own counter.
-import error
+// What a player is shown of their own counter, here and in the reply to each change that they make.
 import json { Json }
-import server/http { Created, Reply, Request, Response, SignedIn }
-import server/private_rows { Private, read_as }
+import server/http { Request, SignedIn }
+import server/private_rows { read_as }
 import server/verbs { Verbs }
 import ../access
-import ../game/counter { Counter, Fortnight }
+import ../game/counter { Fortnight }
 import ../game/goods { Dollars, Good }
 import ../game/register { Totals }
-import ../game/season { NewName, Season, is_plain, max_players }
+import ../game/season { Season }
 import ../game/standing_order { StandingOrder, packs_in }
-import ../game/stock { Carton, Packs, Stock }
-import ../state { State, database, is_untouched }
+import ../game/stock { Packs, Stock }
+import ../state { State, database }
 
-pub fn add_routes(edit router: http.Router<Text>) {
-  router.write("POST /counters", join)
-  router.read("GET /seasons/:id/counter", show)
-  router.write("DELETE /seasons/:id/counter", leave)
-  router.write("PUT /seasons/:id/orders/:truck", place_order)
-  router.write("DELETE /seasons/:id/orders/:truck", withdraw_order)
-  router.write("PUT /seasons/:id/standing-order", set_standing_order)
-  router.write("DELETE /seasons/:id/standing-order", remove_standing_order)
-  router.write("POST /seasons/:id/throw-out", throw_out)
-}
+pub fn add_routes(edit router: http.Router<Text>) { router.read("GET /seasons/:id/counter", show) }
 
 pub data CounterReply is Json {
   season: Text,
@@ -167,227 +157,4 @@ pub fn counter_reply(state: State, user: Str, id: Str) -> CounterReply {
 
 fn show(caller: SignedIn<Text>, request: Request, id: Str) -> CounterReply {
   database.read(request, state => counter_reply(state, caller.id, id))
-}
-
-pub data NewCounter is Json { invite: Text, name: NewName }
-
-pub fn join_season(edit state: State, user: Str, keeper: Str, new: NewCounter) -> CounterReply {
-  claim if succeeds {
-    state.counters.row((result.season, user)) is some(row)
-      and row.read(read_as(user)) is some(opened)
-      and is_plain(opened.name)
-  }
-
-  // Nobody gets a counter in any season but by the invite that it has now.
-  claim every key: (Text, Text) {
-    if state.counters.has(key) and not (old state).counters.has(key) {
-      (old state).seasons.row(key.0) is some(hosted)
-        and hosted.read(read_as(hosted.owner)) is some(season)
-        and season.invite == new.invite
-    }
-  }
-
-  (id, invited) = access.invited_season(state, new.invite)
-  invited.check_is_gathering()
-
-  if state.counters.has((id, user)) {
-    fail error.conflict("you already have a counter in this season", code: "already_playing")
-  }
-
-  if state.counters.count_under(id) >= max_players {
-    fail error.conflict("this season has no room for another player", code: "season_full")
-  }
-
-  state.counters.insert((id, user), Private(user, Counter(new.name, keeper)))
-  prove state.counters.row((id, user)) is some(row)
-    and row.read(read_as(user)) is some(opened)
-    and is_plain(opened.name)
-  counter_reply(state, user, id)
-}
-
-fn join(caller: SignedIn<Text>, request: Request, new: NewCounter) -> Response {
-  database.write(request, caller, (state, tx) => {
-    keeper = error.found(tx.members.get(tx.user_id)).name
-    Created(join_season(edit state, tx.user_id, keeper, new)).respond()
-  })
-}
-
-pub fn leave_season(edit state: State, user: Str, id: Str) {
-  viewer = access.viewer_for(state, user, id)
-  _ = access.own_counter(state, viewer)  // The host may have none.
-  state.leave_counter(viewer.counter_key())
-}
-
-fn leave(caller: SignedIn<Text>, request: Request, id: Str) -> Response {
-  database.write(request, caller, (state, tx) => {
-    leave_season(edit state, tx.user_id, id)
-    http.empty(204)
-  })
-}
-
-// Whether nothing has changed among the counters but this one's orders.
-spec fn has_only_ordered(before: State, after: State, key: (Text, Text)) -> Bool {
-  after.counters.differs_only_at(before.counters, key)
-    and before.counters.row(key) is some(old_row)
-    and after.counters.row(key) is some(new_row)
-    and new_row.owner == old_row.owner
-    and old_row.read(read_as(old_row.owner)) is some(was)
-    and new_row.read(read_as(new_row.owner)) is some(now)
-    and now.differs_only_in_orders(was)
-}
-
-pub fn take_order(
-  edit state: State,
-  user: Str,
-  id: Str,
-  truck: Int,
-  cartons: [Carton],
-) -> CounterReply {
-  claim if succeeds { has_only_ordered(old state, state, (id, user)) }
-
-  viewer = access.viewer_for(state, user, id)
-  var own = access.own_counter(state, viewer)
-  viewer.season.check_is_next(truck)
-  own.place_order(cartons) catch e {
-    fail error.conflict(
-      "that needs {e.needed} {e.storage} slots, and {e.free} are free",
-      code: "no_room",
-    )
-  }
-
-  state.counters.put(viewer.counter_key(), Private(user, own))
-  counter_reply(state, user, id)
-}
-
-data Order is Json { packs: Map<Good, Packs> }
-
-fn place_order(
-  caller: SignedIn<Text>,
-  request: Request,
-  id: Str,
-  truck: Int,
-  order: Order,
-) -> Response {
-  cartons = order.packs.map((good, packs) => Carton { good, packs })
-  database.write(request, caller, (state, tx) => {
-    http.json_of(200, take_order(edit state, tx.user_id, id, truck, cartons))
-  })
-}
-
-pub fn drop_order(edit state: State, user: Str, id: Str, truck: Int) {
-  viewer = access.viewer_for(state, user, id)
-  var own = access.own_counter(state, viewer)
-  viewer.season.check_is_next(truck)
-  own.withdraw_order()
-  state.counters.put(viewer.counter_key(), Private(user, own))
-}
-
-fn withdraw_order(caller: SignedIn<Text>, request: Request, id: Str, truck: Int) -> Response {
-  database.write(request, caller, (state, tx) => {
-    drop_order(edit state, tx.user_id, id, truck)
-    http.empty(204)
-  })
-}
-
-pub fn take_standing_order(
-  edit state: State,
-  user: Str,
-  id: Str,
-  standing: StandingOrder,
-) -> CounterReply {
-  claim if succeeds { has_only_ordered(old state, state, (id, user)) }
-
-  viewer = access.viewer_for(state, user, id)
-  var own = access.own_counter(state, viewer)
-  _ = viewer.season.check_has_next()
-  own.set_standing_order(standing) catch e {
-    fail error.conflict(
-      "those levels need {e.needed} {e.storage} slots, and an empty counter has {e.free}",
-      code: "no_room",
-    )
-  }
-
-  state.counters.put(viewer.counter_key(), Private(user, own))
-  counter_reply(state, user, id)
-}
-
-data NewStandingOrder is Json { levels: Map<Good, Packs>, wait: Bool = true }
-
-fn set_standing_order(
-  caller: SignedIn<Text>,
-  request: Request,
-  id: Str,
-  new: NewStandingOrder,
-) -> Response {
-  standing = StandingOrder { levels: new.levels, wait: new.wait }
-  database.write(request, caller, (state, tx) => {
-    http.json_of(200, take_standing_order(edit state, tx.user_id, id, standing))
-  })
-}
-
-pub fn drop_standing_order(edit state: State, user: Str, id: Str) {
-  viewer = access.viewer_for(state, user, id)
-  var own = access.own_counter(state, viewer)
-  _ = viewer.season.check_has_next()
-  own.end_standing_order()
-  state.counters.put(viewer.counter_key(), Private(user, own))
-}
-
-fn remove_standing_order(caller: SignedIn<Text>, request: Request, id: Str) -> Response {
-  database.write(request, caller, (state, tx) => {
-    drop_standing_order(edit state, tx.user_id, id)
-    http.empty(204)
-  })
-}
-
-pub fn take_to_tip(
-  edit state: State,
-  user: Str,
-  id: Str,
-  packs: Map<Good, Packs>,
-  next_truck: Int?,
-) -> CounterReply {
-  // A request that names any truck but the next is refused, and throws nothing out.
-  claim if next_truck is some(named)
-      and (old state).seasons.row(id) is some(hosted)
-      and hosted.read(read_as(hosted.owner)) is some(season)
-      and named != season.trucks_sent + 1 {
-    fails and identical(state.counters, old state.counters)
-  }
-
-  // Nobody else's counter changes.
-  claim every key: (Text, Text) {
-    (key.0 == id and key.1 == user) or is_untouched(old state, state, key)
-  }
-
-  // What's saved is less just the packs that were named.
-  claim if succeeds {
-    (old state).counters.row((id, user)) is some(old_row)
-      and old_row.read(read_as(user)) is some(was)
-      and state.counters.row((id, user)) is some(new_row)
-      and new_row.read(read_as(user)) is some(now)
-      and now.is_left_of(was)
-      and every good: Good {
-        now.stock.on_hand(good) == was.stock.on_hand(good) - (packs.get(good) else 0)
-      }
-  }
-
-  viewer = access.viewer_for(state, user, id)
-  var own = access.own_counter(state, viewer)
-  _ = viewer.season.check_has_next()
-  if next_truck is some(truck) { viewer.season.check_is_next(truck) }
-  own.throw_out(packs) catch e {
-    fail error.conflict("you have {e.on_hand} {e.good} on hand", code: "not_on_hand")
-  }
-
-  state.counters.put(viewer.counter_key(), Private(user, own))
-  counter_reply(state, user, id)
-}
-
-data Unwanted is Json { packs: Map<Good, Packs>, next_truck: Int? }
-
-fn throw_out(caller: SignedIn<Text>, request: Request, id: Str, unwanted: Unwanted) -> Response {
-  database.write(request, caller, (state, tx) => {
-    http.json_of(200, take_to_tip(edit state, tx.user_id, id, unwanted.packs, unwanted.next_truck))
-  })
 }

@@ -1,22 +1,19 @@
 // Hosting a season, and seeing how far along it is.
-import codec
-import error
 import json { Json }
 import server/http { Created, Reply, Request, Response, SignedIn }
-import server/private_rows { Private, read_as }
+import server/private_rows { Private }
 import server/verbs { Verbs }
 import ../access { Player }
 import ../game/season { Fortnights, NewName, Phase, Season }
 import ../hidden
 import ../state { State, database }
+import ./invites { new_invite }
 
 pub fn add_routes(edit router: http.Router<Text>) {
   router.write("POST /seasons", create)
   router.read("GET /seasons", list)
   router.read("GET /seasons/:id", show)
   router.write("DELETE /seasons/:id", delete)
-  router.write("POST /seasons/:id/invite", replace_invite)
-  router.write("DELETE /seasons/:id/players/:player", remove_player)
 }
 
 pub data SeasonReply is Json {
@@ -71,8 +68,6 @@ pub fn add_season(
   season_reply(state, user, id)
 }
 
-fn new_invite() -> Text { codec.hex(Random.bytes(16)) }
-
 fn create(caller: SignedIn<Text>, request: Request, new: NewSeason) -> Response {
   database.write(request, caller, (state, tx) => {
     id = tx.new_id()
@@ -89,46 +84,6 @@ pub fn delete_season(edit state: State, user: Str, id: Str) {
 fn delete(caller: SignedIn<Text>, request: Request, id: Str) -> Response {
   database.write(request, caller, (state, tx) => {
     delete_season(edit state, tx.user_id, id)
-    http.empty(204)
-  })
-}
-
-pub fn change_invite(edit state: State, user: Str, id: Str, invite: Str) -> SeasonReply {
-  // The invite is replaced, and the players and their orders stay.
-  claim identical(state.counters, old state.counters)
-  claim if succeeds {
-    state.seasons.row(id) is some(row)
-      and row.read(read_as(row.owner)) is some(season)
-      and season.invite == invite
-  }
-
-  viewer = access.viewer_for(state, user, id)
-  viewer.check_is_host()
-  viewer.season.check_is_gathering()
-  state.seasons.put(id, Private(user, Season { ..viewer.season, invite }))
-  season_reply(state, user, id)
-}
-
-fn replace_invite(caller: SignedIn<Text>, request: Request, id: Str) -> Response {
-  database.write(request, caller, (state, tx) => {
-    http.json_of(200, change_invite(edit state, tx.user_id, id, new_invite()))
-  })
-}
-
-// The season gets a new invite, or the player could come straight back by the old one.
-pub fn turn_away(edit state: State, user: Str, id: Str, player: Str, invite: Str) {
-  viewer = access.viewer_for(state, user, id)
-  viewer.check_is_host()
-  viewer.season.check_is_gathering()
-  if not state.counters.has((id, player)) { fail error.not_found() }
-
-  state.remove_counter((id, player))
-  state.seasons.put(id, Private(user, Season { ..viewer.season, invite }))
-}
-
-fn remove_player(caller: SignedIn<Text>, request: Request, id: Str, player: Str) -> Response {
-  database.write(request, caller, (state, tx) => {
-    turn_away(edit state, tx.user_id, id, player, new_invite())
     http.empty(204)
   })
 }

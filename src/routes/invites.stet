@@ -1,0 +1,104 @@
+// A season's invite: joining by it, replacing it, and turning a player away, which replaces it too.
+import codec
+import error
+import json { Json }
+import server/http { Created, Reply, Request, Response, SignedIn }
+import server/private_rows { Private, read_as }
+import server/verbs { Verbs }
+import ../access
+import ../game/counter { Counter }
+import ../game/season { NewName, Season, is_plain, max_players }
+import ../state { State, database }
+import ./counters { CounterReply, counter_reply }
+import ./seasons { SeasonReply, season_reply }
+
+pub fn add_routes(edit router: http.Router<Text>) {
+  router.write("POST /counters", join)
+  router.write("POST /seasons/:id/invite", replace_invite)
+  router.write("DELETE /seasons/:id/players/:player", remove_player)
+}
+
+pub fn new_invite() -> Text { codec.hex(Random.bytes(16)) }
+
+pub data NewCounter is Json { invite: Text, name: NewName }
+
+pub fn join_season(edit state: State, user: Str, keeper: Str, new: NewCounter) -> CounterReply {
+  claim if succeeds {
+    state.counters.row((result.season, user)) is some(row)
+      and row.read(read_as(user)) is some(opened)
+      and is_plain(opened.name)
+  }
+
+  // Nobody gets a counter in any season but by the invite that it has now.
+  claim every key: (Text, Text) {
+    if state.counters.has(key) and not (old state).counters.has(key) {
+      (old state).seasons.row(key.0) is some(hosted)
+        and hosted.read(read_as(hosted.owner)) is some(season)
+        and season.invite == new.invite
+    }
+  }
+
+  (id, invited) = access.invited_season(state, new.invite)
+  invited.check_is_gathering()
+
+  if state.counters.has((id, user)) {
+    fail error.conflict("you already have a counter in this season", code: "already_playing")
+  }
+
+  if state.counters.count_under(id) >= max_players {
+    fail error.conflict("this season has no room for another player", code: "season_full")
+  }
+
+  state.counters.insert((id, user), Private(user, Counter(new.name, keeper)))
+  prove state.counters.row((id, user)) is some(row)
+    and row.read(read_as(user)) is some(opened)
+    and is_plain(opened.name)
+  counter_reply(state, user, id)
+}
+
+fn join(caller: SignedIn<Text>, request: Request, new: NewCounter) -> Response {
+  database.write(request, caller, (state, tx) => {
+    keeper = error.found(tx.members.get(tx.user_id)).name
+    Created(join_season(edit state, tx.user_id, keeper, new)).respond()
+  })
+}
+
+pub fn change_invite(edit state: State, user: Str, id: Str, invite: Str) -> SeasonReply {
+  // The invite is replaced, and the players and their orders stay.
+  claim identical(state.counters, old state.counters)
+  claim if succeeds {
+    state.seasons.row(id) is some(row)
+      and row.read(read_as(row.owner)) is some(season)
+      and season.invite == invite
+  }
+
+  viewer = access.viewer_for(state, user, id)
+  viewer.check_is_host()
+  viewer.season.check_is_gathering()
+  state.seasons.put(id, Private(user, Season { ..viewer.season, invite }))
+  season_reply(state, user, id)
+}
+
+fn replace_invite(caller: SignedIn<Text>, request: Request, id: Str) -> Response {
+  database.write(request, caller, (state, tx) => {
+    http.json_of(200, change_invite(edit state, tx.user_id, id, new_invite()))
+  })
+}
+
+// The season gets a new invite, or the player could come straight back by the old one.
+pub fn turn_away(edit state: State, user: Str, id: Str, player: Str, invite: Str) {
+  viewer = access.viewer_for(state, user, id)
+  viewer.check_is_host()
+  viewer.season.check_is_gathering()
+  if not state.counters.has((id, player)) { fail error.not_found() }
+
+  state.remove_counter((id, player))
+  state.seasons.put(id, Private(user, Season { ..viewer.season, invite }))
+}
+
+fn remove_player(caller: SignedIn<Text>, request: Request, id: Str, player: Str) -> Response {
+  database.write(request, caller, (state, tx) => {
+    turn_away(edit state, tx.user_id, id, player, new_invite())
+    http.empty(204)
+  })
+}

@@ -1,0 +1,80 @@
+// Ordering by hand, for the next truck.
+import error
+import json { Json }
+import server/http { Request, Response, SignedIn }
+import server/private_rows { Private, read_as }
+import server/verbs { Verbs }
+import ../access
+import ../game/goods { Good }
+import ../game/stock { Carton, Packs }
+import ../state { State, database }
+import ./counters { CounterReply, counter_reply }
+
+pub fn add_routes(edit router: http.Router<Text>) {
+  router.write("PUT /seasons/:id/orders/:truck", place_order)
+  router.write("DELETE /seasons/:id/orders/:truck", withdraw_order)
+}
+
+// Whether nothing has changed among the counters but this one's orders.
+pub spec fn has_only_ordered(before: State, after: State, key: (Text, Text)) -> Bool {
+  after.counters.differs_only_at(before.counters, key)
+    and before.counters.row(key) is some(old_row)
+    and after.counters.row(key) is some(new_row)
+    and new_row.owner == old_row.owner
+    and old_row.read(read_as(old_row.owner)) is some(was)
+    and new_row.read(read_as(new_row.owner)) is some(now)
+    and now.differs_only_in_orders(was)
+}
+
+pub fn take_order(
+  edit state: State,
+  user: Str,
+  id: Str,
+  truck: Int,
+  cartons: [Carton],
+) -> CounterReply {
+  claim if succeeds { has_only_ordered(old state, state, (id, user)) }
+
+  viewer = access.viewer_for(state, user, id)
+  var own = access.own_counter(state, viewer)
+  viewer.season.check_is_next(truck)
+  own.place_order(cartons) catch e {
+    fail error.conflict(
+      "that needs {e.needed} {e.storage} slots, and {e.free} are free",
+      code: "no_room",
+    )
+  }
+
+  state.counters.put(viewer.counter_key(), Private(user, own))
+  counter_reply(state, user, id)
+}
+
+data Order is Json { packs: Map<Good, Packs> }
+
+fn place_order(
+  caller: SignedIn<Text>,
+  request: Request,
+  id: Str,
+  truck: Int,
+  order: Order,
+) -> Response {
+  cartons = order.packs.map((good, packs) => Carton { good, packs })
+  database.write(request, caller, (state, tx) => {
+    http.json_of(200, take_order(edit state, tx.user_id, id, truck, cartons))
+  })
+}
+
+pub fn drop_order(edit state: State, user: Str, id: Str, truck: Int) {
+  viewer = access.viewer_for(state, user, id)
+  var own = access.own_counter(state, viewer)
+  viewer.season.check_is_next(truck)
+  own.withdraw_order()
+  state.counters.put(viewer.counter_key(), Private(user, own))
+}
+
+fn withdraw_order(caller: SignedIn<Text>, request: Request, id: Str, truck: Int) -> Response {
+  database.write(request, caller, (state, tx) => {
+    drop_order(edit state, tx.user_id, id, truck)
+    http.empty(204)
+  })
+}

@@ -1,0 +1,67 @@
+// Throwing out stock between trucks, to make room.
+import error
+import json { Json }
+import server/http { Request, Response, SignedIn }
+import server/private_rows { Private, read_as }
+import server/verbs { Verbs }
+import ../access
+import ../game/goods { Good }
+import ../game/stock { Packs }
+import ../state { State, database, is_untouched }
+import ./counters { CounterReply, counter_reply }
+
+pub fn add_routes(edit router: http.Router<Text>) {
+  router.write("POST /seasons/:id/throw-out", throw_out)
+}
+
+pub fn take_to_tip(
+  edit state: State,
+  user: Str,
+  id: Str,
+  packs: Map<Good, Packs>,
+  next_truck: Int?,
+) -> CounterReply {
+  // A request that names any truck but the next is refused, and throws nothing out.
+  claim if next_truck is some(named)
+      and (old state).seasons.row(id) is some(hosted)
+      and hosted.read(read_as(hosted.owner)) is some(season)
+      and named != season.trucks_sent + 1 {
+    fails and identical(state.counters, old state.counters)
+  }
+
+  // Nobody else's counter changes.
+  claim every key: (Text, Text) {
+    (key.0 == id and key.1 == user) or is_untouched(old state, state, key)
+  }
+
+  // What's saved is less just the packs that were named.
+  claim if succeeds {
+    (old state).counters.row((id, user)) is some(old_row)
+      and old_row.read(read_as(user)) is some(was)
+      and state.counters.row((id, user)) is some(new_row)
+      and new_row.read(read_as(user)) is some(now)
+      and now.is_left_of(was)
+      and every good: Good {
+        now.stock.on_hand(good) == was.stock.on_hand(good) - (packs.get(good) else 0)
+      }
+  }
+
+  viewer = access.viewer_for(state, user, id)
+  var own = access.own_counter(state, viewer)
+  _ = viewer.season.check_has_next()
+  if next_truck is some(truck) { viewer.season.check_is_next(truck) }
+  own.throw_out(packs) catch e {
+    fail error.conflict("you have {e.on_hand} {e.good} on hand", code: "not_on_hand")
+  }
+
+  state.counters.put(viewer.counter_key(), Private(user, own))
+  counter_reply(state, user, id)
+}
+
+data Unwanted is Json { packs: Map<Good, Packs>, next_truck: Int? }
+
+fn throw_out(caller: SignedIn<Text>, request: Request, id: Str, unwanted: Unwanted) -> Response {
+  database.write(request, caller, (state, tx) => {
+    http.json_of(200, take_to_tip(edit state, tx.user_id, id, unwanted.packs, unwanted.next_truck))
+  })
+}
