@@ -1,6 +1,6 @@
 // Who may see and do what. Handlers look inside rows only through these functions.
 import error
-import server/private_rows { read_as }
+import server/private_rows { Private, read_as }
 import ./game/counter { Counter }
 import ./game/season { Season }
 import ./state { State }
@@ -51,6 +51,19 @@ pub fn invited_season(state: State, invite: Str) -> (Text, Season) {
 
 pub fn own_counter(state: State, viewer: Viewer) -> Counter {
   error.found(kept_counter(state, viewer.user, viewer.season_id))
+}
+
+// Finds a player's counter, lets `change` edit it, and saves it unless that fails.
+pub inline fn change_own_counter(
+  edit state: State,
+  user: Str,
+  season_id: Str,
+  change: fn(edit Counter, Season) fails error.Error,
+) {
+  viewer = viewer_for(state, user, season_id)
+  var own = own_counter(state, viewer)
+  change(edit own, viewer.season)
+  state.counters.put(viewer.counter_key(), Private(user, own))
 }
 
 // A counter that its player has left is no longer theirs to see or change.

@@ -2,7 +2,7 @@
 import error
 import json { Json }
 import server/http { Request, Response, SignedIn }
-import server/private_rows { Private, read_as }
+import server/private_rows { read_as }
 import server/verbs { Verbs }
 import ../access
 import ../game/goods { Good }
@@ -35,17 +35,16 @@ pub fn take_order(
 ) -> CounterReply {
   claim if succeeds { has_only_ordered(old state, state, (id, user)) }
 
-  viewer = access.viewer_for(state, user, id)
-  var own = access.own_counter(state, viewer)
-  viewer.season.check_is_next(truck)
-  own.place_order(cartons) catch e {
-    fail error.conflict(
-      "that needs {e.needed} {e.storage} slots, and {e.free} are free",
-      code: "no_room",
-    )
-  }
+  access.change_own_counter(edit state, user, id, (own, season) => {
+    season.check_is_next(truck)
+    own.place_order(cartons) catch e {
+      fail error.conflict(
+        "that needs {e.needed} {e.storage} slots, and {e.free} are free",
+        code: "no_room",
+      )
+    }
+  })
 
-  state.counters.put(viewer.counter_key(), Private(user, own))
   counter_reply(state, user, id)
 }
 
@@ -65,11 +64,12 @@ fn place_order(
 }
 
 pub fn drop_order(edit state: State, user: Str, id: Str, truck: Int) {
-  viewer = access.viewer_for(state, user, id)
-  var own = access.own_counter(state, viewer)
-  viewer.season.check_is_next(truck)
-  own.withdraw_order()
-  state.counters.put(viewer.counter_key(), Private(user, own))
+  claim if succeeds { has_only_ordered(old state, state, (id, user)) }
+
+  access.change_own_counter(edit state, user, id, (own, season) => {
+    season.check_is_next(truck)
+    own.withdraw_order()
+  })
 }
 
 fn withdraw_order(caller: SignedIn<Text>, request: Request, id: Str, truck: Int) -> Response {

@@ -2,7 +2,6 @@
 import error
 import json { Json }
 import server/http { Request, Response, SignedIn }
-import server/private_rows { Private }
 import server/verbs { Verbs }
 import ../access
 import ../game/goods { Good }
@@ -25,17 +24,16 @@ pub fn take_standing_order(
 ) -> CounterReply {
   claim if succeeds { has_only_ordered(old state, state, (id, user)) }
 
-  viewer = access.viewer_for(state, user, id)
-  var own = access.own_counter(state, viewer)
-  _ = viewer.season.check_has_next()
-  own.set_standing_order(standing) catch e {
-    fail error.conflict(
-      "those levels need {e.needed} {e.storage} slots, and an empty counter has {e.free}",
-      code: "no_room",
-    )
-  }
+  access.change_own_counter(edit state, user, id, (own, season) => {
+    _ = season.check_has_next()
+    own.set_standing_order(standing) catch e {
+      fail error.conflict(
+        "those levels need {e.needed} {e.storage} slots, and an empty counter has {e.free}",
+        code: "no_room",
+      )
+    }
+  })
 
-  state.counters.put(viewer.counter_key(), Private(user, own))
   counter_reply(state, user, id)
 }
 
@@ -54,11 +52,12 @@ fn set_standing_order(
 }
 
 pub fn drop_standing_order(edit state: State, user: Str, id: Str) {
-  viewer = access.viewer_for(state, user, id)
-  var own = access.own_counter(state, viewer)
-  _ = viewer.season.check_has_next()
-  own.end_standing_order()
-  state.counters.put(viewer.counter_key(), Private(user, own))
+  claim if succeeds { has_only_ordered(old state, state, (id, user)) }
+
+  access.change_own_counter(edit state, user, id, (own, season) => {
+    _ = season.check_has_next()
+    own.end_standing_order()
+  })
 }
 
 fn remove_standing_order(caller: SignedIn<Text>, request: Request, id: Str) -> Response {

@@ -2,7 +2,7 @@
 import error
 import json { Json }
 import server/http { Request, Response, SignedIn }
-import server/private_rows { Private, read_as }
+import server/private_rows { read_as }
 import server/verbs { Verbs }
 import ../access
 import ../game/goods { Good }
@@ -46,15 +46,14 @@ pub fn take_to_tip(
       }
   }
 
-  viewer = access.viewer_for(state, user, id)
-  var own = access.own_counter(state, viewer)
-  _ = viewer.season.check_has_next()
-  if next_truck is some(truck) { viewer.season.check_is_next(truck) }
-  own.throw_out(packs) catch e {
-    fail error.conflict("you have {e.on_hand} {e.good} on hand", code: "not_on_hand")
-  }
+  access.change_own_counter(edit state, user, id, (own, season) => {
+    _ = season.check_has_next()
+    if next_truck is some(truck) { season.check_is_next(truck) }
+    own.throw_out(packs) catch e {
+      fail error.conflict("you have {e.on_hand} {e.good} on hand", code: "not_on_hand")
+    }
+  })
 
-  state.counters.put(viewer.counter_key(), Private(user, own))
   counter_reply(state, user, id)
 }
 
