@@ -75,7 +75,10 @@ fn carry_out(edit state: State, user: Str, id: Str, write: Write) -> Answer {
       return :counter(throwing_out.take_to_tip(edit state, user, id, packs, next_truck))
     :leave => leaving.leave_season(edit state, user, id)
     :disown => state.disown_counter((id, user))
-    :change_invite(invite) => return :season(invites.change_invite(edit state, user, id, invite))
+    :change_invite(invite) => {
+      invites.change_invite(edit state, user, id, invite)
+      return :season(seasons.season_reply(state, user, id))
+    }
     :turn_away(player, invite) => invites.turn_away(edit state, user, id, player, invite)
     :open_record => return :season(records.open_to_players(edit state, user, id))
     :delete => seasons.delete_season(edit state, user, id)

@@ -10,7 +10,7 @@ import ../game/counter { Counter }
 import ../game/season { NewName, Season, is_plain, max_players }
 import ../state { State, database }
 import ./counters { CounterReply, counter_reply }
-import ./seasons { SeasonReply, season_reply }
+import ./seasons { season_reply }
 
 pub fn add_routes(edit router: http.Router<Text>) {
   router.write("POST /counters", join)
@@ -63,7 +63,7 @@ fn join(caller: SignedIn<Text>, request: Request, new: NewCounter) -> Response {
   })
 }
 
-pub fn change_invite(edit state: State, user: Str, id: Str, invite: Str) -> SeasonReply {
+pub fn change_invite(edit state: State, user: Str, id: Str, invite: Str) {
   // The invite is replaced, and the players and their orders stay.
   claim identical(state.counters, old state.counters)
   claim if succeeds {
@@ -76,24 +76,21 @@ pub fn change_invite(edit state: State, user: Str, id: Str, invite: Str) -> Seas
   viewer.check_is_host()
   viewer.season.check_is_gathering()
   state.seasons.put(id, Private(user, Season { ..viewer.season, invite }))
-  season_reply(state, user, id)
 }
 
 fn replace_invite(caller: SignedIn<Text>, request: Request, id: Str) -> Response {
   database.write(request, caller, (state, tx) => {
-    http.json_of(200, change_invite(edit state, tx.user_id, id, new_invite()))
+    change_invite(edit state, tx.user_id, id, new_invite())
+    http.json_of(200, season_reply(state, tx.user_id, id))
   })
 }
 
-// The season gets a new invite, or the player could come straight back by the old one.
+// The season gets a new invite, or the player could come straight back by the old one. A refusal
+// saves nothing, so the invite then stays.
 pub fn turn_away(edit state: State, user: Str, id: Str, player: Str, invite: Str) {
-  viewer = access.viewer_for(state, user, id)
-  viewer.check_is_host()
-  viewer.season.check_is_gathering()
+  change_invite(edit state, user, id, invite)
   if not state.counters.has((id, player)) { fail error.not_found() }
-
   state.remove_counter((id, player))
-  state.seasons.put(id, Private(user, Season { ..viewer.season, invite }))
 }
 
 fn remove_player(caller: SignedIn<Text>, request: Request, id: Str, player: Str) -> Response {
