@@ -86,7 +86,7 @@ spec fn was_supplied(was: Counter, now: Counter) -> Bool {
 // module.
 pub check OpenRecord { season_id: Text }
 
-pub fn open_record(viewer: Viewer) -> OpenRecord {
+pub fn record_for(viewer: Viewer) -> OpenRecord {
   claim succeeds == viewer.season.is_record_open
   claim if succeeds {
     result.season_id == viewer.season_id and viewer.season.trucks_sent == viewer.season.fortnights

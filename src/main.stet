@@ -1,5 +1,6 @@
 // The Roadhouse Shelves, a shopkeeping game. game/ has its rules, routes/ has the HTTP API, and
-// state.stet has the stored data.
+// state.stet has the stored data. In routes/, each handler's name starts with `handle_`. One that
+// writes calls the function that has the rest of its name, and one that reads calls a `…_reply`.
 //
 // What must never happen, and what stops it:
 // - A customer buys part of a meal, or a substitute that they refuse. Every sale goes through
@@ -8,9 +9,9 @@
 // - More or less is thrown out than a player named, or it drops out of their totals. The claims on
 //   `Counter.throw_out` and `register.fortnight_totals` rule those out.
 // - A late throw-out takes what a truck has just brought. If it names its truck, the claim on
-//   `throwing_out.take_to_tip` rules that out.
+//   `throwing_out.throw_out` rules that out.
 // - Someone else throws out a player's stock. `State.rules` refuses that between trucks, and the
-//   claim on `throwing_out.take_to_tip` rules it out for the one function that may throw any out.
+//   claim on `throwing_out.throw_out` rules it out for the one function that may throw any out.
 // - Demand gets out before the record is open. It's kept by hidden.stet, and privacy.stet proves
 //   that no reply or refusal depends on it. The claim below keeps routes within that proof,
 //   and the claim on `State.rules` does as much for a refusal that comes as a change is saved.
@@ -19,7 +20,7 @@
 // - One season's record gives away another's customers. `add_district` is proved to draw a new
 //   seed.
 // - Someone joins by an invite that has been replaced. The claims on `invites.join_season` and
-//   `invites.change_invite` rule that out, and a claim below lets nothing else make a counter.
+//   `invites.replace_invite` rule that out, and a claim below lets nothing else make a counter.
 // - A truck brings the wrong goods, misses a counter, comes twice, or isn't sent by the host. The
 //   claims on `Counter.trade_fortnight` and `State.rules` refuse those.
 // - A standing order overstocks a good, wastes room, or brings other than what its player was
@@ -66,19 +67,19 @@ claim never uses private_rows.read_as except [
   seasons.add_season,
   seasons.delete_season,
   invites.join_season,
-  invites.change_invite,
+  invites.replace_invite,
   invites.turn_away,
   counters.counter_reply,
   leaving.leave_season,
-  orders.take_order,
-  orders.drop_order,
-  standing_orders.take_standing_order,
-  standing_orders.drop_standing_order,
-  throwing_out.take_to_tip,
+  orders.place_order,
+  orders.withdraw_order,
+  standing_orders.set_standing_order,
+  standing_orders.remove_standing_order,
+  throwing_out.throw_out,
   trucks.send_truck,
   records.record_reply,
   records.diary_reply,
-  records.open_to_players,
+  records.open_record,
   State.disown_counter,
   state.guard_invariants,
 ]
@@ -90,7 +91,7 @@ claim never uses private_rows.Private.read_for_index except [
 ]
 
 // The rules can't tell what a truck's fortnight spoiled from what was thrown out under cover of it.
-claim never uses stock.Stock.throw_out except [throwing_out.take_to_tip]
+claim never uses stock.Stock.throw_out except [throwing_out.throw_out]
 
 // The rules can't see which invite a request gave.
 claim never uses counter.Counter.new except [invites.join_season]

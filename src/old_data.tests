@@ -61,7 +61,7 @@ test "a season that was saved before standing orders still opens, and keeps its 
       expect not seen.contains(`"standing_order"`)
       expect seen.json_at("fortnights.0.from_standing_order") == "false"
       expect seen.int_at("fortnights.0.goods.tea.delivered") == 10
-      expect dry.set_levels(player, `{"tea":12}`).status() == 200
+      expect dry.set_standing_order(player, `{"tea":12}`).status() == 200
     }
 
     expect dry.force(hal, 2).status() == 200

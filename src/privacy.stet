@@ -20,23 +20,23 @@ import ./routes/trucks
 import ./state { State }
 
 // Each route about a season has a case in one of these two, apart from the one that sends a truck.
-// `disown` is what deleting an account does in each season that it played in.
+// `disown_counter` is what deleting an account does in each season that it played in.
 pub type Question = seasons | season | counter | record | diary(player: Text)
 
 pub type Write =
-  | host(invite: Text, new: NewSeason)
-  | join(keeper: Text, new: NewCounter)
-  | order(truck: Int, cartons: List<Carton>)
-  | withdraw(truck: Int)
+  | add_season(invite: Text, new: NewSeason)
+  | join_season(keeper: Text, new: NewCounter)
+  | place_order(truck: Int, cartons: List<Carton>)
+  | withdraw_order(truck: Int)
   | set_standing_order(StandingOrder)
   | remove_standing_order
   | throw_out(packs: Map<Good, Packs>, next_truck: Int?)
-  | leave
-  | disown
-  | change_invite(invite: Text)
+  | leave_season
+  | disown_counter
+  | replace_invite(invite: Text)
   | turn_away(player: Text, invite: Text)
   | open_record
-  | delete
+  | delete_season
 
 type Answer =
   | seasons(SeasonsReply)
@@ -63,25 +63,26 @@ fn answer(state: State, user: Str, id: Str, question: Question) -> Answer {
 
 fn carry_out(edit state: State, user: Str, id: Str, write: Write) -> Answer {
   match write {
-    :host(invite, new) => return :season(seasons.add_season(edit state, user, id, invite, new))
-    :join(keeper, new) => return :counter(invites.join_season(edit state, user, keeper, new))
-    :order(truck, cartons) =>
-      return :counter(orders.take_order(edit state, user, id, truck, cartons))
-    :withdraw(truck) => orders.drop_order(edit state, user, id, truck)
+    :add_season(invite, new) =>
+      return :season(seasons.add_season(edit state, user, id, invite, new))
+    :join_season(keeper, new) => return :counter(invites.join_season(edit state, user, keeper, new))
+    :place_order(truck, cartons) =>
+      return :counter(orders.place_order(edit state, user, id, truck, cartons))
+    :withdraw_order(truck) => orders.withdraw_order(edit state, user, id, truck)
     :set_standing_order(standing) =>
-      return :counter(standing_orders.take_standing_order(edit state, user, id, standing))
-    :remove_standing_order => standing_orders.drop_standing_order(edit state, user, id)
+      return :counter(standing_orders.set_standing_order(edit state, user, id, standing))
+    :remove_standing_order => standing_orders.remove_standing_order(edit state, user, id)
     :throw_out(packs, next_truck) =>
-      return :counter(throwing_out.take_to_tip(edit state, user, id, packs, next_truck))
-    :leave => leaving.leave_season(edit state, user, id)
-    :disown => state.disown_counter((id, user))
-    :change_invite(invite) => {
-      invites.change_invite(edit state, user, id, invite)
+      return :counter(throwing_out.throw_out(edit state, user, id, packs, next_truck))
+    :leave_season => leaving.leave_season(edit state, user, id)
+    :disown_counter => state.disown_counter((id, user))
+    :replace_invite(invite) => {
+      invites.replace_invite(edit state, user, id, invite)
       return :season(seasons.season_reply(state, user, id))
     }
     :turn_away(player, invite) => invites.turn_away(edit state, user, id, player, invite)
-    :open_record => return :season(records.open_to_players(edit state, user, id))
-    :delete => seasons.delete_season(edit state, user, id)
+    :open_record => return :season(records.open_record(edit state, user, id))
+    :delete_season => seasons.delete_season(edit state, user, id)
   }
 
   :done
@@ -133,7 +134,7 @@ pub fn demand_changes_no_write(
 ) -> ProofOnly<Bool> fails nothing {
   claim result
 
-  if write is :join(keeper, new) {
+  if write is :join_season(keeper, new) {
     return demand_changes_no_join(edit state, edit twin, user, id, keeper, new)
   }
 
@@ -141,7 +142,7 @@ pub fn demand_changes_no_write(
   first = outcome(edit state, user, id, write)
   second = outcome(edit twin, user, id, write)
   prove identical(state.seasons, twin.seasons) by { cases write }
-  prove if write is :disown { identical(state.counters, twin.counters) }
+  prove if write is :disown_counter { identical(state.counters, twin.counters) }
   prove identical(state.counters, twin.counters) by { cases write }
   prove identical(first, second) by { cases write }
   proof_only(identical(first, second) and look_alike(state, twin))
@@ -159,8 +160,8 @@ fn demand_changes_no_join(
   claim result
 
   make_twin(state, edit twin)
-  first = outcome(edit state, user, id, :join(keeper, new))
-  second = outcome(edit twin, user, id, :join(keeper, new))
+  first = outcome(edit state, user, id, :join_season(keeper, new))
+  second = outcome(edit twin, user, id, :join_season(keeper, new))
   prove identical(state.counters, twin.counters)
   proof_only(identical(first, second) and look_alike(state, twin))
 }

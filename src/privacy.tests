@@ -18,9 +18,9 @@ fn probe(season: Hosted, callers: [TestClient], truck: Int) -> List<Reply> {
     season.order(caller, truck, `{"rice":301}`),
     season.order(caller, truck, `{"mince":151}`),
     season.order(caller, truck + 1, `{}`),
-    season.set_levels(caller, `{"rice":301}`),
-    season.set_levels(caller, `{"rice":9,"lettuce":145}`),
-    season.remove_levels(caller),
+    season.set_standing_order(caller, `{"rice":301}`),
+    season.set_standing_order(caller, `{"rice":9,"lettuce":145}`),
+    season.remove_standing_order(caller),
     season.throw_out(caller, `{"rice":0}`),
     season.throw_out(caller, `{"rice":301}`),
     season.throw_out(caller, `{"rice":0}`, "{truck}"),

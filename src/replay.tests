@@ -89,7 +89,7 @@ type Turn = by_hand(Order) | standing(StandingOrder)
 
 // What a player asked to throw out before a truck, the truck that they named if any, and the status
 // of the reply. If that's 200, `shown` is the counter in it.
-data Tip { truck: Int, named: Int?, packs: Map<Text, Int>, status: Int, shown: Counter? }
+data ThrowOut { truck: Int, named: Int?, packs: Map<Text, Int>, status: Int, shown: Counter? }
 
 data Pack { good: Good, last_day: Int }
 
@@ -130,15 +130,15 @@ fn Model.deliver(edit self, order: Map<Text, Int>, day: Int) -> Bool {
 
 // Returns the goods of the packs that went, which is none if there's too little of any, or if
 // another truck is named.
-fn Model.throw_out(edit self, tip: Tip) -> List<Text> {
-  is_allowed = tip.packs.all((good, packs) => packs <= @on_hand(good))
-    and (tip.named is none or tip.named == tip.truck)
-  expect tip.status == if is_allowed { 200 } else { 409 }
+fn Model.throw_out(edit self, request: ThrowOut) -> List<Text> {
+  is_allowed = request.packs.all((good, packs) => packs <= @on_hand(good))
+    and (request.named is none or request.named == request.truck)
+  expect request.status == if is_allowed { 200 } else { 409 }
   if not is_allowed { return [] }
 
-  unwanted = tip.packs.entry_list().flat_map(it => List.filled(it.value, it.key))
+  unwanted = request.packs.entry_list().flat_map(it => List.filled(it.value, it.key))
   for good in unwanted { @remove_oldest(good) }
-  @check_stock(tip.shown else panic("it was allowed"))
+  @check_stock(request.shown else panic("it was allowed"))
   unwanted
 }
 
@@ -216,10 +216,16 @@ fn Model.serve(edit self, visit: Visit) -> Visit {
 
 fn tally(errands: [Errand], outcome: Str) -> Int { errands.count(it => it.outcome == outcome) }
 
-fn Model.fortnight(edit self, truck: Int, tips: [Tip], turn: Turn, visits: [Visit]) -> Report {
+fn Model.fortnight(
+  edit self,
+  truck: Int,
+  throw_outs: [ThrowOut],
+  turn: Turn,
+  visits: [Visit],
+) -> Report {
   carried_in = @packs.map(pack => pack.good.good)
   var binned = List<Text>()
-  for tip in tips.filter(it => it.truck == truck) { binned += @throw_out(tip) }
+  for request in throw_outs.filter(it => it.truck == truck) { binned += @throw_out(request) }
 
   order = match turn {
     :by_hand(placed) => placed
@@ -269,14 +275,17 @@ fn Model.fortnight(edit self, truck: Int, tips: [Tip], turn: Turn, visits: [Visi
 
 fn check_counter(
   edit model: Model,
-  tips: [Tip],
+  throw_outs: [ThrowOut],
   turns: [Turn],
   visits: [Visit],
   counter: Counter?,  // A player who has left can't read theirs.
   standing: Standing,
 ) {
   var reports = List<Report>()
-  for at, turn in turns { reports.push(model.fortnight(at + 1, tips, turn, visits)) }
+  for at, turn in turns {
+    reports.push(model.fortnight(at + 1, throw_outs, turn, visits))
+  }
+
   profit = reports.sum(it => it.takings - it.cost)
   if counter is some(seen) {
     expect seen.fortnights == reports and seen.profit == profit
@@ -311,13 +320,13 @@ fn order_at_random(
 }
 
 // Asks four times to throw out up to four packs each of two goods. One request names a past truck.
-fn tip_at_random(
+fn throw_out_at_random(
   edit rng: Rng,
   season: Hosted,
   player: TestClient,
   truck: Int,
   catalog: Catalog,
-) -> List<Tip> {
+) -> List<ThrowOut> {
   named_trucks: List<Int?> = [none, truck, truck - 1, none]
   named_trucks.map(named => {
     var packs = Map<Text, Int>()
@@ -328,7 +337,7 @@ fn tip_at_random(
 
     reply = season.throw_out(player, json.encode(packs), json.encode(named))
     shown = if reply.status() == 200 { some(json.decode_strict<Counter>(reply.body)) } else { none }
-    Tip { truck, named, packs, status: reply.status(), shown }
+    ThrowOut { truck, named, packs, status: reply.status(), shown }
   })
 }
 
@@ -343,7 +352,7 @@ fn set_levels_at_random(edit rng: Rng, season: Hosted, player: TestClient, catal
     free[good.storage] -= packs * good.slots
   }
 
-  expect season.set_levels(player, json.encode(levels)).status() == 200
+  expect season.set_standing_order(player, json.encode(levels)).status() == 200
 }
 
 test "every register, visit and standing agrees with a plain model" with scenarios {
@@ -360,10 +369,10 @@ test "every register, visit and standing agrees with a plain model" with scenari
     // waiting, so her counter gets nothing more. Ed has a standing order, whose levels change once,
     // so that his old stock is in the way. Bo and Ed throw some stock out before each truck.
     nothing = Order { packs: Map.of(catalog.goods, it => (it.good, 0)), status: 200 }
-    var turns = List.filled(5, List<Turn>()), tips = List.filled(5, List<Tip>())
+    var turns = List.filled(5, List<Turn>()), throw_outs = List.filled(5, List<ThrowOut>())
     for truck in 1..=fortnights {
       for at in [1, 4] {
-        tips[at] += tip_at_random(edit rng, dry, players[at], truck, catalog)
+        throw_outs[at] += throw_out_at_random(edit rng, dry, players[at], truck, catalog)
       }
 
       for at, most in [4, 12, 22] {
@@ -404,7 +413,7 @@ test "every register, visit and standing agrees with a plain model" with scenari
 
       visits = json.decode<Diary>(dry.diary(players[1], standing.player).body).visits
       var model = Model { catalog, families: record.families }
-      check_counter(edit model, tips[at], turns[at], visits, counter, standing)
+      check_counter(edit model, throw_outs[at], turns[at], visits, counter, standing)
       check_crowds(record, visits)
       all_visits += visits
     }
@@ -415,9 +424,11 @@ test "every register, visit and standing agrees with a plain model" with scenari
     expect all_visits.any(visit => visit.stayed_away)
     expect turns[2].any(turn => turn is :by_hand(order) and order.status == 409)
     expect turns[4].any(turn => turn is :standing(shown) and not shown.short.is_empty())
-    later_tips = (tips[1] + tips[4]).filter(tip => tip.truck > 1 and tip.packs.values().sum() > 0)
-    in_time = later_tips.filter(tip => tip.named != tip.truck - 1)
-    expect [200, 409].all(status => in_time.any(tip => tip.status == status))
+    later = (throw_outs[1] + throw_outs[4]).filter(
+      request => request.truck > 1 and request.packs.values().sum() > 0
+    )
+    in_time = later.filter(request => request.named != request.truck - 1)
+    expect [200, 409].all(status => in_time.any(request => request.status == status))
   })
 }
 

@@ -63,12 +63,17 @@ pub fn Hosted.withdraw(self, player: TestClient, truck: Int) -> Reply {
 }
 
 // Sets a standing order. `levels` is a JSON object too, and `wait` is left out if it's none.
-pub fn Hosted.set_levels(self, player: TestClient, levels: Str, wait: Bool? = none) -> Reply {
+pub fn Hosted.set_standing_order(
+  self,
+  player: TestClient,
+  levels: Str,
+  wait: Bool? = none,
+) -> Reply {
   rest = if wait is some(given) { ",\"wait\":{given}" } else { "" }
   player.put("{@path}/standing-order", "\{\"levels\":{levels}{rest}}")
 }
 
-pub fn Hosted.remove_levels(self, player: TestClient) -> Reply {
+pub fn Hosted.remove_standing_order(self, player: TestClient) -> Reply {
   player.delete("{@path}/standing-order")
 }
 

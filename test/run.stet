@@ -19,7 +19,7 @@ data Counter is Json {
   fortnights: List<Report>,
 }
 
-data Unwanted is Json { packs: Map<Text, Int>, next_truck: Int }
+data ThrowOut is Json { packs: Map<Text, Int>, next_truck: Int }
 data Report { goods: Map<Text, Totals> }
 data Totals { delivered: Int, sold: Int, spoiled: Int, on_hand: Int }
 data StandingOrder is Json { levels: Map<Text, Int>, wait: Bool }
@@ -53,13 +53,13 @@ fn top_up(player: web.Client, season: Season, truck: Int, catalog: Catalog) {
 // Empties the counter, and fills it again by hand unless a standing order will.
 fn start_afresh(player: web.Client, season: Season, catalog: Catalog, is_by_hand: Bool) {
   packs = player.get_json<Counter>("/seasons/{season.id}/counter").on_hand
-  unwanted = json.encode(Unwanted { packs, next_truck: fortnights })
-  emptied = player.post_json<Counter>("/seasons/{season.id}/throw-out", unwanted)
+  body = json.encode(ThrowOut { packs, next_truck: fortnights })
+  emptied = player.post_json<Counter>("/seasons/{season.id}/throw-out", body)
   if emptied.free_shelf_slots + emptied.free_freezer_slots != 450 { panic("some stock is left") }
   if is_by_hand { top_up(player, season, fortnights, catalog) }
 }
 
-fn set_levels(player: web.Client, season: Season, catalog: Catalog) {
+fn set_standing_order(player: web.Client, season: Season, catalog: Catalog) {
   levels = Map.of(catalog.goods, entry => (entry.good, level))
   standing = json.encode(StandingOrder { levels, wait: false })
   request = web.Request { method: "PUT", body: :bytes("application/json", standing) }
@@ -104,7 +104,7 @@ fn main() {
   if replaced.invite == season.invite { panic("the invite wasn't replaced") }
 
   (by_hand, away) = (admitted[..players / 2], admitted[players / 2..])
-  _ = tasks.map(away, i => set_levels(hopefuls[i], season, catalog))
+  _ = tasks.map(away, i => set_standing_order(hopefuls[i], season, catalog))
   for truck in 1..=fortnights {
     _ = tasks.map(by_hand, i => top_up(hopefuls[i], season, truck, catalog))
     if truck == fortnights {

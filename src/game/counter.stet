@@ -79,7 +79,7 @@ pub fn Counter.set_standing_order(edit self, standing: StandingOrder) {
   @standing_order = standing
 }
 
-pub fn Counter.end_standing_order(edit self) { @standing_order = none }
+pub fn Counter.remove_standing_order(edit self) { @standing_order = none }
 
 pub spec fn Counter.differs_only_in_orders(self, earlier: Counter) -> Bool {
   identical(self, Counter { ..earlier, order: @order, standing_order: @standing_order })

@@ -36,7 +36,7 @@ test "a standing order serves each truck that has no order by hand, even if it b
   counter.set_standing_order(standing([(:tea, 20)]))
   counter.place_order([])
   counter.trade_fortnight(District(1, 6), edit diary)
-  counter.end_standing_order()
+  counter.remove_standing_order()
   counter.trade_fortnight(District(1, 6), edit diary)
 
   expect counter.reports.map(it => (it.totals.sum(line => line.delivered), it.from_standing_order))
@@ -94,13 +94,13 @@ test "what's thrown out is spoiled in the next fortnight, beside what goes off" 
 
 test "a season's fortnights account for every pack, whatever is thrown out" (
   seed: i128,
-  tips: [List<(Good, Modest)>; 3],
+  throw_outs: [List<(Good, Modest)>; 3],
 ) {
   district = District(seed, 3)
   var counter = Counter("Dingo Flat", "ann"), diary = Diary {}
   counter.set_standing_order(standing(Good.all.map(good => (good, 11))))
-  for tip in tips {
-    for (good, most) in tip {
+  for throw_out in throw_outs {
+    for (good, most) in throw_out {
       counter.throw_out(Map.of_pairs([(good, min(most, counter.stock.on_hand(good)))]))
     }
 

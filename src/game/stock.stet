@@ -118,7 +118,7 @@ pub fn Stock.sell(edit self, good: Good) {
   }
 }
 
-// Takes a good's oldest packs to the tip. The books count them as spoiled.
+// Throws out a good's oldest packs. The books count them as spoiled.
 pub fn Stock.throw_out(edit self, good: Good, packs: Packs) {
   proved require packs <= @on_hand(good)
   claim every other: Good {

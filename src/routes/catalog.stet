@@ -5,7 +5,9 @@ import server/verbs { Verbs }
 import ../game/goods { Dollars, Good, Storage }
 import ../game/meals { Ingredient, Meal }
 
-pub fn add_routes(edit router: http.Router<Text>) { router.read("GET /catalog", show) }
+pub fn add_routes(edit router: http.Router<Text>) {
+  router.read("GET /catalog", handle_show_catalog)
+}
 
 data Catalog is Json {
   shelf_slots: Int,
@@ -25,7 +27,7 @@ data GoodEntry {
 
 data MealEntry { meal: Meal, ingredients: List<Ingredient> }
 
-fn show(_: Anyone) -> Catalog {
+fn handle_show_catalog(_: Anyone) -> Catalog {
   Catalog {
     shelf_slots: Storage.shelf.capacity,
     freezer_slots: Storage.freezer.capacity,

@@ -12,7 +12,9 @@ import ../game/standing_order { StandingOrder, packs_in }
 import ../game/stock { Packs, Stock }
 import ../state { State, database }
 
-pub fn add_routes(edit router: http.Router<Text>) { router.read("GET /seasons/:id/counter", show) }
+pub fn add_routes(edit router: http.Router<Text>) {
+  router.read("GET /seasons/:id/counter", handle_show_counter)
+}
 
 pub data CounterReply is Json {
   season: Text,
@@ -155,6 +157,6 @@ pub fn counter_reply(state: State, user: Str, id: Str) -> CounterReply {
   }
 }
 
-fn show(caller: SignedIn<Text>, request: Request, id: Str) -> CounterReply {
+fn handle_show_counter(caller: SignedIn<Text>, request: Request, id: Str) -> CounterReply {
   database.read(request, state => counter_reply(state, caller.id, id))
 }

@@ -49,6 +49,6 @@ test "a counter shows what's on hand now, and its past fortnights keep their fig
     expect seen.json_at("on_hand") == `{"tea":20}`
     expect seen.json_at("fortnights.1.goods.tea")
       == `{"carried_in":200,"delivered":0,"sold":0,"spoiled":180,"on_hand":20,"takings":0.00}`
-    expect dry.set_levels(ann, `{"tea":30}`).json_at("on_hand") == `{"tea":20}`
+    expect dry.set_standing_order(ann, `{"tea":30}`).json_at("on_hand") == `{"tea":20}`
   })
 }

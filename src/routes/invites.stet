@@ -13,9 +13,9 @@ import ./counters { CounterReply, counter_reply }
 import ./seasons { season_reply }
 
 pub fn add_routes(edit router: http.Router<Text>) {
-  router.write("POST /counters", join)
-  router.write("POST /seasons/:id/invite", replace_invite)
-  router.write("DELETE /seasons/:id/players/:player", remove_player)
+  router.write("POST /counters", handle_join_season)
+  router.write("POST /seasons/:id/invite", handle_replace_invite)
+  router.write("DELETE /seasons/:id/players/:player", handle_turn_away)
 }
 
 pub fn new_invite() -> Text { codec.hex(Random.bytes(16)) }
@@ -56,14 +56,14 @@ pub fn join_season(edit state: State, user: Str, keeper: Str, new: NewCounter) -
   counter_reply(state, user, id)
 }
 
-fn join(caller: SignedIn<Text>, request: Request, new: NewCounter) -> Response {
+fn handle_join_season(caller: SignedIn<Text>, request: Request, new: NewCounter) -> Response {
   database.write(request, caller, (state, tx) => {
     keeper = error.found(tx.members.get(tx.user_id)).name
     Created(join_season(edit state, tx.user_id, keeper, new)).respond()
   })
 }
 
-pub fn change_invite(edit state: State, user: Str, id: Str, invite: Str) {
+pub fn replace_invite(edit state: State, user: Str, id: Str, invite: Str) {
   // The invite is replaced, and the players and their orders stay.
   claim identical(state.counters, old state.counters)
   claim if succeeds {
@@ -78,9 +78,9 @@ pub fn change_invite(edit state: State, user: Str, id: Str, invite: Str) {
   state.seasons.put(id, Private(user, Season { ..viewer.season, invite }))
 }
 
-fn replace_invite(caller: SignedIn<Text>, request: Request, id: Str) -> Response {
+fn handle_replace_invite(caller: SignedIn<Text>, request: Request, id: Str) -> Response {
   database.write(request, caller, (state, tx) => {
-    change_invite(edit state, tx.user_id, id, new_invite())
+    replace_invite(edit state, tx.user_id, id, new_invite())
     http.json_of(200, season_reply(state, tx.user_id, id))
   })
 }
@@ -88,12 +88,12 @@ fn replace_invite(caller: SignedIn<Text>, request: Request, id: Str) -> Response
 // The season gets a new invite, or the player could come straight back by the old one. A refusal
 // saves nothing, so the invite then stays.
 pub fn turn_away(edit state: State, user: Str, id: Str, player: Str, invite: Str) {
-  change_invite(edit state, user, id, invite)
+  replace_invite(edit state, user, id, invite)
   if not state.counters.has((id, player)) { fail error.not_found() }
   state.remove_counter((id, player))
 }
 
-fn remove_player(caller: SignedIn<Text>, request: Request, id: Str, player: Str) -> Response {
+fn handle_turn_away(caller: SignedIn<Text>, request: Request, id: Str, player: Str) -> Response {
   database.write(request, caller, (state, tx) => {
     turn_away(edit state, tx.user_id, id, player, new_invite())
     http.empty(204)

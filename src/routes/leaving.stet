@@ -5,7 +5,7 @@ import ../access
 import ../state { State, database }
 
 pub fn add_routes(edit router: http.Router<Text>) {
-  router.write("DELETE /seasons/:id/counter", leave)
+  router.write("DELETE /seasons/:id/counter", handle_leave_season)
 }
 
 pub fn leave_season(edit state: State, user: Str, id: Str) {
@@ -14,7 +14,7 @@ pub fn leave_season(edit state: State, user: Str, id: Str) {
   state.leave_counter(viewer.counter_key())
 }
 
-fn leave(caller: SignedIn<Text>, request: Request, id: Str) -> Response {
+fn handle_leave_season(caller: SignedIn<Text>, request: Request, id: Str) -> Response {
   database.write(request, caller, (state, tx) => {
     leave_season(edit state, tx.user_id, id)
     http.empty(204)

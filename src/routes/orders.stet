@@ -11,8 +11,8 @@ import ../state { State, database }
 import ./counters { CounterReply, counter_reply }
 
 pub fn add_routes(edit router: http.Router<Text>) {
-  router.write("PUT /seasons/:id/orders/:truck", place_order)
-  router.write("DELETE /seasons/:id/orders/:truck", withdraw_order)
+  router.write("PUT /seasons/:id/orders/:truck", handle_place_order)
+  router.write("DELETE /seasons/:id/orders/:truck", handle_withdraw_order)
 }
 
 // Whether nothing has changed among the counters but this one's orders.
@@ -26,7 +26,7 @@ pub spec fn has_only_ordered(before: State, after: State, key: (Text, Text)) -> 
     and now.differs_only_in_orders(was)
 }
 
-pub fn take_order(
+pub fn place_order(
   edit state: State,
   user: Str,
   id: Str,
@@ -50,7 +50,7 @@ pub fn take_order(
 
 data Order is Json { packs: Map<Good, Packs> }
 
-fn place_order(
+fn handle_place_order(
   caller: SignedIn<Text>,
   request: Request,
   id: Str,
@@ -59,11 +59,11 @@ fn place_order(
 ) -> Response {
   cartons = order.packs.map((good, packs) => Carton { good, packs })
   database.write(request, caller, (state, tx) => {
-    http.json_of(200, take_order(edit state, tx.user_id, id, truck, cartons))
+    http.json_of(200, place_order(edit state, tx.user_id, id, truck, cartons))
   })
 }
 
-pub fn drop_order(edit state: State, user: Str, id: Str, truck: Int) {
+pub fn withdraw_order(edit state: State, user: Str, id: Str, truck: Int) {
   claim if succeeds { has_only_ordered(old state, state, (id, user)) }
 
   access.change_own_counter(edit state, user, id, (own, season) => {
@@ -72,9 +72,14 @@ pub fn drop_order(edit state: State, user: Str, id: Str, truck: Int) {
   })
 }
 
-fn withdraw_order(caller: SignedIn<Text>, request: Request, id: Str, truck: Int) -> Response {
+fn handle_withdraw_order(
+  caller: SignedIn<Text>,
+  request: Request,
+  id: Str,
+  truck: Int,
+) -> Response {
   database.write(request, caller, (state, tx) => {
-    drop_order(edit state, tx.user_id, id, truck)
+    withdraw_order(edit state, tx.user_id, id, truck)
     http.empty(204)
   })
 }

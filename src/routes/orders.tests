@@ -31,7 +31,7 @@ test "the wrong truck is refused before a lack of room, and the shelves before t
     too_much = `{"ice_cream":51,"tea":301}`
     expect refusal(dry.order(ann, 2, too_much)) == "409 wrong_truck"
 
-    (by_hand, standing) = (dry.order(ann, 1, too_much), dry.set_levels(ann, too_much))
+    (by_hand, standing) = (dry.order(ann, 1, too_much), dry.set_standing_order(ann, too_much))
     expect refusal(by_hand) == "409 no_room" and refusal(standing) == "409 no_room"
     expect by_hand.text_at("message") == "that needs 301 shelf slots, and 300 are free"
     expect standing.text_at("message")
@@ -107,7 +107,7 @@ test "others can tell that a player has ordered, but not what" {
       (ann, bo, cy) = (sign_up("ann"), sign_up("bo"), sign_up("cy"))
       dry = host_season(ann, 13)
       for player in [bo, cy] { _ = dry.join(player) }
-      for outsider in [ann, cy] { _ = dry.set_levels(outsider, `{"tea":9,"rice":1}`) }
+      for outsider in [ann, cy] { _ = dry.set_standing_order(outsider, `{"tea":9,"rice":1}`) }
       _ = worlds.secretly_either(
         owner: bo,
         outsiders: [ann, cy],

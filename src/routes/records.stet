@@ -17,12 +17,12 @@ import ../state { State, database }
 import ./seasons { SeasonReply }
 
 pub fn add_routes(edit router: http.Router<Text>) {
-  router.write("POST /seasons/:id/record", open)
-  router.read("GET /seasons/:id/record", show)
-  router.read("GET /seasons/:id/record/:player", show_diary)
+  router.write("POST /seasons/:id/record", handle_open_record)
+  router.read("GET /seasons/:id/record", handle_show_record)
+  router.read("GET /seasons/:id/record/:player", handle_show_diary)
 }
 
-pub fn open_to_players(edit state: State, user: Str, id: Str) -> SeasonReply {
+pub fn open_record(edit state: State, user: Str, id: Str) -> SeasonReply {
   viewer = access.viewer_for(state, user, id)
   viewer.check_is_host()
   if viewer.season.next_truck() is not none {
@@ -33,9 +33,9 @@ pub fn open_to_players(edit state: State, user: Str, id: Str) -> SeasonReply {
   seasons.season_reply(state, user, id)
 }
 
-fn open(caller: SignedIn<Text>, request: Request, id: Str) -> Response {
+fn handle_open_record(caller: SignedIn<Text>, request: Request, id: Str) -> Response {
   database.write(request, caller, (state, tx) => {
-    http.json_of(200, open_to_players(edit state, tx.user_id, id))
+    http.json_of(200, open_record(edit state, tx.user_id, id))
   })
 }
 
@@ -58,7 +58,7 @@ data Standing {
 }
 
 pub fn record_reply(state: State, user: Str, id: Str) -> RecordReply {
-  opened = hidden.open_record(access.viewer_for(state, user, id))
+  opened = hidden.record_for(access.viewer_for(state, user, id))
   counters = opened.counters(state)
   standings = counters.map(((player, counter)) => {
     diary = opened.diary(state, player) else panic("every counter has traded")
@@ -78,7 +78,7 @@ pub fn record_reply(state: State, user: Str, id: Str) -> RecordReply {
   RecordReply { standings: standings.sorted_by(it => it.rank), families, rush, rush_fortnight }
 }
 
-fn show(caller: SignedIn<Text>, request: Request, id: Str) -> RecordReply {
+fn handle_show_record(caller: SignedIn<Text>, request: Request, id: Str) -> RecordReply {
   database.read(request, state => record_reply(state, caller.id, id))
 }
 
@@ -97,7 +97,7 @@ data VisitEntry {
 data ErrandEntry { meal: Meal, outcome: Outcome, story: Text, ingredients: List<Line> }
 
 pub fn diary_reply(state: State, user: Str, id: Str, player: Str) -> DiaryReply {
-  opened = hidden.open_record(access.viewer_for(state, user, id))
+  opened = hidden.record_for(access.viewer_for(state, user, id))
   diary = error.found(opened.diary(state, player))
   DiaryReply { demand: record.demand(diary), visits: diary.visits.map(visit_entry) }
 }
@@ -119,6 +119,6 @@ fn visit_entry(visit: Visit) -> VisitEntry {
   }
 }
 
-fn show_diary(caller: SignedIn<Text>, request: Request, id: Str, player: Str) -> DiaryReply {
+fn handle_show_diary(caller: SignedIn<Text>, request: Request, id: Str, player: Str) -> DiaryReply {
   database.read(request, state => diary_reply(state, caller.id, id, player))
 }

@@ -10,10 +10,10 @@ import ../state { State, database }
 import ./invites { new_invite }
 
 pub fn add_routes(edit router: http.Router<Text>) {
-  router.write("POST /seasons", create)
-  router.read("GET /seasons", list)
-  router.read("GET /seasons/:id", show)
-  router.write("DELETE /seasons/:id", delete)
+  router.write("POST /seasons", handle_add_season)
+  router.read("GET /seasons", handle_show_seasons)
+  router.read("GET /seasons/:id", handle_show_season)
+  router.write("DELETE /seasons/:id", handle_delete_season)
 }
 
 pub data SeasonReply is Json {
@@ -39,7 +39,7 @@ pub fn season_reply(state: State, user: Str, id: Str) -> SeasonReply {
   }
 }
 
-fn show(caller: SignedIn<Text>, request: Request, id: Str) -> SeasonReply {
+fn handle_show_season(caller: SignedIn<Text>, request: Request, id: Str) -> SeasonReply {
   database.read(request, state => season_reply(state, caller.id, id))
 }
 
@@ -50,7 +50,7 @@ pub fn seasons_reply(state: State, user: Str) -> SeasonsReply {
   SeasonsReply { seasons: state.seasons_of(user).map(id => season_reply(state, user, id)) }
 }
 
-fn list(caller: SignedIn<Text>, request: Request) -> SeasonsReply {
+fn handle_show_seasons(caller: SignedIn<Text>, request: Request) -> SeasonsReply {
   database.read(request, state => seasons_reply(state, caller.id))
 }
 
@@ -68,7 +68,7 @@ pub fn add_season(
   season_reply(state, user, id)
 }
 
-fn create(caller: SignedIn<Text>, request: Request, new: NewSeason) -> Response {
+fn handle_add_season(caller: SignedIn<Text>, request: Request, new: NewSeason) -> Response {
   database.write(request, caller, (state, tx) => {
     id = tx.new_id()
     hidden.add_district(edit state, id, new.fortnights)
@@ -81,7 +81,7 @@ pub fn delete_season(edit state: State, user: Str, id: Str) {
   state.remove_season(id)
 }
 
-fn delete(caller: SignedIn<Text>, request: Request, id: Str) -> Response {
+fn handle_delete_season(caller: SignedIn<Text>, request: Request, id: Str) -> Response {
   database.write(request, caller, (state, tx) => {
     delete_season(edit state, tx.user_id, id)
     http.empty(204)

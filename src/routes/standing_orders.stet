@@ -12,11 +12,11 @@ import ./counters { CounterReply, counter_reply }
 import ./orders { has_only_ordered }
 
 pub fn add_routes(edit router: http.Router<Text>) {
-  router.write("PUT /seasons/:id/standing-order", set_standing_order)
-  router.write("DELETE /seasons/:id/standing-order", remove_standing_order)
+  router.write("PUT /seasons/:id/standing-order", handle_set_standing_order)
+  router.write("DELETE /seasons/:id/standing-order", handle_remove_standing_order)
 }
 
-pub fn take_standing_order(
+pub fn set_standing_order(
   edit state: State,
   user: Str,
   id: Str,
@@ -39,7 +39,7 @@ pub fn take_standing_order(
 
 data NewStandingOrder is Json { levels: Map<Good, Packs>, wait: Bool = true }
 
-fn set_standing_order(
+fn handle_set_standing_order(
   caller: SignedIn<Text>,
   request: Request,
   id: Str,
@@ -47,22 +47,22 @@ fn set_standing_order(
 ) -> Response {
   standing = StandingOrder { levels: new.levels, wait: new.wait }
   database.write(request, caller, (state, tx) => {
-    http.json_of(200, take_standing_order(edit state, tx.user_id, id, standing))
+    http.json_of(200, set_standing_order(edit state, tx.user_id, id, standing))
   })
 }
 
-pub fn drop_standing_order(edit state: State, user: Str, id: Str) {
+pub fn remove_standing_order(edit state: State, user: Str, id: Str) {
   claim if succeeds { has_only_ordered(old state, state, (id, user)) }
 
   access.change_own_counter(edit state, user, id, (own, season) => {
     _ = season.check_has_next()
-    own.end_standing_order()
+    own.remove_standing_order()
   })
 }
 
-fn remove_standing_order(caller: SignedIn<Text>, request: Request, id: Str) -> Response {
+fn handle_remove_standing_order(caller: SignedIn<Text>, request: Request, id: Str) -> Response {
   database.write(request, caller, (state, tx) => {
-    drop_standing_order(edit state, tx.user_id, id)
+    remove_standing_order(edit state, tx.user_id, id)
     http.empty(204)
   })
 }

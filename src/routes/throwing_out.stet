@@ -11,10 +11,10 @@ import ../state { State, database, is_untouched }
 import ./counters { CounterReply, counter_reply }
 
 pub fn add_routes(edit router: http.Router<Text>) {
-  router.write("POST /seasons/:id/throw-out", throw_out)
+  router.write("POST /seasons/:id/throw-out", handle_throw_out)
 }
 
-pub fn take_to_tip(
+pub fn throw_out(
   edit state: State,
   user: Str,
   id: Str,
@@ -57,10 +57,10 @@ pub fn take_to_tip(
   counter_reply(state, user, id)
 }
 
-data Unwanted is Json { packs: Map<Good, Packs>, next_truck: Int? }
+data ThrowOut is Json { packs: Map<Good, Packs>, next_truck: Int? }
 
-fn throw_out(caller: SignedIn<Text>, request: Request, id: Str, unwanted: Unwanted) -> Response {
+fn handle_throw_out(caller: SignedIn<Text>, request: Request, id: Str, body: ThrowOut) -> Response {
   database.write(request, caller, (state, tx) => {
-    http.json_of(200, take_to_tip(edit state, tx.user_id, id, unwanted.packs, unwanted.next_truck))
+    http.json_of(200, throw_out(edit state, tx.user_id, id, body.packs, body.next_truck))
   })
 }

@@ -42,7 +42,7 @@ test "a standing order goes by the stock that's left, even if it brings the same
   with_server(() => {
     (hal, ann, dry) = stocked(`{"tea":296}`)
     kept = `{"levels":{"tea":20,"milk":6},"wait":true,`
-    expect dry.set_levels(ann, `{"tea":20,"milk":6}`).json_at("standing_order")
+    expect dry.set_standing_order(ann, `{"tea":20,"milk":6}`).json_at("standing_order")
       == kept + `"packs":{"milk":2},"short":{"milk":4}}`
     expect dry.throw_out(ann, `{"tea":286}`).json_at("standing_order")
       == kept + `"packs":{"milk":6,"tea":10},"short":{}}`

@@ -10,7 +10,7 @@ import ../state { State, database }
 import ./seasons
 
 pub fn add_routes(edit router: http.Router<Text>) {
-  router.write("POST /seasons/:id/trucks/:truck", send)
+  router.write("POST /seasons/:id/trucks/:truck", handle_send_truck)
 }
 
 // With `force`, the truck goes without the orders that haven't come in.
@@ -34,7 +34,7 @@ pub fn send_truck(edit state: State, user: Str, id: Str, truck: Int, force: Bool
 
 data Dispatch is http.Query { force: Bool = false }
 
-fn send(
+fn handle_send_truck(
   caller: SignedIn<Text>,
   request: Request,
   id: Str,
