@@ -63,7 +63,7 @@ pub fn trade_fortnight(edit state: State, season_id: Str) {
 spec fn has_traded(before: State, after: State, key: (Text, Text)) -> Bool {
   before.counters.row(key) is some(was)
     and after.counters.row(key) is some(now)
-    and unseal(now).reports.size == unseal(was).reports.size + 1
+    and unseal(now).fortnights.size == unseal(was).fortnights.size + 1
     and now.owner == was.owner
     and unseal(now).name == unseal(was).name
     and unseal(now).has_left == unseal(was).has_left

@@ -106,7 +106,7 @@ test "all that a counter shows follows from its order, the catalog and how many 
       cost += good.cost * 40
     }
 
-    report = json.object()
+    fortnight = json.object()
       .put("truck", 1)
       .put("from_standing_order", false)
       .put("takings", takings)
@@ -121,7 +121,7 @@ test "all that a counter shows follows from its order, the catalog and how many 
         .put("free_freezer_slots", 150)
         .object("on_hand", on_hand)
         .put("profit", takings - cost)
-        .put("fortnights", [json.decode<json.RawJson>(report)])
+        .put("fortnights", [json.decode<json.RawJson>(fortnight)])
         .finish()
   })
 }

@@ -21,10 +21,10 @@ data Counter is Json {
   on_hand: Map<Text, Int>,
   standing_order: StandingOrder?,
   profit: Money,
-  fortnights: List<Report>,
+  fortnights: List<Fortnight>,
 }
 
-data Report {
+data Fortnight {
   truck: Int,
   from_standing_order: Bool,
   takings: Money,
@@ -216,13 +216,13 @@ fn Model.serve(edit self, visit: Visit) -> Visit {
 
 fn tally(errands: [Errand], outcome: Str) -> Int { errands.count(it => it.outcome == outcome) }
 
-fn Model.fortnight(
+fn Model.trade(
   edit self,
   truck: Int,
   throw_outs: [ThrowOut],
   turn: Turn,
   visits: [Visit],
-) -> Report {
+) -> Fortnight {
   carried_in = @packs.map(pack => pack.good.good)
   var binned = List<Text>()
   for request in throw_outs.filter(it => it.truck == truck) { binned += @throw_out(request) }
@@ -247,7 +247,7 @@ fn Model.fortnight(
     @packs.retain(pack => pack.last_day > day)
   }
 
-  var report = Report {
+  var fortnight = Fortnight {
     truck,
     from_standing_order: turn is :standing(_),
     takings: 0,
@@ -265,12 +265,12 @@ fn Model.fortnight(
       takings: price * @sold.count(it => it == good),
     }
 
-    report.takings += totals.takings
-    report.cost += cost * totals.delivered
-    if totals.carried_in > 0 or totals.delivered > 0 { report.goods[good] = totals }
+    fortnight.takings += totals.takings
+    fortnight.cost += cost * totals.delivered
+    if totals.carried_in > 0 or totals.delivered > 0 { fortnight.goods[good] = totals }
   }
 
-  report
+  fortnight
 }
 
 fn check_counter(
@@ -281,14 +281,12 @@ fn check_counter(
   counter: Counter?,  // A player who has left can't read theirs.
   standing: Standing,
 ) {
-  var reports = List<Report>()
-  for at, turn in turns {
-    reports.push(model.fortnight(at + 1, throw_outs, turn, visits))
-  }
+  var traded = List<Fortnight>()
+  for at, turn in turns { traded.push(model.trade(at + 1, throw_outs, turn, visits)) }
 
-  profit = reports.sum(it => it.takings - it.cost)
+  profit = traded.sum(it => it.takings - it.cost)
   if counter is some(seen) {
-    expect seen.fortnights == reports and seen.profit == profit
+    expect seen.fortnights == traded and seen.profit == profit
     model.check_stock(seen)
   }
 

@@ -134,7 +134,7 @@ spec fn is_disowned(before: State, after: State, key: (Text, Text)) -> Bool {
     and inside(now).name == "A former keeper"
     and inside(now).keeper == "A former keeper"
     and inside(now).stock == inside(was).stock
-    and inside(now).reports == inside(was).reports
+    and inside(now).fortnights == inside(was).fortnights
     and identical(after.diaries.row(key), before.diaries.row(key))
 }
 
@@ -152,11 +152,11 @@ fn State.is_in_step(self, key: (Text, Text)) -> Bool {
   counter = @counters.get(key) else return not @diaries.has(key)
   season = @seasons.get(key.0) else return false
   trucks = inside(season).trucks_sent
-  inside(counter).reports.size == trucks and @diaries.has(key) == (trucks > 0)
+  inside(counter).fortnights.size == trucks and @diaries.has(key) == (trucks > 0)
 }
 
 fn State.fortnights_traded(self, key: (Text, Text)) -> Int {
-  inside(@counters.get(key) else return 0).reports.size
+  inside(@counters.get(key) else return 0).fortnights.size
 }
 
 fn State.has_started(self, id: Str) -> Bool {
@@ -261,7 +261,7 @@ fn guard_invariants(before: State, after: State, edit tx: Tx) {
     now = new_row else return true
     was = old_row else return player == tx.user_id and now.owner == player
     now.owner == was.owner
-      and (player == tx.user_id or inside(now).reports.size > inside(was).reports.size)
+      and (player == tx.user_id or inside(now).fortnights.size > inside(was).fortnights.size)
   })
 
   kept_by_its_player =
@@ -288,9 +288,9 @@ fn guard_invariants(before: State, after: State, edit tx: Tx) {
   as_ordered = counters.all_changes(before.counters, ((id, player), old_row, new_row) => {
     now = inside(new_row else return true)
     was = inside(old_row else return now.stock == Stock())
-    if now.reports.size > was.reports.size { return got_its_order(was, now) }
+    if now.fortnights.size > was.fortnights.size { return got_its_order(was, now) }
     may_throw_out = player == tx.user_id and not was.has_left and before.has_truck_to_come(id)
-    now.reports == was.reports
+    now.fortnights == was.fortnights
       and (now.stock == was.stock or (may_throw_out and now.stock.is_left_of(was.stock)))
   })
 

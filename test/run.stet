@@ -16,11 +16,11 @@ data Counter is Json {
   free_shelf_slots: Int,
   free_freezer_slots: Int,
   on_hand: Map<Text, Int>,
-  fortnights: List<Report>,
+  fortnights: List<Fortnight>,
 }
 
 data ThrowOut is Json { packs: Map<Text, Int>, next_truck: Int }
-data Report { goods: Map<Text, Totals> }
+data Fortnight { goods: Map<Text, Totals> }
 data Totals { delivered: Int, sold: Int, spoiled: Int, on_hand: Int }
 data StandingOrder is Json { levels: Map<Text, Int>, wait: Bool }
 data Record is Json { standings: List<Standing> }
@@ -70,12 +70,12 @@ fn check_record(player: web.Client, season: Season) {
   standings = player.get_json<Record>("/seasons/{season.id}/record").standings
   if standings.count(it => it.rank == 1) != players { panic("equal orders didn't tie") }
 
-  reports = player.get_json<Counter>("/seasons/{season.id}/counter").fortnights
-  if reports.size != fortnights { panic("a fortnight is lost") }
+  traded = player.get_json<Counter>("/seasons/{season.id}/counter").fortnights
+  if traded.size != fortnights { panic("a fortnight is lost") }
 
   diary = player.get_json<Diary>("/seasons/{season.id}/record/{standings[0].player}")
   for good, demand in diary.demand {
-    lines = reports.map(report => report.goods[good])
+    lines = traded.map(fortnight => fortnight.goods[good])
     sold = lines.sum(it => it.sold)
     if sold != demand.bought + demand.sold_as_substitute { panic("the record and register differ") }
     if lines.sum(it => it.delivered)

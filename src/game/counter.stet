@@ -15,7 +15,7 @@ pub type Counter {
   pub readonly stock: Stock = Stock(),
   pub readonly order: List<Carton>? = none,  // By hand, for the next truck.
   pub readonly standing_order: StandingOrder? = none,
-  pub readonly reports: List<Fortnight> = [],  // One for each fortnight so far.
+  pub readonly fortnights: List<Fortnight> = [],  // One for each truck so far.
   pub readonly has_left: Bool = false,  // Its player has gone, and it trades on without them.
 }
   // An order that was accepted will fit when the truck comes.
@@ -25,7 +25,8 @@ pub type Counter {
   // Nothing more is delivered to a player who has left.
   claim if @has_left { @order is none and @standing_order is none }
 
-pub Counter is store.Row, Equal
+pub Counter is store.Row { fortnights as "reports" }  // That's its name in saved data.
+pub Counter is Equal
 
 pub data Fortnight { totals: List<Totals>, from_standing_order: Bool }
 
@@ -163,7 +164,7 @@ pub fn Counter.trade_fortnight(edit self, district: District, edit diary: Diary)
       }
   }
 
-  claim @order is none and @reports.size == old @reports.size + 1
+  claim @order is none and @fortnights.size == old @fortnights.size + 1
   claim @stock.today == old @stock.today + 14
 
   // The counter keeps nothing of its customers but the register's totals.
@@ -198,7 +199,7 @@ pub fn Counter.trade_fortnight(edit self, district: District, edit diary: Diary)
 
   @stock.close_books()
   totals = register.fortnight_totals(@last_totals(), opening, @stock)
-  @reports.push(Fortnight { totals, from_standing_order })
+  @fortnights.push(Fortnight { totals, from_standing_order })
 }
 
 fn Counter.stock_after_truck(self) -> Stock {
@@ -208,22 +209,22 @@ fn Counter.stock_after_truck(self) -> Stock {
 }
 
 // Whether it's the earlier counter, changed only by its truck, a fortnight's sales and their
-// report.
+// totals.
 pub spec fn Counter.is_fortnight_after(self, was: Counter) -> Bool {
   opaque
-  report = Fortnight {
+  latest = Fortnight {
     totals: register.fortnight_totals(was.last_totals(), was.stock, @stock),
     from_standing_order: was.order is none and was.standing_order is not none,
   }
 
-  identical(self, Counter { ..was, stock: @stock, order: none, reports: @reports })
-    and @reports == was.reports + [report]
+  identical(self, Counter { ..was, stock: @stock, order: none, fortnights: @fortnights })
+    and @fortnights == was.fortnights + [latest]
     and @stock.is_after_trading(was.stock_after_truck())
     and @stock.is_tidy()
     and @stock.today == was.stock.today + 14
-    and report.totals.size == Good.all.size
+    and latest.totals.size == Good.all.size
     and every good: Good {
-      line = report.totals[Int(good)]
+      line = latest.totals[Int(good)]
       line.good == good
         and line.sold == @stock.sold.of(good) - was.stock.sold.of(good)
         and line.on_hand == @stock.on_hand(good)
@@ -232,17 +233,23 @@ pub spec fn Counter.is_fortnight_after(self, was: Counter) -> Bool {
 
 // Whether their latest fortnights sold, or ended with, different numbers of some good.
 pub spec fn registers_differ(a: Counter, b: Counter) -> Bool {
-  a.reports.last() is some(ours) and b.reports.last() is some(theirs) and any first in ours.totals {
-    any second in theirs.totals {
-      first.good == second.good and (first.sold != second.sold or first.on_hand != second.on_hand)
+  a.fortnights.last() is some(ours)
+    and b.fortnights.last() is some(theirs)
+    and any first in ours.totals {
+      any second in theirs.totals {
+        first.good == second.good and (first.sold != second.sold or first.on_hand != second.on_hand)
+      }
     }
-  }
 }
 
 fn Counter.last_totals(self) -> List<Totals> {
-  claim if @reports.size > 0 { result == @reports[@reports.size - 1].totals } else { result == [] }
+  claim if @fortnights.size > 0 {
+    result == @fortnights[@fortnights.size - 1].totals
+  } else {
+    result == []
+  }
 
-  @reports.last()?.totals else []
+  @fortnights.last()?.totals else []
 }
 
 spec fn sales_not_in(diary: Diary, stock: Stock, good: Good) -> Int {

@@ -39,8 +39,9 @@ test "a standing order serves each truck that has no order by hand, even if it b
   counter.remove_standing_order()
   counter.trade_fortnight(District(1, 6), edit diary)
 
-  expect counter.reports.map(it => (it.totals.sum(line => line.delivered), it.from_standing_order))
-    == [(3, false), (7, true), (0, true), (0, false), (0, false)]
+  expect counter.fortnights.map(
+    it => (it.totals.sum(line => line.delivered), it.from_standing_order)
+  ) == [(3, false), (7, true), (0, true), (0, false), (0, false)]
 }
 
 test "levels have to fit an empty counter, whatever is on hand" {
@@ -74,7 +75,7 @@ test "all of the packs that are named are thrown out, or else none" {
 
   counter.throw_out(Map.of_pairs([(Good.tea, 4), (:pasta, 5), (:milk, 0)]))
   expect [Good.tea, :pasta, :chips].map(good => counter.stock.on_hand(good)) == [6, 0, 2]
-  expect counter.profit() == before.profit() and counter.reports == before.reports
+  expect counter.profit() == before.profit() and counter.fortnights == before.fortnights
 }
 
 type Modest = Int where 0 <= it <= 25
@@ -87,7 +88,7 @@ test "what's thrown out is spoiled in the next fortnight, beside what goes off" 
   counter.place_order([carton(:eggs, 2)])
   for _ in 0..2 { counter.trade_fortnight(District(1, 6), edit diary) }
 
-  eggs = counter.reports.flat_map(it => it.totals).filter(line => line.good == :eggs)
+  eggs = counter.fortnights.flat_map(it => it.totals).filter(line => line.good == :eggs)
   expect eggs.map(it => (it.carried_in, it.delivered, it.spoiled, it.on_hand))
     == [(0, 10, 0, 10), (10, 2, 10, 2), (2, 0, 2, 0)]
 }
@@ -108,7 +109,7 @@ test "a season's fortnights account for every pack, whatever is thrown out" (
   }
 
   for good in Good.all {
-    lines = counter.reports.flat_map(it => it.totals).filter(line => line.good == good)
+    lines = counter.fortnights.flat_map(it => it.totals).filter(line => line.good == good)
     expect lines.map(it => it.carried_in) == [0, lines[0].on_hand, lines[1].on_hand]
     expect lines.sum(it => it.delivered) == lines.sum(it => it.sold + it.spoiled) + lines[2].on_hand
     expect lines.sum(it => it.spoiled) == counter.stock.spoiled.of(good)
@@ -132,7 +133,7 @@ test "the register agrees with the diary in each fortnight" (
     bought =
       errands.filter(it => it.lines.all(line => line.found is not none)).flat_map(it => it.lines)
     expect counter.stock.today == fortnight * 14 + 15
-    for totals in counter.reports[fortnight].totals {
+    for totals in counter.fortnights[fortnight].totals {
       expect totals.sold == bought.count(line => line.found == totals.good)
     }
   }

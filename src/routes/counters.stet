@@ -25,7 +25,7 @@ pub data CounterReply is Json {
   order: Map<Good, Packs>?,
   standing_order: StandingOrderReply?,
   profit: Dollars,
-  fortnights: List<Report>,
+  fortnights: List<FortnightReply>,
 }
 
 fn goods_on_hand(stock: Stock) -> Map<Good, Int> {
@@ -79,15 +79,15 @@ fn standing_order_reply(
   reply
 }
 
-data Report {
+data FortnightReply {
   truck: Int,
   from_standing_order: Bool,
   takings: Dollars,
   cost: Dollars,
-  goods: Map<Good, ReportLine>,
+  goods: Map<Good, TotalsReply>,
 }
 
-data ReportLine {
+data TotalsReply {
   carried_in: Int,
   delivered: Int,
   sold: Int,
@@ -97,15 +97,15 @@ data ReportLine {
 }
 
 // Leaves out the goods that the counter didn't stock.
-fn report(truck: Int, fortnight: Fortnight) -> Report {
+fn fortnight_reply(truck: Int, fortnight: Fortnight) -> FortnightReply {
   Fortnight { totals: lines, from_standing_order } = fortnight
   stocked = lines.filter(line => line.carried_in + line.delivered > 0)
   goods = Map.of(stocked, line => {
     Totals { good, carried_in, delivered, sold, spoiled, on_hand } = line
-    (good, ReportLine { carried_in, delivered, sold, spoiled, on_hand, takings: line.takings() })
+    (good, TotalsReply { carried_in, delivered, sold, spoiled, on_hand, takings: line.takings() })
   })
 
-  Report {
+  FortnightReply {
     truck,
     from_standing_order,
     takings: lines.sum(it => it.takings()),
@@ -153,7 +153,10 @@ pub fn counter_reply(state: State, user: Str, id: Str) -> CounterReply {
       it => standing_order_reply(it, own.stock, viewer.season)
     ),
     profit: own.profit(),
-    fortnights: List.filled_by(own.reports.size, at => report(at + 1, own.reports[at])),
+    fortnights: List.filled_by(
+      own.fortnights.size,
+      at => fortnight_reply(at + 1, own.fortnights[at]),
+    ),
   }
 }
 
