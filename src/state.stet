@@ -291,7 +291,7 @@ fn guard_invariants(before: State, after: State, edit tx: Tx) {
     if now.fortnights.size > was.fortnights.size { return got_its_order(was, now) }
     may_throw_out = player == tx.user_id and not was.has_left and before.has_truck_to_come(id)
     now.fortnights == was.fortnights
-      and (now.stock == was.stock or (may_throw_out and now.stock.is_left_of(was.stock)))
+      and (now.stock == was.stock or (may_throw_out and now.stock.is_after_throwing_out(was.stock)))
   })
 
   kept_as_ordered = tx.keeps_rule(

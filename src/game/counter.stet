@@ -97,7 +97,7 @@ pub fn Counter.throw_out(edit self, packs: Map<Good, Packs>) {
   }
 
   // Its orders and its past fortnights stay as they were, and so does its profit.
-  claim @is_left_of(old self) and @profit() == (old self).profit()
+  claim @is_after_throwing_out(old self) and @profit() == (old self).profit()
 
   for good in Good.all {
     on_hand = @stock.on_hand(good)
@@ -105,7 +105,7 @@ pub fn Counter.throw_out(edit self, packs: Map<Good, Packs>) {
   }
 
   for done, good in Good.all {
-    invariant @stock.is_left_of(old @stock)
+    invariant @stock.is_after_throwing_out(old @stock)
     invariant every other: Good {
       @stock.on_hand(other)
         == (old @stock).on_hand(other) - if Int(other) < done { packs.get(other) else 0 } else { 0 }
@@ -120,8 +120,9 @@ pub fn Counter.throw_out(edit self, packs: Map<Good, Packs>) {
 }
 
 // Whether it's the earlier counter, but for packs that were thrown out.
-pub spec fn Counter.is_left_of(self, earlier: Counter) -> Bool {
-  identical(self, Counter { ..earlier, stock: @stock }) and @stock.is_left_of(earlier.stock)
+pub spec fn Counter.is_after_throwing_out(self, earlier: Counter) -> Bool {
+  identical(self, Counter { ..earlier, stock: @stock })
+    and @stock.is_after_throwing_out(earlier.stock)
 }
 
 // Whether the next truck may go without waiting for its player.

@@ -36,8 +36,8 @@ test "room that's too small for the emptiest good goes to the next" {
   expect brought(stock, [(:potatoes, 5), (:rice, 12)]) == [(:rice, 2)]
 }
 
-// The ticket's rule, word for word. Each pack is really delivered, so keep this apart from
-// `top_up`.
+// NOTES.md's rule for sharing out room, word for word. Each pack is really delivered, so keep this
+// apart from `top_up`.
 fn share_out_slowly(edit stock: Stock, levels: Map<Good, Packs>) {
   loop {
     open = Good.all.filter(good => {

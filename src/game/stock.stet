@@ -130,7 +130,7 @@ pub fn Stock.throw_out(edit self, good: Good, packs: Packs) {
   }
 
   // A lot only loses packs once none of this good is ahead of it.
-  claim @is_left_of(old self) and every at, lot in @lots {
+  claim @is_after_throwing_out(old self) and every at, lot in @lots {
     lot.packs == (old @lots)[at].packs or @lots[..at].all(it => it.packs_of(good) == 0)
   }
 
@@ -165,8 +165,8 @@ pub fn Stock.throw_out(edit self, good: Good, packs: Packs) {
   @spoiled.add(good, packs)
 }
 
-// Whether this is just what's left of an earlier stock, with some of its packs thrown out.
-pub fn Stock.is_left_of(self, earlier: Stock) -> Bool {
+// Whether it's the earlier stock, but for packs that were thrown out.
+pub fn Stock.is_after_throwing_out(self, earlier: Stock) -> Bool {
   @today == earlier.today
     and @delivered == earlier.delivered
     and @sold == earlier.sold
@@ -177,7 +177,7 @@ pub fn Stock.is_left_of(self, earlier: Stock) -> Bool {
     }
 }
 
-// Moves on to tomorrow, and throws out what won't keep until then.
+// Moves on to tomorrow. What won't keep until then goes off, and counts as spoiled.
 pub fn Stock.end_day(edit self) {
   // All that still keeps stays, with its date.
   claim @today == old @today + 1

@@ -4,7 +4,7 @@ fn Stock.wait(edit self, days: Int) {
   for _ in 0..days { @end_day() }
 }
 
-test "bread is on sale for six days, and is then thrown out" {
+test "bread is on sale for six days, and then goes off" {
   var stock = Stock()
   stock.deliver(:bread, 3)
   stock.wait(5)
@@ -42,12 +42,12 @@ test "what's thrown out comes from the oldest lots, and counts as spoiled" {
   expect stock.on_hand(:bread) == 3
 }
 
-test "stock that has sold, aged or been replaced isn't just what's left of what it was" {
+test "stock that has sold, aged or been replaced hasn't just had packs thrown out" {
   var earlier = Stock()
   earlier.deliver(:rice, 2)
   var later = copy earlier
   later.throw_out(:rice, 1)
-  expect later.is_left_of(earlier)
+  expect later.is_after_throwing_out(earlier)
 
   match each(0..3) {
     0 => later.sell(:rice)
@@ -55,7 +55,7 @@ test "stock that has sold, aged or been replaced isn't just what's left of what 
     else => later.deliver(:rice, 1)
   }
 
-  expect not later.is_left_of(earlier)
+  expect not later.is_after_throwing_out(earlier)
 }
 
 type Few = Int where 0 <= it <= 7

@@ -40,7 +40,7 @@ pub fn throw_out(
       and old_row.read(read_as(user)) is some(was)
       and state.counters.row((id, user)) is some(new_row)
       and new_row.read(read_as(user)) is some(now)
-      and now.is_left_of(was)
+      and now.is_after_throwing_out(was)
       and every good: Good {
         now.stock.on_hand(good) == was.stock.on_hand(good) - (packs.get(good) else 0)
       }
