@@ -7,7 +7,8 @@ limits src/main.stet
   // `including` lets an operator link a subfolder to another disk, which they name in MORE_DATA.
   may edit ($DATA or data) including $MORE_DATA
   // A handler can't look inside a stored row by itself.
-  only src/access, src/hidden, src/privacy, src/state may use private_rows.read_as
+  only src/access, src/privacy, src/rows may use private_rows.read_as
+  only src/access, src/hidden, src/state may use src/rows.unseal
   only src/state may use private_rows.Private.read_for_index
   // No route gets round the proofs of `State.rules`.
   nobody may use saved_state.Tx.skip_proof

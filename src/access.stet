@@ -3,6 +3,7 @@ import error
 import server/private_rows { Private, read_as }
 import ./game/counter { Counter }
 import ./game/season { Season }
+import ./rows { unseal }
 import ./state { State }
 
 // A season's host, or one of its players who hasn't left.
@@ -18,14 +19,12 @@ pub fn viewer_for(state: State, user: Str, season_id: Str) -> Viewer {
   claim succeeds
     == (state.seasons.row(season_id) is some(row)
       and (row.owner == user
-        or (state.counters.row((season_id, user)) is some(own)
-          and own.read(read_as(user)) is some(counter)
-          and not counter.has_left)))
+        or (state.own_counter_at((season_id, user)) is some(counter) and not counter.has_left)))
 
   stored = error.found(state.seasons.get(season_id))
   is_host = stored.owner == user
   if not is_host and kept_counter(state, user, season_id) is none { fail error.not_found() }
-  Viewer { user, season_id, season: error.found(stored.read(read_as(stored.owner))), is_host }
+  Viewer { user, season_id, season: unseal(stored), is_host }
 }
 
 pub fn Viewer.check_is_host(self) {
@@ -39,14 +38,13 @@ pub fn Viewer.counter_key(self) -> (Text, Text) { (@season_id, @user) }
 // Returns the season's id too.
 pub fn invited_season(state: State, invite: Str) -> (Text, Season) {
   claim if succeeds {
-    state.seasons.row(result.0) is some(row)
-      and row.read(read_as(row.owner)) is some(season)
+    state.season_at(result.0) is some(season)
       and identical(season, result.1)
       and season.invite == invite
   }
 
   (id, stored) = error.found(state.seasons.find(it => it.invite, invite))
-  (id, error.found(stored.read(read_as(stored.owner))))
+  (id, unseal(stored))
 }
 
 pub fn own_counter(state: State, viewer: Viewer) -> Counter {
@@ -78,7 +76,7 @@ pub data Player { id: Text, keeper: Text, counter: Text, has_ordered: Bool, left
 
 pub fn players(state: State, viewer: Viewer) -> List<Player> {
   state.counters.all().under(viewer.season_id).values().map(stored => {
-    seen = stored.read(read_as(stored.owner)) else panic("a row's owner can read it")
+    seen = unseal(stored)
     Player {
       id: stored.owner,
       keeper: seen.keeper,

@@ -1,11 +1,12 @@
 // The rows that hold a season's demand: its district, and each counter's diary. No other module
 // looks inside them.
 import error
-import server/private_rows { Private, read_as }
+import server/private_rows { Private }
 import ./access { Viewer }
 import ./game/counter { Counter }
 import ./game/diary { Diary }
 import ./game/district { District }
+import ./rows { unseal }
 import ./state { State, got_its_order, is_untouched }
 
 // Their owner. No member has this id.
@@ -16,9 +17,9 @@ pub fn add_district(edit state: State, season_id: Str, fortnights: Int) {
   // give away the customers of another.
   claim any Random.bytes(_) returned bytes {
     state.districts.row(season_id) is some(row)
-      and row.read(read_as(nobody)) is some(district)
+      and row.owner == nobody
       and bytes.le64(0) is some(seed)
-      and district == District(seed, fortnights)
+      and unseal(row) == District(seed, fortnights)
   }
 
   seed = Random.bytes(8).le64(0) else panic("there are eight bytes")
@@ -48,8 +49,8 @@ pub fn trade_fortnight(edit state: State, season_id: Str) {
     }
 
     stored = state.counters.get(key) else panic("its key was just listed")
-    var counter = unseal(stored)
-    var diary = if state.diaries.get(key) is some(kept) { unseal(kept) } else { Diary {} }
+    var counter = copy unseal(stored)
+    var diary = if state.diaries.get(key) is some(kept) { copy unseal(kept) } else { Diary {} }
     prove is_untouched(old state, state, key)
     counter.trade_fortnight(district, edit diary)
     prove got_its_order(unseal(stored), counter)
@@ -115,8 +116,4 @@ pub fn OpenRecord.counters(self, state: State) -> List<(Text, Counter)> {
 
 fn district_of(state: State, season_id: Str) -> District {
   unseal(state.districts.get(season_id) else panic("every season has a district"))
-}
-
-fn unseal<T: Copy + Owned>(stored: Private<T>) -> T {
-  stored.read(read_as(stored.owner)) else panic("a row's owner can read it")
 }

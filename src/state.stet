@@ -1,6 +1,6 @@
 // The stored data, and the rules that it follows. Rows are kept in memory, and each change is
 // synced to a log on disk before its response is sent.
-import server/private_rows { Private, read_as }
+import server/private_rows { Private }
 import server/saved_state { Tx }
 import server/store
 import ./game/counter { Counter }
@@ -9,6 +9,7 @@ import ./game/district { District }
 import ./game/goods { Good }
 import ./game/season { Season, is_plain, max_players }
 import ./game/stock { Stock }
+import ./rows { unseal }
 
 // Any module can find, count, save and remove a `Private` row, but can only look inside one through
 // access.stet or hidden.stet. The rules below read rows too, and show them to nobody.
@@ -46,6 +47,16 @@ pub CounterIndexes is store.Indexes<(Text, Text), Private<Counter>> {
 
 pub const database = saved_state.Database<State>.new()
 
+// These two let a claim speak of what's inside a row. They're never built, so no code can call
+// them.
+pub spec fn State.season_at(self, id: Str) -> Season? { unseal(try @seasons.row(id)) }
+
+// It's none unless the row belongs to the key's player.
+pub spec fn State.own_counter_at(self, key: (Text, Text)) -> Counter? {
+  row = try @counters.row(key)
+  if row.owner == key.1 { unseal(row) } else { none }
+}
+
 // The ids of the seasons that a member hosts or plays in, oldest first.
 pub fn State.seasons_of(self, user: Str) -> List<Text> {
   var ids = @seasons.all_with_key(it => it.host, user).keys()
@@ -82,7 +93,7 @@ fn State.retire_counter(edit self, key: (Text, Text), mark: fn(edit Counter)) {
   if not @has_started(key.0) { return @remove_counter(key) }
 
   stored = @counters.get(key) else panic("its player has this counter")
-  var counter = inside(stored)
+  var counter = copy unseal(stored)
   mark(edit counter)
   @counters.put(key, Private(stored.owner, counter))
 }
@@ -130,11 +141,11 @@ spec fn is_disowned(before: State, after: State, key: (Text, Text)) -> Bool {
   before.counters.row(key) is some(was)
     and after.counters.row(key) is some(now)
     and now.owner == was.owner
-    and inside(now).has_left
-    and inside(now).name == "A former keeper"
-    and inside(now).keeper == "A former keeper"
-    and inside(now).stock == inside(was).stock
-    and inside(now).fortnights == inside(was).fortnights
+    and unseal(now).has_left
+    and unseal(now).name == "A former keeper"
+    and unseal(now).keeper == "A former keeper"
+    and unseal(now).stock == unseal(was).stock
+    and unseal(now).fortnights == unseal(was).fortnights
     and identical(after.diaries.row(key), before.diaries.row(key))
 }
 
@@ -143,28 +154,24 @@ pub spec fn is_untouched(before: State, after: State, key: (Text, Text)) -> Bool
     and identical(after.diaries.row(key), before.diaries.row(key))
 }
 
-fn inside<T: Copy + Owned>(row: Private<T>) -> T {
-  row.read(read_as(row.owner)) else panic("a row's owner can read it")
-}
-
 // A counter has traded once for each of its season's trucks, and has a diary if it has traded.
 fn State.is_in_step(self, key: (Text, Text)) -> Bool {
   counter = @counters.get(key) else return not @diaries.has(key)
   season = @seasons.get(key.0) else return false
-  trucks = inside(season).trucks_sent
-  inside(counter).fortnights.size == trucks and @diaries.has(key) == (trucks > 0)
+  trucks = unseal(season).trucks_sent
+  unseal(counter).fortnights.size == trucks and @diaries.has(key) == (trucks > 0)
 }
 
 fn State.fortnights_traded(self, key: (Text, Text)) -> Int {
-  inside(@counters.get(key) else return 0).fortnights.size
+  unseal(@counters.get(key) else return 0).fortnights.size
 }
 
 fn State.has_started(self, id: Str) -> Bool {
-  inside(@seasons.get(id) else return false).trucks_sent > 0
+  unseal(@seasons.get(id) else return false).trucks_sent > 0
 }
 
 fn State.has_truck_to_come(self, id: Str) -> Bool {
-  inside(@seasons.get(id) else return false).next_truck() is not none
+  unseal(@seasons.get(id) else return false).next_truck() is not none
 }
 
 pub fn got_its_order(was: Counter, now: Counter) -> Bool {
@@ -239,9 +246,8 @@ fn guard_invariants(before: State, after: State, edit tx: Tx) {
 
   in_order = seasons.all_changes(before.seasons, (_, old_row, new_row) => {
     (some(was), some(now)) = (old_row, new_row) else return true
-    was.read(read_as(was.owner)) is some(earlier)
-      and now.read(read_as(now.owner)) is some(later)
-      and later.fortnights == earlier.fortnights
+    (earlier, later) = (unseal(was), unseal(now))
+    later.fortnights == earlier.fortnights
       and earlier.trucks_sent <= later.trucks_sent <= earlier.trucks_sent + 1
   })
 
@@ -261,7 +267,7 @@ fn guard_invariants(before: State, after: State, edit tx: Tx) {
     now = new_row else return true
     was = old_row else return player == tx.user_id and now.owner == player
     now.owner == was.owner
-      and (player == tx.user_id or inside(now).fortnights.size > inside(was).fortnights.size)
+      and (player == tx.user_id or unseal(now).fortnights.size > unseal(was).fortnights.size)
   })
 
   kept_by_its_player =
@@ -271,7 +277,7 @@ fn guard_invariants(before: State, after: State, edit tx: Tx) {
   // Not even with a truck may the host change one.
   own_standing_order = counters.all_changes(before.counters, ((_, player), old_row, new_row) => {
     (some(was), some(now)) = (old_row, new_row) else return true
-    player == tx.user_id or inside(now).standing_order == inside(was).standing_order
+    player == tx.user_id or unseal(now).standing_order == unseal(was).standing_order
   })
 
   kept_own_standing_order =
@@ -286,8 +292,8 @@ fn guard_invariants(before: State, after: State, edit tx: Tx) {
   proved require kept_has_place
 
   as_ordered = counters.all_changes(before.counters, ((id, player), old_row, new_row) => {
-    now = inside(new_row else return true)
-    was = inside(old_row else return now.stock == Stock())
+    now = unseal(new_row else return true)
+    was = unseal(old_row else return now.stock == Stock())
     if now.fortnights.size > was.fortnights.size { return got_its_order(was, now) }
     may_throw_out = player == tx.user_id and not was.has_left and before.has_truck_to_come(id)
     now.fortnights == was.fortnights
@@ -302,9 +308,9 @@ fn guard_invariants(before: State, after: State, edit tx: Tx) {
 
   only_added_to = diaries.all_changes(before.diaries, (key, old_row, new_row) => {
     (some(was), some(now)) = (old_row, new_row) else return true
-    earlier = inside(was).visits
+    earlier = unseal(was).visits
     after.fortnights_traded(key) > before.fortnights_traded(key)
-      and inside(now).visits.first_items(earlier.size) == earlier
+      and unseal(now).visits.first_items(earlier.size) == earlier
   })
 
   kept_only_added_to =
@@ -336,9 +342,9 @@ fn guard_invariants(before: State, after: State, edit tx: Tx) {
 
   // A profit is worked out from the counter's stock, and a rank from the season's profits.
   is_final = counters.all_changes(before.counters, ((id, _), old_row, new_row) => {
-    was_open = before.seasons.get(id) is some(season) and inside(season).is_record_open
+    was_open = before.seasons.get(id) is some(season) and unseal(season).is_record_open
     if not was_open or not seasons.has(id) { return true }
-    old_row is some(was) and new_row is some(now) and inside(now).stock == inside(was).stock
+    old_row is some(was) and new_row is some(now) and unseal(now).stock == unseal(was).stock
   })
 
   kept_final = tx.keeps_rule("an open record keeps its counters and their profits", is_final)
@@ -353,15 +359,15 @@ fn guard_invariants(before: State, after: State, edit tx: Tx) {
 
   by_choice = counters.all_changes(before.counters, ((_, player), old_row, new_row) => {
     (some(was), some(now)) = (old_row, new_row) else return true
-    inside(now).has_left == inside(was).has_left or (inside(now).has_left and player == tx.user_id)
+    unseal(now).has_left == unseal(was).has_left or (unseal(now).has_left and player == tx.user_id)
   })
 
   kept_by_choice = tx.keeps_rule("only its player leaves a counter, and for good", by_choice)
   proved require kept_by_choice
 
   // A name that's already saved isn't looked at, so its season still plays.
-  plain_names = seasons.all_new_values(before.seasons, row => inside(row).title, it => is_plain(it))
-    and counters.all_new_values(before.counters, row => inside(row).name, it => is_plain(it))
+  plain_names = seasons.all_new_values(before.seasons, row => unseal(row).title, it => is_plain(it))
+    and counters.all_new_values(before.counters, row => unseal(row).name, it => is_plain(it))
   kept_plain_names = tx.keeps_rule("no new title or name can control a screen", plain_names)
   proved require kept_plain_names
 }

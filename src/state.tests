@@ -60,8 +60,8 @@ fn add_counter(edit state: State, id: Str, player: Str) {
 
 // Plays a fortnight at one counter, and leaves its season as it is.
 fn trade(edit state: State, key: (Text, Text)) {
-  var counter = inside(state.counters.get(key) else panic("there's no such counter"))
-  var diary = state.diaries.get(key).map(row => inside(row)) else Diary {}
+  var counter = copy unseal(state.counters.get(key) else panic("there's no such counter"))
+  var diary = state.diaries.get(key).map(row => copy unseal(row)) else Diary {}
   counter.trade_fortnight(District(1, 4), edit diary)
   state.counters.put(key, Private(key.1, counter))
   state.diaries.put(key, Private("nobody", diary))
@@ -107,7 +107,7 @@ test "a season's customers come and go with it" {
 
 // Edits Bo's counter in "dry".
 fn change_counter(edit state: State, change: fn(edit Counter) fails NoRoom) {
-  var counter = inside(state.counters.get(bo_in_dry) else panic("Bo has a counter"))
+  var counter = copy unseal(state.counters.get(bo_in_dry) else panic("Bo has a counter"))
   change(edit counter) catch _ { panic("the order fits") }
   state.counters.put(bo_in_dry, Private("bo", counter))
 }
@@ -238,7 +238,7 @@ test "a diary is only added to, as its counter trades" {
   }) == rule
 
   expect broken_rule("bo", state => {
-    diary = inside(state.diaries.get(bo_in_dry) else panic("Bo has traded"))
+    diary = unseal(state.diaries.get(bo_in_dry) else panic("Bo has traded"))
     state.diaries.put(bo_in_dry, Private("nobody", Diary { ..diary, grudges: Map() }))
   }) == rule
 }
@@ -346,6 +346,6 @@ test "a removed member's seasons are deleted, and so are their counters that hav
   state.remove_member(edit tx, "ann")
   expect state.seasons.all().keys() == ["new", "wet"]
   expect state.counters.all().keys() == [("new", "bo"), ("wet", "ann"), ("wet", "bo")]
-  expect state.counters.all().values().map(it => (inside(it).keeper, inside(it).has_left))
+  expect state.counters.all().values().map(it => (unseal(it).keeper, unseal(it).has_left))
     == [("bo", false), ("A former keeper", true), ("bo", false)]
 }

@@ -1,7 +1,6 @@
 // What a player is shown of their own counter, here and in the reply to each change that they make.
 import json { Json }
 import server/http { Request, SignedIn }
-import server/private_rows { read_as }
 import server/verbs { Verbs }
 import ../access
 import ../game/counter { Fortnight }
@@ -117,10 +116,8 @@ fn fortnight_reply(truck: Int, fortnight: Fortnight) -> FortnightReply {
 pub fn counter_reply(state: State, user: Str, id: Str) -> CounterReply {
   // With no order by hand, the next truck brings just the `packs` that are shown, or else nothing.
   claim if succeeds and result.order is none {
-    state.seasons.row(id) is some(hosted)
-      and hosted.read(read_as(hosted.owner)) is some(season)
-      and state.counters.row((id, user)) is some(row)
-      and row.read(read_as(user)) is some(kept)
+    state.season_at(id) is some(season)
+      and state.own_counter_at((id, user)) is some(kept)
       and if season.next_truck() is not none {
         every good: Good {
           packs_in(kept.next_delivery(), good)
@@ -133,11 +130,9 @@ pub fn counter_reply(state: State, user: Str, id: Str) -> CounterReply {
 
   // It shows the packs of each good that the saved counter has now.
   claim if succeeds {
-    state.counters.row((id, user)) is some(row)
-      and row.read(read_as(user)) is some(kept)
-      and every good: Good {
-        (result.on_hand.get(good) else 0) == kept.stock.on_hand(good)
-      }
+    state.own_counter_at((id, user)) is some(kept) and every good: Good {
+      (result.on_hand.get(good) else 0) == kept.stock.on_hand(good)
+    }
   }
 
   viewer = access.viewer_for(state, user, id)

@@ -3,7 +3,7 @@ import codec
 import error
 import json { Json }
 import server/http { Created, Reply, Request, Response, SignedIn }
-import server/private_rows { Private, read_as }
+import server/private_rows { Private }
 import server/verbs { Verbs }
 import ../access
 import ../game/counter { Counter }
@@ -24,17 +24,13 @@ pub data NewCounter is Json { invite: Text, name: NewName }
 
 pub fn join_season(edit state: State, user: Str, keeper: Str, new: NewCounter) -> CounterReply {
   claim if succeeds {
-    state.counters.row((result.season, user)) is some(row)
-      and row.read(read_as(user)) is some(opened)
-      and is_plain(opened.name)
+    state.own_counter_at((result.season, user)) is some(opened) and is_plain(opened.name)
   }
 
   // Nobody gets a counter in any season but by the invite that it has now.
   claim every key: (Text, Text) {
     if state.counters.has(key) and not (old state).counters.has(key) {
-      (old state).seasons.row(key.0) is some(hosted)
-        and hosted.read(read_as(hosted.owner)) is some(season)
-        and season.invite == new.invite
+      (old state).season_at(key.0) is some(season) and season.invite == new.invite
     }
   }
 
@@ -50,9 +46,7 @@ pub fn join_season(edit state: State, user: Str, keeper: Str, new: NewCounter) -
   }
 
   state.counters.insert((id, user), Private(user, Counter(new.name, keeper)))
-  prove state.counters.row((id, user)) is some(row)
-    and row.read(read_as(user)) is some(opened)
-    and is_plain(opened.name)
+  prove state.own_counter_at((id, user)) is some(opened) and is_plain(opened.name)
   counter_reply(state, user, id)
 }
 
@@ -67,9 +61,7 @@ pub fn replace_invite(edit state: State, user: Str, id: Str, invite: Str) {
   // The invite is replaced, and the players and their orders stay.
   claim identical(state.counters, old state.counters)
   claim if succeeds {
-    state.seasons.row(id) is some(row)
-      and row.read(read_as(row.owner)) is some(season)
-      and season.invite == invite
+    state.season_at(id) is some(season) and season.invite == invite
   }
 
   viewer = access.viewer_for(state, user, id)

@@ -2,7 +2,6 @@
 import error
 import json { Json }
 import server/http { Request, Response, SignedIn }
-import server/private_rows { read_as }
 import server/verbs { Verbs }
 import ../access
 import ../game/goods { Good }
@@ -18,11 +17,8 @@ pub fn add_routes(edit router: http.Router<Text>) {
 // Whether nothing has changed among the counters but this one's orders.
 pub spec fn has_only_ordered(before: State, after: State, key: (Text, Text)) -> Bool {
   after.counters.differs_only_at(before.counters, key)
-    and before.counters.row(key) is some(old_row)
-    and after.counters.row(key) is some(new_row)
-    and new_row.owner == old_row.owner
-    and old_row.read(read_as(old_row.owner)) is some(was)
-    and new_row.read(read_as(new_row.owner)) is some(now)
+    and before.own_counter_at(key) is some(was)
+    and after.own_counter_at(key) is some(now)
     and now.differs_only_in_orders(was)
 }
 

@@ -2,7 +2,6 @@
 import error
 import json { Json }
 import server/http { Request, Response, SignedIn }
-import server/private_rows { read_as }
 import server/verbs { Verbs }
 import ../access
 import ../game/goods { Good }
@@ -23,8 +22,7 @@ pub fn throw_out(
 ) -> CounterReply {
   // A request that names any truck but the next is refused, and throws nothing out.
   claim if next_truck is some(named)
-      and (old state).seasons.row(id) is some(hosted)
-      and hosted.read(read_as(hosted.owner)) is some(season)
+      and (old state).season_at(id) is some(season)
       and named != season.trucks_sent + 1 {
     fails and identical(state.counters, old state.counters)
   }
@@ -36,10 +34,8 @@ pub fn throw_out(
 
   // What's saved is less just the packs that were named.
   claim if succeeds {
-    (old state).counters.row((id, user)) is some(old_row)
-      and old_row.read(read_as(user)) is some(was)
-      and state.counters.row((id, user)) is some(new_row)
-      and new_row.read(read_as(user)) is some(now)
+    (old state).own_counter_at((id, user)) is some(was)
+      and state.own_counter_at((id, user)) is some(now)
       and now.is_after_throwing_out(was)
       and every good: Good {
         now.stock.on_hand(good) == was.stock.on_hand(good) - (packs.get(good) else 0)
