@@ -64,13 +64,11 @@ pub fn trade_fortnight(edit state: State, season_id: Str) {
 spec fn has_traded(before: State, after: State, key: (Text, Text)) -> Bool {
   before.counters.row(key) is some(was)
     and after.counters.row(key) is some(now)
-    and unseal(now).fortnights.size == unseal(was).fortnights.size + 1
     and now.owner == was.owner
-    and unseal(now).name == unseal(was).name
-    and unseal(now).has_left == unseal(was).has_left
-    and identical(unseal(now).standing_order, unseal(was).standing_order)
-    and was_supplied(unseal(was), unseal(now))
     and unseal(now).is_fortnight_after(unseal(was))
+    // These two follow from that, but the proofs of the rules on saved data need them spelled out.
+    and unseal(now).fortnights.size == unseal(was).fortnights.size + 1
+    and was_supplied(unseal(was), unseal(now))
     and after.diaries.row(key) is some(diary)
     and if before.diaries.row(key) is some(kept) {
       unseal(kept).visits.is_prefix_of(unseal(diary).visits)

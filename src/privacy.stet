@@ -17,7 +17,6 @@ import ./routes/seasons { NewSeason, SeasonReply, SeasonsReply }
 import ./routes/standing_orders
 import ./routes/throwing_out
 import ./routes/trucks
-import ./rows { unseal }
 import ./state { State }
 
 // Each route about a season has a case in one of these two, apart from the one that sends a truck.
@@ -240,7 +239,8 @@ pub fn counter_keeps_only_totals(
 }
 
 spec fn counter_at(state: State, key: (Text, Text)) -> Counter? {
-  unseal(try state.counters.row(key))
+  row = try state.counters.row(key)
+  row.read(read_as(row.owner))
 }
 
 // What a player is shown of their counter doesn't come from any other, which may have sold more.

@@ -167,7 +167,7 @@ pub State is saved_state.Stored {
   fn rules(before: State, after: State, edit tx: Tx) {
     // No refusal gives demand away: whether a change is refused, and in what words, is decided by
     // the two counts alone. Every route meets the `if`, by the `proved require` lines below.
-    claim if after.is_valid() and every Tx.keeps_rule(_, _, holds) returned _ { holds } {
+    claim if after.is_valid() and no_rule_broke() {
       identical(
         tx,
         after_quotas(
@@ -191,12 +191,10 @@ pub State is saved_state.Stored {
   }
 }
 
-// The rules that look inside rows, which are in rules/. They stop a bug, and no request may be able
-// to break one.
+// The rules that look inside rows. They stop a bug, and no request may be able to break one. Each
+// is a function in rules/, which is `inline` so that its proof can follow a route's loops.
 fn guard_invariants(before: State, after: State, edit tx: Tx) {
-  claim if after.is_valid() and every Tx.keeps_rule(_, _, holds) returned _ { holds } {
-    identical(tx, old tx)
-  }
+  claim if after.is_valid() and no_rule_broke() { identical(tx, old tx) }
 
   // A panic would be a refusal too. These are the store's checks of its own workings.
   claim never panics except [
@@ -224,6 +222,11 @@ fn guard_invariants(before: State, after: State, edit tx: Tx) {
   }
 
   guard_leaving(before, after, edit tx)
+}
+
+// Whether each rule that this call gave to `keeps_rule` held.
+spec fn no_rule_broke() -> Bool {
+  every Tx.keeps_rule(_, _, holds) returned _ { holds }
 }
 
 // The only rules that a request may break, and it then gets 409. Pass this nothing that demand can

@@ -153,7 +153,8 @@ pub fn Counter.disown(edit self) {
 
 // Unloads the truck, and serves two weeks of customers.
 pub fn Counter.trade_fortnight(edit self, district: District, edit diary: Diary) {
-  // The truck brings just what was ordered, and the next one won't bring an order by hand again.
+  // The truck brings just what was ordered. This doesn't ask `next_delivery`, as the next claim
+  // does.
   claim every good: Good {
     @stock.delivered.of(good) - (old @stock).delivered.of(good)
       == if old @order is some(cartons) {
@@ -165,10 +166,8 @@ pub fn Counter.trade_fortnight(edit self, district: District, edit diary: Diary)
       }
   }
 
-  claim @order is none and @fortnights.size == old @fortnights.size + 1
-  claim @stock.today == old @stock.today + 14
-
-  // The counter keeps nothing of its customers but the register's totals.
+  // Fourteen days pass, any order by hand is used up, and the counter keeps nothing of its
+  // customers but the register's totals.
   claim @is_fortnight_after(old self)
 
   // The diary is only added to, and the register rings up just the whole meals that are in it.

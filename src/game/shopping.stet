@@ -28,8 +28,8 @@ pub fn shop_for(edit stock: Stock, meal: Meal, refuses: [Good]) -> Errand {
 
   // They buy what they found, and nothing at all if they give up.
   claim every good: Good {
-    stock.sold.of(good) - (old stock).sold.of(good)
-      == if result.outcome() == :gave_up { 0 } else { result.lines.count(it => it.found == good) }
+    stock.sold.of(good) == (old stock).sold.of(good) + result.packs_bought(good)
+      and stock.on_hand(good) <= (old stock).on_hand(good)
   }
 
   // A meal that's given up leaves no mark on the stock, which its player may see.
@@ -41,10 +41,6 @@ pub fn shop_for(edit stock: Stock, meal: Meal, refuses: [Good]) -> Errand {
   claim result.lines == meal.ingredients().map(it => look_for(old stock, it, refuses))
 
   claim result.is_try_at(meal, refuses, stock)
-  claim every good: Good {
-    stock.sold.of(good) == (old stock).sold.of(good) + result.packs_bought(good)
-      and stock.on_hand(good) <= (old stock).on_hand(good)
-  }
 
   // No sale finds the shelf bare. A tally would only overflow after 2^63 packs.
   claim never panics except [Tally.add]

@@ -8,6 +8,7 @@ import server/verbs { Verbs }
 import ../access
 import ../game/counter { Counter }
 import ../game/season { NewName, Season, is_plain, max_players }
+import ../game/stock { Stock }
 import ../state { State, database }
 import ./counters { CounterReply, counter_reply }
 import ./seasons { season_reply }
@@ -23,8 +24,11 @@ pub fn new_invite() -> Text { codec.hex(Random.bytes(16)) }
 pub data NewCounter is Json { invite: Text, name: NewName }
 
 pub fn join_season(edit state: State, user: Str, keeper: Str, new: NewCounter) -> CounterReply {
+  // The rules on saved data need to know this much of the new counter.
   claim if succeeds {
-    state.own_counter_at((result.season, user)) is some(opened) and is_plain(opened.name)
+    state.own_counter_at((result.season, user)) is some(opened)
+      and is_plain(opened.name)
+      and identical(opened.stock, Stock())
   }
 
   // Nobody gets a counter in any season but by the invite that it has now.
@@ -46,7 +50,9 @@ pub fn join_season(edit state: State, user: Str, keeper: Str, new: NewCounter) -
   }
 
   state.counters.insert((id, user), Private(user, Counter(new.name, keeper)))
-  prove state.own_counter_at((id, user)) is some(opened) and is_plain(opened.name)
+  prove state.own_counter_at((id, user)) is some(opened)
+    and is_plain(opened.name)
+    and identical(opened.stock, Stock())
   counter_reply(state, user, id)
 }
 

@@ -2,6 +2,8 @@
 part of state
 
 fn guard_counters(before: State, after: State, edit tx: Tx) {
+  claim if no_rule_broke() { identical(tx, old tx) }
+
   kept_strangers_out = tx.keeps_rule(
     "only its player or its host can change a counter",
     only_player_or_host_changes_counter(before, after, tx.user_id),
@@ -31,14 +33,14 @@ fn guard_counters(before: State, after: State, edit tx: Tx) {
   proved require kept_stock_as_ordered
 }
 
-fn only_player_or_host_changes_counter(before: State, after: State, user: Str) -> Bool {
+inline fn only_player_or_host_changes_counter(before: State, after: State, user: Str) -> Bool {
   after.counters.all_changes(before.counters, ((id, player), _, _) => {
     player == user or before.seasons.get(id)?.owner == user
   })
 }
 
 // The host may change a counter, but only by sending a truck or removing it.
-fn only_player_opens_or_orders(before: State, after: State, user: Str) -> Bool {
+inline fn only_player_opens_or_orders(before: State, after: State, user: Str) -> Bool {
   after.counters.all_changes(before.counters, ((_, player), old_row, new_row) => {
     now = new_row else return true
     was = old_row else return player == user and now.owner == player
@@ -48,20 +50,20 @@ fn only_player_opens_or_orders(before: State, after: State, user: Str) -> Bool {
 }
 
 // Not even with a truck may the host change one.
-fn only_player_changes_standing_order(before: State, after: State, user: Str) -> Bool {
+inline fn only_player_changes_standing_order(before: State, after: State, user: Str) -> Bool {
   after.counters.all_changes(before.counters, ((_, player), old_row, new_row) => {
     (some(was), some(now)) = (old_row, new_row) else return true
     player == user or unseal(now).standing_order == unseal(was).standing_order
   })
 }
 
-fn nobody_joins_full_season(before: State, after: State) -> Bool {
+inline fn nobody_joins_full_season(before: State, after: State) -> Bool {
   after.counters.all_changes(before.counters, ((id, _), old_row, _) => {
     old_row is not none or after.counters.count_under(id) <= max_players
   })
 }
 
-fn only_truck_or_throw_out_changes_stock(before: State, after: State, user: Str) -> Bool {
+inline fn only_truck_or_throw_out_changes_stock(before: State, after: State, user: Str) -> Bool {
   after.counters.all_changes(before.counters, ((id, player), old_row, new_row) => {
     now = unseal(new_row else return true)
     was = unseal(old_row else return now.stock == Stock())

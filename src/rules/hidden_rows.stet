@@ -2,6 +2,8 @@
 part of state
 
 fn guard_hidden_rows(before: State, after: State, edit tx: Tx) {
+  claim if no_rule_broke() { identical(tx, old tx) }
+
   kept_past_visits = tx.keeps_rule(
     "a diary is only added to, as its counter trades",
     diary_is_only_added_to(before, after),
@@ -15,7 +17,7 @@ fn guard_hidden_rows(before: State, after: State, edit tx: Tx) {
   proved require kept_first_draw
 }
 
-fn diary_is_only_added_to(before: State, after: State) -> Bool {
+inline fn diary_is_only_added_to(before: State, after: State) -> Bool {
   after.diaries.all_changes(before.diaries, (key, old_row, new_row) => {
     (some(was), some(now)) = (old_row, new_row) else return true
     earlier = unseal(was).visits
@@ -24,7 +26,7 @@ fn diary_is_only_added_to(before: State, after: State) -> Bool {
   })
 }
 
-fn customers_are_drawn_once(before: State, after: State) -> Bool {
+inline fn customers_are_drawn_once(before: State, after: State) -> Bool {
   after.districts.all_changes(before.districts, (_, was, now) => was is none or now is none)
 }
 

@@ -10,12 +10,12 @@ spec fn State.is_valid(self) -> Bool {
 pub proof fn new_state_is_valid() { claim State {}.is_valid() }
 
 // Without this, one change could remove the customers and the next draw them again.
-fn customers_come_and_go_with_season(before: State, after: State) -> Bool {
+inline fn customers_come_and_go_with_season(before: State, after: State) -> Bool {
   after.districts.all_changes(before.districts, (id, _, _) => after.is_paired(id))
     and after.seasons.all_changes(before.seasons, (id, _, _) => after.is_paired(id))
 }
 
-fn counter_trades_once_for_each_truck(before: State, after: State) -> Bool {
+inline fn counter_trades_once_for_each_truck(before: State, after: State) -> Bool {
   after.counters.all_changes(before.counters, (key, _, _) => after.is_in_step(key))
     and after.diaries.all_changes(before.diaries, (key, _, _) => after.is_in_step(key))
     and after.seasons.all_changes(before.seasons, (id, _, _) => {

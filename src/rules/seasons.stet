@@ -2,6 +2,8 @@
 part of state
 
 fn guard_seasons(before: State, after: State, edit tx: Tx) {
+  claim if no_rule_broke() { identical(tx, old tx) }
+
   kept_host_only = tx.keeps_rule(
     "only its host can change a season",
     only_host_changes_season(before, after, tx.user_id),
@@ -19,12 +21,12 @@ fn guard_seasons(before: State, after: State, edit tx: Tx) {
   proved require kept_plain_names
 }
 
-fn only_host_changes_season(before: State, after: State, user: Str) -> Bool {
+inline fn only_host_changes_season(before: State, after: State, user: Str) -> Bool {
   after.seasons.all_old_rows(before.seasons, row => row.owner == user)
     and after.seasons.all_new_values(before.seasons, row => row.owner, host => host == user)
 }
 
-fn season_moves_one_truck_at_a_time(before: State, after: State) -> Bool {
+inline fn season_moves_one_truck_at_a_time(before: State, after: State) -> Bool {
   after.seasons.all_changes(before.seasons, (_, old_row, new_row) => {
     (some(was), some(now)) = (old_row, new_row) else return true
     (earlier, later) = (unseal(was), unseal(now))
@@ -34,7 +36,7 @@ fn season_moves_one_truck_at_a_time(before: State, after: State) -> Bool {
 }
 
 // A name that's already saved isn't looked at, so its season still plays.
-fn new_names_are_plain(before: State, after: State) -> Bool {
+inline fn new_names_are_plain(before: State, after: State) -> Bool {
   after.seasons.all_new_values(before.seasons, row => unseal(row).title, it => is_plain(it))
     and after.counters.all_new_values(before.counters, row => unseal(row).name, it => is_plain(it))
 }
