@@ -1,9 +1,10 @@
 # The Roadhouse Shelves
 
-A shopkeeping game, served as a JSON API. You keep an outback grocery counter with 300 slots of
-shelf, 150 of freezer, and one truck a fortnight. Eight station families drive in every week and
-travelers pass through, with about a hundred meals in mind between trucks. If you're out of mince,
-they may settle for tinned beef. If nothing will do, they put the pasta back too.
+This is a shopkeeping game about how little a register tells you, and you play it through a JSON API.
+You keep an outback grocery counter with 300 slots of shelf, 150 of freezer, and one truck a fortnight.
+Eight station families drive in every week and travelers pass through, with about a hundred meals in
+mind between trucks. If you're out of mince, they may settle for tinned beef. If nothing will do, they
+put the pasta back too.
 
 You see none of that, only what sold and what spoiled. Did the pasta sit there because nobody wanted
 it, or because the mince ran out? At the season's end the host opens the record, and you find out:
@@ -17,38 +18,74 @@ cost of all that was delivered. It may be negative, and leftover stock is worth 
 play, and sees nothing early. Even a perfect keeper may lose a family, since fresh goods don't last
 until the next truck.
 
-Demand is only hidden from someone who has one counter. A second one, under another account, can
-reveal it, and nobody can tell whether two accounts are one person. So before the first truck, a host
-should replace the invite first, which shuts the door, and then check the players and remove any that
-they don't know. Look carefully, since two names can look alike: "ann" may have a Cyrillic "a".
-
 ## Running it
 
     stet build
     tmp/main
 
-It listens on 127.0.0.1:8080 and keeps its data in data/. `HOST`, `PORT` and `DATA` change those, and
-`HOSTS` lists the names that it answers to. Anyone may sign up, and one account can hold about 80 MB
-of memory, so many accounts could fill a public server.
+The server listens on 127.0.0.1:8080 and keeps its data in data/. `HOST`, `PORT` and `DATA` change
+those, and `HOSTS` lists the names that it answers to.
 
-Here's a season of one fortnight, played alone:
+Anyone may sign up, and one account can hold about 150 MB of memory, so many accounts could fill a
+public server. About 100 MB of that is the seasons that it hosts, once others have played and left
+them. The replies that are kept for its retries can take 54 MB more.
+
+## Playing a season
+
+1. The host starts a season, and passes its invite to the players, who each join with a counter.
+2. The host replaces the invite, which shuts the door, and then turns away any player that they don't
+   know. This matters because someone with a second counter can work out the demand.
+3. Each player orders goods from the catalog, and the host sends the truck. The fortnight is played at
+   once, and each player reads their totals before ordering for the next truck.
+4. After the last truck, the host opens the record, which ranks the counters and shows every visit.
+
+Here's a season of one fortnight, played alone. Run it in `sh` or `bash`, against a new server:
 
 ```sh
 api() { curl -s -X "$1" "127.0.0.1:8080$2" ${TOKEN:+-H "Authorization: Bearer $TOKEN"} ${3:+--json "$3"}; echo; }
 field() { sed -E "s/.*\"$1\":\"([^\"]*)\".*/\1/"; }
 
+# Sign up, host a season, and join it.
 TOKEN=$(api POST /join '{"name":"ann","password":"a long password"}' | field token)
 INVITE=$(api POST /seasons '{"title":"The Dry","fortnights":1}' | field invite)
 ID=$(api POST /counters '{"invite":"'$INVITE'","name":"Dingo Flat"}' | field season)
 
+# Order, send the truck, and see what sold and what spoiled.
 api PUT /seasons/$ID/orders/1 '{"packs":{"tea":10,"flour":20,"milk":12,"eggs":15,"bread":9}}'
 api POST /seasons/$ID/trucks/1
 api GET /seasons/$ID/counter
 
+# Open the record, and read what people really wanted.
 api POST /seasons/$ID/record
 PLAYER=$(api GET /seasons/$ID/record | field player)
 api GET /seasons/$ID/record/$PLAYER
 ```
+
+**Your stock.** Every reply that shows your counter has its `on_hand`, such as `{"pasta":5,"tea":20}`.
+That's the packs that you have now, and doesn't count what's on order. A fortnight's own `on_hand` is
+what it ended with.
+
+**Standing orders.** A standing order, such as `{"levels":{"tea":10,"milk":6},"wait":true}`, serves each
+truck that you haven't ordered for by hand. With `wait` true, which is the default, that's only a truck
+that the host forces. Your counter's `standing_order` shows the `packs` that it would bring next, and
+what would still be `short` for want of room.
+
+**Throwing out.** To make room for truck 2, throw stock out with `{"packs":{"tea":180},"next_truck":2}`.
+Nothing goes if that isn't the next truck, or if you name more of any good than you have. You may leave
+`next_truck` out, but a late request can then take goods that have just come. Past fortnights stay as
+they were, and the next one counts those packs in its `carried_in` and its `spoiled`.
+
+**The record.** Every pack that was `wanted` was either `bought`, `swapped` for a substitute, `missing`
+with no substitute, `put_back` because the meal lacked something else, or wanted by a family that
+`stayed_away`.
+
+**Names.** Look carefully at who has joined. Two names can look alike, since "ann" may have a Cyrillic
+"a", and a counter's name can look blank. In a season that has started, a deleted account's `keeper` and
+`counter` both read "A former keeper". A living player can take that name too, and then only `left`
+tells them apart.
+
+**Deleting your account.** This also deletes the seasons that you host, for all of their players. Those
+seasons can outlast the reply by a moment.
 
 ## Routes
 
@@ -73,37 +110,22 @@ api GET /seasons/$ID/record/$PLAYER
 | `GET /seasons/:id/record/:player` | Host, player | Every visit to one counter, and the true demand for each good |
 | `DELETE /seasons/:id/counter` | Player | Leaves the season. Once the first truck has come, the counter trades on and stays in the record, marked `left` |
 | `POST /seasons/:id/invite` | Host | Before the first truck, replaces the invite, and returns the season with the new one. Its players and their orders stay |
-| `DELETE /seasons/:id/players/:player` | Host | Before the first truck, removes a counter by its `id` in `players`, and replaces the invite |
+| `DELETE /seasons/:id/players/:player` | Host | Before the first truck, turns a player away by their `id` in `players`, and replaces the invite |
 | `DELETE /seasons/:id` | Host | Deletes the season |
 | `GET /healthz` | Anyone | Says whether the server is ready |
 
 A refusal looks like `{"error":"no_room","message":"that needs 151 freezer slots, and 150 are free"}`.
+A member hosts at most 20 seasons, and plays in at most 100. NOTES.md has the finer rules.
 
-Deleting your account deletes the seasons that you host, for all of their players. In any other that has
-started, your `keeper` and `counter` then read "A former keeper".
+### Retrying
 
-To retry a write safely, send it with an `idempotency-key` header. For a day, a repeat then gets the
-first reply and isn't done again. A member may use 2,000 keys in that time, and a write with another
-gets 429 `too_many`. A write with no key isn't counted.
+To retry a write safely, send it with an `idempotency-key` header. That matters most for a throw-out,
+since each one throws out more. For a day, a repeat then gets the first reply and isn't done again, so
+it can still show the names of a player who has since deleted their account. A member may use 2,000 keys
+in that time, and a write with another gets 429 `too_many`. A write with no key isn't counted.
 
-A standing order, such as `{"levels":{"tea":10,"milk":6},"wait":true}`, serves each truck that you
-haven't ordered for by hand. With `wait` true, which is the default, that's only a truck that the host
-forces. Your counter's `standing_order` shows the `packs` that it would bring next, and what would still
-be `short` for want of room. Each fortnight says whether it was `from_standing_order`.
-
-Every reply that shows your counter has its `on_hand`, such as `{"pasta":5,"tea":20}`. That's the packs
-that you have now, and doesn't count what's on order. A fortnight's own `on_hand` is what it ended with.
-
-To make room for truck 2, throw stock out, as with `{"packs":{"tea":180},"next_truck":2}`. If that isn't
-the next truck, you get 409 `wrong_truck` and nothing goes. You may leave `next_truck` out, but a late
-request can then take goods that have just come. If you name more of any good than you have, you get
-409 `not_on_hand` and nothing goes. Past fortnights stay as they were, and the next one counts those
-packs in its `carried_in` and its `spoiled`. Each request throws out more, so retry one only with an
-`idempotency-key`.
-
-In the record, every pack that was `wanted` was either `bought`, `swapped` for a substitute,
-`missing` with no substitute, `put_back` because the meal lacked something else, or wanted by a
-family that `stayed_away`.
+A key does nothing on `/join`, `/login`, `/logout` and `DELETE /me`. If the reply to `/join` is lost,
+log in, since a repeat may only say that the name is `taken`.
 
 ## What's proved, and what's tested
 
