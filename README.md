@@ -127,136 +127,70 @@ in that time, and a write with another gets 429 `too_many`. A write with no key 
 A key does nothing on `/join`, `/login`, `/logout` and `DELETE /me`. If the reply to `/join` is lost,
 log in, since a repeat may only say that the name is `taken`.
 
-## What's proved, and what's tested
+## What's proved, and what's only tested
 
-The proofs trust the store and the rest of Stet's library, and are about code that runs to its end.
-They stop short of HTTP. So for every rule below, it's only tested that a request is read as you sent
-it, and that its reply has the right figures and goes to the right caller.
+The proofs trust the store and the rest of Stet's library, cover code that runs to its end, and stop
+short of HTTP. `stet prove --list-claims` lists them in full.
 
 ### Proved
 
-**Shopping**
-- A customer tries for each of their own meals, and buys for one exactly when every ingredient, or a
-  substitute that they accept, is in stock. They buy a pack for each ingredient or nothing, and only
-  settle if their first choice is out. No sale is ever tried on a good that's out.
-- In a fortnight, a counter sells just the whole meals in its diary, which is the hidden list of its
-  visits. That the diary is then saved for the record, and that its visitors are the season's
-  customers, each on their own day, are only tested.
-- You only lose a family on a visit where it had to swap or go without. Nobody else's visit changes
-  its grudge against you. How much a grudge grows, and that it's carried from one visit to the next,
-  are only tested.
+- **Shopping.** A customer buys for a meal exactly when every ingredient, or a substitute that they
+  accept, is in stock, and then buys all of it. A counter sells nothing else. You only lose a family on
+  a visit where it had to swap or go without.
+- **Stock.** What was delivered equals what was sold, spoiled and is still on hand, and each fortnight's
+  totals balance too. Stock always fits, and none is past its shelf life. `on_hand` is what you have.
+- **Trucks.** Only the host sends a truck, and it reaches every counter once. It brings just your order
+  by hand, or else the `packs` that your standing order showed, or else nothing.
+- **Your counter.** Only you can order for it, change its standing order or throw out its stock.
+- **Standing orders.** What one brings always fits, and takes no good above its level. It leaves a good
+  short only when another pack of it won't fit.
+- **Throwing out.** Just the packs that you name go, or else none do. None go if you name any truck but
+  the next. Your orders, your past fortnights and your profit stay as they were.
+- **Joining.** You can only join a season by its current invite, before the first truck, and while it
+  has fewer than 30 players.
+- **Leaving.** From the first truck on, a counter lasts as long as its season. Only its player can leave
+  it, and then nothing more is delivered to it. The clean-up for a deleted account replaces both names.
+- **The record.** A season's customers are never redrawn, and its visits are only added to. Once the
+  record is open, its counters keep the deliveries and sales that their profits come from.
+- **Hidden demand.** Until the record opens, no answer or refusal comes from the hidden customers or
+  visits, even for the host. A truck leaves no trace of them in a counter but its register's totals.
+  What you're shown of your counter comes from no other, and an open record shows no other season's
+  customers.
 
-**Customers**
-- Up to three travelers come each day, for one or two meals. One more comes each day in the season's
-  rush, which is one fortnight.
-- A family only comes on its own weekday, for three to five meals from among its favorites. Nobody
-  refuses more than three goods as substitutes.
-- A new draw of customers starts from 64 fresh random bits.
-- It's only tested that each season gets such a draw, that the customers and their order vary, that a
-  family comes every week, and that travelers keep to their kind's favorites.
-
-**Stock**
-- For every good, what was delivered equals what was sold, spoiled and is still on hand. What's thrown
-  out counts as spoiled.
-- Each fortnight's totals match the stock, carry in what the last one left on hand, and balance too.
-- Your counter's `on_hand` gives the packs of each good that you have now. That it's in the catalog's
-  order, and leaves out zeros, is only tested.
-- Stock always fits its shelves and freezer, and none of it is past its shelf life, which counts from
-  the day that it's delivered. A day's end takes away only what won't keep.
-- That the oldest pack sells first is only tested. So is that a fortnight takes nothing from your stock
-  but what sells or goes off.
-
-**Throwing out**
-- If you have all the packs that you name, just those are thrown out, and otherwise none are. Their
-  slots are freed. Your orders, your past fortnights and your profit stay as they were, and so does
-  every other counter.
-- A throw-out that names any truck but the next is refused, and throws nothing out.
-- That the oldest packs go first, and the order and words of the refusals, are only tested.
-
-**Standing orders**
-- What a standing order brings always fits, and takes no good above its level. It leaves a good short
-  only when another pack of it won't fit. What's shown as `short` is only tested.
-- With no order by hand, the next truck brings just the `packs` that your counter shows, or nothing if
-  it shows no standing order. A fortnight is saved as `from_standing_order` just when it had a standing
-  order and no order by hand.
-- When room is short, each pack goes to the good with the smallest fraction of its level, among those
-  whose next pack fits. A tie goes to the first in the catalog. That's proved of the choice of one
-  pack, and the whole sharing out is only tested.
-
-**Hidden demand**
-- Until a season's record is open, every answer and refusal about it comes from the seasons and
-  counters alone, and never from the hidden customers or diaries. That goes for the host too. An open
-  record shows nothing of any other season's customers or diaries.
-- Only a truck lets demand change a counter, and then only by its register's totals. Had any other
-  customers come, who bought as many of each good and left as many on hand, the counter would be saved
-  exactly as it is. So beyond those totals, it keeps no trace of a swap, a meal that was given up, or who
-  bought what and when, and has none to show. That covers any field that's added to it or its stock.
-- What you're shown of your counter is worked out from no other counter.
-- The checks that are made as a change is saved never refuse it because of demand. They only refuse
-  you for hosting or playing in too many seasons.
-
-That leaves these ways for demand to get out:
-- Someone who sees two counters' totals, as with a second account, can tell what one of them failed to
-  sell.
-- The totals themselves could say too much, if a pack went missing whenever someone swapped, say. What
-  sold is proved to be the whole meals that were bought, but that the rest only went off or was thrown
-  out is only tested.
-- Something could be copied to your counter from a rival's, or another reply could show theirs. That
-  neither happens is only tested.
-- A counter that an older build saved still has the order in which its goods first sold and spoiled,
-  until its next truck. No reply shows that, which is only tested.
-- A request could be refused by the server's limits on time, memory and size, or by code that compares
-  whole hidden rows with `==` and then fails. No code does that today. That neither gives demand away
-  is only tested, in src/privacy.tests.
-- How long a request takes is neither proved nor tested.
-
-**Saved data.** These hold for every route, including any that's added. Each save is checked too.
-- Only its host can change a season, and never by more than one truck at a time.
-- Every counter has traded one fortnight for each truck that its season has sent. So a truck reaches
-  all of them, once, and nobody joins late. No counter or diary outlasts its season.
-- Only its player opens a counter, orders for it or changes its standing order. The host can only send
-  it a truck, or remove it before the first one.
-- From the first truck on, a counter lasts as long as its season. Only its player can leave it, and
-  then nothing more is delivered to it, and they can't come back.
-- Once a record is open, its season keeps the same counters, and the deliveries and sales that their
-  profits come from. That the record lists and ranks them all, even those that were left, is only
-  tested.
-- A new title or counter's name has passed the check for control characters, line separators and
-  direction marks. That the check has the right list is tested, on every Unicode character.
-- Nobody joins a season that already has 30 players.
-- A truck brings just the order by hand that was saved, and uses it up. With none, it brings the
-  standing order's top-up, or else nothing.
-- Between trucks, your stock only changes if you throw some out. You can't once you've left, or the
-  last truck has come.
-- A season's customers are never redrawn, and a diary is only added to.
-
-**Invites.** Only joining makes a new counter, and you can only join a season by the invite that it has
-at that moment. Replacing the invite saves the new one in its place, and changes no counter. That a new
-invite is random, and that an earlier one never comes back, are only tested.
-
-**Deleting an account.** Its clean-up marks each counter that stays as left, and replaces both the
-keeper's name and the counter's with "A former keeper". That the clean-up is run is only tested.
-
-### Checked as it runs
-
-A member hosts at most 20 seasons, and plays in at most 100. A record can't be saved as open before
-the last truck. Names, and the numbers of fortnights and packs, are checked as they're read.
+The limits on a member's seasons, and on names and numbers, are checked on every request.
 
 ### Only tested
 
-- That the JSON of a counter that makes sales has nothing but what follows from its player's orders and
-  throw-outs, the catalog and its totals.
-- That valid requests are accepted, and that strangers and rivals can't see your counter or your
-  standing order, or tell that you threw stock out.
-- That a standing order's levels have to fit an empty counter, and what `wait` does to `has_ordered`.
-- That no truck waits for a player who has left, and that the season leaves their list and their 100.
-- That only the host is shown the invite, that turning a player away replaces it, and the refusals of
-  either way to replace it.
-- That seasons which were saved with names that are now refused, or before there were standing orders,
-  still open and play.
-- That a truck is saved whole or not at all, through races, crashes and disk failures.
-- Takings, profit, ranks, grudges and the record's visits. src/replay.tests plays a season on the
-  server, and works those out again on a plain model.
-- Which substitute is taken first, and the record's demand and stories.
-- That a member is held to 2,000 idempotency keys, and that those are enough to play 100 of
-  the longest seasons and host 20 in a day.
+- **HTTP.** Valid requests are accepted and read as they were sent. Replies have the right figures, and
+  refusals have the right words and order. Others can't see your counter, and only the host sees the
+  invite.
+- **Customers.** Each season gets a fresh draw of customers. They come on their own days, take
+  substitutes in the catalog's order, and hold grudges as NOTES.md says.
+- **Stock.** The oldest packs sell first, and are thrown out first.
+- **Standing orders.** Levels have to fit an empty counter, scarce room is shared out evenly, and `short`
+  and `wait` work as described.
+- **Results.** Takings, profits and ranks are right, and the record has every counter and visit, with
+  the right demand and stories. src/replay.tests works most of a season out again on a plain model.
+- **Invites and leaving.** A new invite is random, and turning a player away makes one. No truck waits
+  for a player who has left, and deleting an account runs its clean-up.
+- **Names.** The check on titles and names refuses the right characters.
+- **Saving.** A truck is saved whole or not at all, through races, crashes and disk failures. Older
+  builds' data still plays. Idempotency keys work, and are limited, as described above.
+
+### How demand could still get out
+
+- Someone who sees two counters' totals, as with a second account, can tell what one of them failed to
+  sell. Nobody can tell whether two accounts are one person, so it's up to the host to keep them out.
+- The totals could say too much, if a pack went missing whenever someone swapped, say. It's only tested
+  that unsold packs leave your stock just by going off or being thrown out.
+- Something could be copied to your counter from a rival's, or another reply could show theirs. It's
+  only tested that neither happens.
+- The HTTP layer could add to a reply, or send it to the wrong caller. It's only tested that it doesn't.
+- Two seasons could share their customers, so that one's record gave the other away. A draw is proved to
+  start from 64 fresh random bits, but it's only tested that each season gets its own.
+- A counter that an older build saved still has the order in which its goods first sold and spoiled,
+  until its next truck. It's only tested that no reply shows that.
+- A request could be refused by the server's limits on time, memory and size, or by code that compares
+  whole hidden rows with `==` and then fails. No code does that today. It's only tested that neither
+  gives demand away.
+- How long a request takes is neither proved nor tested.
