@@ -1,6 +1,6 @@
-// The Roadhouse Shelves, a shopkeeping game. game/ has its rules, routes/ has the HTTP API, and
-// state.stet has the stored data. In routes/, each handler's name starts with `handle_`. One that
-// writes calls the function that has the rest of its name, and one that reads calls a `…_reply`.
+// The Roadhouse Shelves, a shopkeeping game. game/ plays it, routes/ has the HTTP API, state.stet
+// has the stored data, and rules/ has the rules that `State.rules` holds each change to. AGENTS.md
+// says how things are named.
 //
 // What must never happen, and what stops it:
 // - A customer buys part of a meal, or a substitute that they refuse. Every sale goes through
