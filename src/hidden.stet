@@ -49,8 +49,8 @@ pub fn trade_fortnight(edit state: State, season_id: Str) {
     }
 
     stored = state.counters.get(key) else panic("its key was just listed")
-    var counter = copy unseal(stored)
-    var diary = if state.diaries.get(key) is some(kept) { copy unseal(kept) } else { Diary {} }
+    var counter = unseal(stored)
+    var diary = if state.diaries.get(key) is some(kept) { unseal(kept) } else { Diary {} }
     prove is_untouched(old state, state, key)
     counter.trade_fortnight(district, edit diary)
     prove got_its_order(unseal(stored), counter)

@@ -95,7 +95,7 @@ fn State.retire_counter(edit self, key: (Text, Text), mark: fn(edit Counter)) {
   if not @has_started(key.0) { return @remove_counter(key) }
 
   stored = @counters.get(key) else panic("its player has this counter")
-  var counter = copy unseal(stored)
+  var counter = unseal(stored)
   mark(edit counter)
   @counters.put(key, Private(stored.owner, counter))
 }

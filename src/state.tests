@@ -60,8 +60,8 @@ fn add_counter(edit state: State, id: Str, player: Str) {
 
 // Plays a fortnight at one counter, and leaves its season as it is.
 fn trade(edit state: State, key: (Text, Text)) {
-  var counter = copy unseal(state.counters.get(key) else panic("there's no such counter"))
-  var diary = state.diaries.get(key).map(row => copy unseal(row)) else Diary {}
+  var counter = unseal(state.counters.get(key) else panic("there's no such counter"))
+  var diary = state.diaries.get(key).map(row => unseal(row)) else Diary {}
   counter.trade_fortnight(District(1, 4), edit diary)
   state.counters.put(key, Private(key.1, counter))
   state.diaries.put(key, Private("nobody", diary))
@@ -107,7 +107,7 @@ test "a season's customers come and go with it" {
 
 // Edits Bo's counter in "dry".
 fn change_counter(edit state: State, change: fn(edit Counter) fails NoRoom) {
-  var counter = copy unseal(state.counters.get(bo_in_dry) else panic("Bo has a counter"))
+  var counter = unseal(state.counters.get(bo_in_dry) else panic("Bo has a counter"))
   change(edit counter) catch _ { panic("the order fits") }
   state.counters.put(bo_in_dry, Private("bo", counter))
 }
