@@ -149,7 +149,8 @@ short of HTTP. `stet prove --list-claims` lists them in full.
 - **Joining.** You can only join a season by its current invite, before the first truck, and while it
   has fewer than 30 players.
 - **Leaving.** From the first truck on, a counter lasts as long as its season. Only its player can leave
-  it, and then nothing more is delivered to it. The clean-up for a deleted account replaces both names.
+  it, and then nothing more is delivered to it. A deleted account's clean-up leaves its counters, and
+  replaces their `keeper` and `counter`.
 - **The record.** A season's customers are never redrawn, and its visits are only added to. Once the
   record is open, its counters keep the deliveries and sales that their profits come from.
 - **Hidden demand.** Until the record opens, no answer or refusal comes from the hidden customers or

@@ -1,6 +1,6 @@
 // The server keeps a write's reply for a day if it has an idempotency key, so that it can be
-// retried. These test which writes that covers, and that a member can keep enough replies and no
-// more.
+// retried. These test that it does, and that a member can keep enough replies and no more. What a
+// key does on one particular route is tested beside that route.
 import server/scenarios { TestClient, day, kill, start, stored_rows, wait }
 import ./scenes { Hosted, host_season, refusal, sign_up, with_server }
 
